@@ -1,0 +1,13 @@
+// The blocks of data that the detector records, and the units that every module shares.
+
+pub type Tick = Int    // a moment of simulated time
+pub type NodeId = Int  // a computer's position in the scenario
+
+pub type Kind = calibration | event
+
+// The detector numbers each computer's blocks from 0, in the order that they have to be written.
+pub data BlockId { owner: NodeId, number: Int }
+
+pub BlockId is Ordered
+
+pub data Block { id: BlockId, kind: Kind, recorded_at: Tick }

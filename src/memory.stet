@@ -1,0 +1,96 @@
+// One computer's memory, counted in slots of one block each, and the rule for what to discard.
+import sorted { SortedMap }
+import ./blocks { Block, BlockId, Tick }
+
+pub type Capacity = Int where it >= 1
+
+// `stored_at` is the last time that this computer was handed the block.
+pub data Slot { block: Block, stored_at: Tick }
+
+pub type Memory {
+  pub readonly capacity: Capacity,
+  pub readonly slots: SortedMap<BlockId, Slot> = SortedMap.new(),
+  calibration: Set<BlockId> = Set(),  // lets a discard find a calibration block without a search
+}
+  claim @slots.size <= @capacity
+
+  claim @slots.is_valid()
+  claim every id: BlockId {
+    if @slots.get(id) is some(slot) { slot.block.id == id }
+  }
+  claim every id: BlockId { @calibration.has(id) == is_calibration(@slots.get(id)) }
+
+pub spec fn is_calibration(slot: Slot?) -> Bool {
+  slot is some(filled) and filled.block.kind == :calibration
+}
+
+pub fn Memory.new(capacity: Capacity) -> Memory { Memory { capacity } }
+
+pub fn Memory.has(self, id: BlockId) -> Bool { @slots.has(id) }
+
+pub fn Memory.free_slots(self) -> Int { @capacity - @slots.size }
+
+// Stores a block in a free slot, or over another copy of itself.
+pub fn Memory.store(edit self, block: Block, now: Tick) {
+  proved require @has(block.id) or @free_slots() > 0
+  claim @slots.get(block.id) == Slot { block, stored_at: now }
+  claim every id: BlockId { id == block.id or @slots.get(id) == (old @slots).get(id) }
+
+  _ = @slots.put(block.id, Slot { block, stored_at: now })
+  match block.kind {
+    :calibration => @calibration.add(block.id)
+    :event => @calibration.swap_remove(block.id)
+  }
+}
+
+pub fn Memory.remove(edit self, id: BlockId) -> Block? {
+  claim result == (old @slots).get(id)?.block and not @has(id)
+  claim every other: BlockId { other == id or @slots.get(other) == (old @slots).get(other) }
+
+  @calibration.swap_remove(id)
+  @slots.remove(id)?.block
+}
+
+// Takes in a new block from the detector, which can't wait. If the memory is full, it returns the
+// block that it discarded, which may be the new one. If that has to be an event block, it's
+// `least_needed`, which the caller picks from those in memory, or else the one with the highest id.
+pub fn Memory.admit(edit self, block: Block, now: Tick, least_needed: BlockId?) -> Block? {
+  require not @has(block.id)
+
+  // Nothing is discarded while a slot is empty.
+  claim (result is not none) == (old @slots.size == @capacity)
+
+  // An event block is discarded only when there's no calibration block, old or new.
+  claim if result is some(gone) and gone.kind == :event {
+    block.kind == :event and every id: BlockId { not is_calibration((old @slots).get(id)) }
+  }
+
+  // The block that's returned was really here, and it's the only one that's gone.
+  claim if result is some(gone) { gone == block or (old @slots).get(gone.id)?.block == gone }
+  claim every id: BlockId {
+    @slots.get(id)?.block
+      == if result?.id == id {
+        none
+      } else if id == block.id {
+        block
+      } else {
+        (old @slots).get(id)?.block
+      }
+  }
+
+  if @slots.size < @capacity {
+    @store(block, now)
+    return none
+  }
+
+  if block.kind == :calibration { return block }
+  victim = if @calibration.is_empty() {
+    least_needed else (@slots.last() else panic("a full memory has a block")).key
+  } else {
+    @calibration.key_at(@calibration.size - 1)
+  }
+
+  gone = @remove(victim) else panic("the block to discard is in memory")
+  @store(block, now)
+  gone
+}

@@ -1,0 +1,51 @@
+// What's wrong with a line that follows two nodes, A and B.
+fn mistake_in(line: Str) -> Text {
+  _ = parse("node A memory=8 disk=1\nnode B memory=8 disk=1\n{line}") catch invalid {
+    expect invalid.line_number == 3
+    return invalid.message
+  }
+
+  "nothing"
+}
+
+test "nodes and sources are read, and comments are skipped" {
+  scenario = parse("""
+    # A quiet day.
+    node A memory=8 disk=2
+
+    burst A for=3 at=10 rate=5  # in any order
+    calibration A rate=1 every=7 at=0 for=100
+    """)
+
+  expect scenario.settings(0).memory == 8 and scenario.settings(0).disk == 2
+  expect scenario.sources == [
+    Source { computer: 0, kind: :event, rate: 5, period: Period { start: 10, end: 13 } },
+    Source {
+      computer: 0,
+      kind: :calibration,
+      rate: 1,
+      interval: 7,
+      period: Period { start: 0, end: 100 },
+    },
+  ]
+}
+
+test "each mistake in a node or a source is explained" {
+  expect mistake_in("nod C") == "a line can't begin with nod"
+  expect mistake_in("node A memory=1 disk=1") == "there's already a node named A"
+  expect mistake_in("node C D memory=1 disk=1") == "node takes one name"
+  expect mistake_in("node C> memory=1 disk=1")
+    == "a name can only have ASCII letters, digits, - and _"
+  expect mistake_in("node C memory=1") == "node needs disk="
+  expect mistake_in("node C memory=1 disk=1 disk=2") == "disk= is given twice"
+  expect mistake_in("node C memory=1 disk=1 speed=2") == "node has no option speed="
+  expect mistake_in("burst C rate=1 at=0 for=1") == "no node named C comes before this line"
+}
+
+test "a number has to be in range" {
+  value = each("0", "-1", "", "1.5", "1000000001", "99999999999999999999")
+  expect mistake_in("burst A rate={value} at=0 for=1")
+    == "rate= must be a whole number from 1 to 1000000000"
+}
+
+expect parse("# nothing") fails Invalid { line_number: none, .. }

@@ -1,0 +1,93 @@
+// The simulation: it plays a scenario against the nodes, and skips the ticks when nothing happens.
+import sorted { SortedMap }
+import ./blocks { Block, BlockId, NodeId, Tick }
+import ./node { Action, Input, Node }
+import ./scenario { Scenario }
+
+pub data Happening { now: Tick, node: NodeId, change: Change }
+
+pub type Change =
+  | recorded(Block)  // the detector handed the node a new block
+  | acted(Action)
+
+pub data Machine {
+  node: Node,
+  numbered: Int = 0,  // The detector keeps this count, so a crash doesn't affect it.
+  peak_slots: Int = 0,
+}
+
+// What's due in one tick. Sources are positions in the scenario.
+type Due { sources: List<Int> = [], wakeups: Set<NodeId> = Set() }
+
+pub type World {
+  pub readonly scenario: Scenario,
+  pub readonly machines: List<Machine>,
+  agenda: SortedMap<Tick, Due> = SortedMap.new(),
+  now: Tick = 0,
+  happenings: List<Happening> = [],  // so far in this tick
+}
+
+pub fn World.new(scenario: Scenario) -> World {
+  machines =
+    List.filled_by(scenario.computers.size, id => Machine { node: Node(scenario.settings(id)) })
+  var world = World { scenario, machines }
+  for index, source in scenario.sources { world.due_at(source.period.start).sources.push(index) }
+  world
+}
+
+// Plays the next tick at which anything is due. Returns none when the run is over.
+pub fn World.step(edit self) -> List<Happening>? {
+  entry = try @agenda.pop_first()
+  due = entry.value
+  @now = entry.key
+
+  var inputs = SortedMap.new<NodeId, Input>()
+  for id in due.wakeups { _ = inputs.get_or_insert(id, @empty_input(id)) }
+
+  // Sources that fire together are numbered in the order of their lines.
+  for index in due.sources.sorted() {
+    id = @scenario.sources[index].computer
+    @record(index, edit inputs.get_or_insert(id, @empty_input(id)))
+  }
+
+  for (id, input) in inputs.pairs() { @run_node(id, input) }
+  replace(edit @happenings, [])
+}
+
+fn World.due_at(edit self, time: Tick) -> edit Due { @agenda.get_or_insert(time, Due {}) }
+
+fn World.empty_input(self, id: NodeId) -> Input {
+  Input { now: @now, numbered: @machines[id].numbered }
+}
+
+fn World.note(edit self, node: NodeId, take change: Change) {
+  @happenings.push(Happening { now: @now, node, change })
+}
+
+fn World.record(edit self, index: Int, edit input: Input) {
+  source = @scenario.sources[index]
+  owner = source.computer
+  for _ in 0..source.rate {
+    block = Block {
+      id: BlockId { owner, number: input.numbered },
+      kind: source.kind,
+      recorded_at: @now,
+    }
+
+    input.recorded.push(block)
+    input.numbered += 1
+    @note(owner, :recorded(block))
+  }
+
+  @machines[owner].numbered = input.numbered
+  again = @now + source.interval
+  if again < source.period.end { @due_at(again).sources.push(index) }
+}
+
+fn World.run_node(edit self, id: NodeId, input: Input) {
+  edit machine = @machines[id]
+  actions = machine.node.step(input)
+  machine.peak_slots = max(machine.peak_slots, machine.node.memory.slots.size)
+  if machine.node.wake_time() is some(time) { @due_at(time).wakeups.add(id) }
+  for action in take actions { @note(id, :acted(action)) }
+}

@@ -1,0 +1,38 @@
+import ./ledger { Record }
+
+fn play(text: Str) -> World {
+  var world = World(scenario.parse(text))
+  while world.step() is not none {}
+  world
+}
+
+fn World.records(self, id: NodeId) -> List<Record> { @machines[id].node.journal.ledger.records }
+
+fn written(first: Int, end: Int) -> Record { Record { first, end, outcome: :written } }
+
+test "a burst that fits in memory is all written" {
+  world = play("node A memory=8 disk=1\nburst A rate=3 at=5 for=4")
+  expect world.records(0) == [written(0, 12)]
+  expect world.machines[0].peak_slots == 8 and world.now == 16
+}
+
+test "quiet ticks are skipped" {
+  world = play("node A memory=1 disk=1\ncalibration A rate=1 every=100000000 at=0 for=1000000000")
+  expect world.records(0) == [written(0, 10)] and world.now == 900_000_000
+}
+
+test "sources that fire together are numbered in the order of their lines" {
+  var world = World(scenario.parse("""
+    node A memory=8 disk=2
+    calibration A rate=1 at=0 for=2
+    burst A rate=1 at=1 for=1
+    """))
+  var kinds = List<blocks.Kind>()
+  while world.step() is some(happenings) {
+    for happening in happenings {
+      if happening.change is :acted(:wrote(block)) { kinds.push(block.kind) }
+    }
+  }
+
+  expect kinds == [:calibration, :calibration, :event]
+}

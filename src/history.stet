@@ -1,0 +1,105 @@
+// Follows every block through a run, to learn where it waited and why it was lost. No node knows
+// all of this. It keeps a block's details only until the block is settled.
+import ./blocks { Block, BlockId, Kind, NodeId, Tick }
+import ./world { Happening }
+
+pub type Cause = discarded_by(NodeId)
+
+// Block numbers in rising order, as runs that include both ends.
+pub data Numbers { runs: List<(Int, Int)> = [], count: Int = 0 }
+
+// The stays that one computer's blocks made in one computer's memory.
+pub data Waits { stays: Int = 0, total_ticks: Int = 0, longest: Int = 0 }
+
+// The computers whose memory took a block in, in order.
+pub type Route = List<NodeId>
+
+// What became of one computer's blocks.
+pub data Account {
+  waits: Map<NodeId, Waits> = Map(),
+  written: Map<Route, Numbers> = Map(),
+  lost: Map<(Kind, Cause), Numbers> = Map(),
+}
+
+type Stay { host: NodeId, since: Tick }
+
+type Trail {
+  kind: Kind,
+  route: Route = [],
+  stays: List<Stay> = [],  // one for each copy that's in a memory now
+  mishap: Cause? = none,   // what last destroyed a copy
+}
+
+pub type History {
+  pub readonly accounts: List<Account>,
+  pub readonly last_settled_at: Tick = 0,
+  trails: Map<BlockId, Trail> = Map(),
+}
+
+pub fn History.new(node_count: Size) -> History {
+  History { accounts: List.filled(node_count, Account {}) }
+}
+
+pub fn History.add(edit self, happening: Happening) {
+  Happening { now, node, change } = happening
+  match change {
+    :recorded(block) => @trails[block.id] = Trail { kind: block.kind }
+    :acted(:stored(block)) => @begin_stay(block.id, node, now)
+    :acted(:discarded(id)) => @end_stay(id, node, now, :discarded_by(node))
+    :acted(:wrote(block)) => @add_written(block, now)
+    :acted(:gave_up(id, _)) => @add_lost(id, now)
+  }
+}
+
+fn History.begin_stay(edit self, id: BlockId, host: NodeId, now: Tick) {
+  edit trail = @trails[id]
+  trail.stays.push(Stay { host, since: now })
+  trail.route.push(host)
+}
+
+fn History.end_stay(edit self, id: BlockId, host: NodeId, now: Tick, mishap: Cause?) {
+  edit trail = @trails[id]
+  index = trail.stays.find_where(stay => stay.host == host) else panic("the host had the block")
+  @accounts[id.owner].add_wait(trail.stays.remove(index), now)
+  trail.mishap = mishap else trail.mishap
+}
+
+fn History.add_written(edit self, block: Block, now: Tick) {
+  trail = @settle(block.id, now)
+  @accounts[block.id.owner].written.get_or_insert(trail.route, Numbers {}).add(block.id.number)
+}
+
+fn History.add_lost(edit self, id: BlockId, now: Tick) {
+  trail = @settle(id, now)
+  cause = trail.mishap else panic("no block is lost without a cause")
+  @accounts[id.owner].lost.get_or_insert((trail.kind, cause), Numbers {}).add(id.number)
+}
+
+fn History.settle(edit self, id: BlockId, now: Tick) -> Trail {
+  trail = @trails.swap_remove(id) else panic("a block is settled once, after it's recorded")
+  for stay in trail.stays { @accounts[id.owner].add_wait(stay, now) }
+  @last_settled_at = now
+  trail
+}
+
+fn Account.add_wait(edit self, stay: Stay, now: Tick) {
+  edit waits = @waits.get_or_insert(stay.host, Waits {})
+  waits.stays += 1
+  waits.total_ticks += now - stay.since
+  waits.longest = max(waits.longest, now - stay.since)
+}
+
+pub fn Account.written_count(self) -> Int { @written.map((_, numbers) => numbers.count).sum() }
+
+pub fn Account.lost_count(self, kind: Kind) -> Int {
+  @lost.filter_map((key, numbers) => if key.0 == kind { numbers.count } else { none }).sum()
+}
+
+fn Numbers.add(edit self, number: Int) {
+  @count += 1
+  if edit @runs.last() is some(run) and run.1 + 1 == number {
+    run.1 = number
+  } else {
+    @runs.push((number, number))
+  }
+}

@@ -1,0 +1,35 @@
+import ./scenario
+import ./world { World }
+
+fn history_of(text: Str) -> History {
+  var world = World(scenario.parse(text))
+  var history = History(world.machines.size)
+  while world.step() is some(happenings) {
+    for happening in happenings { history.add(happening) }
+  }
+
+  history
+}
+
+fn only(first: Int, last: Int) -> Numbers {
+  Numbers { runs: [(first, last)], count: last - first + 1 }
+}
+
+test "waits are counted from arrival until the disk takes the block" {
+  history = history_of("node A memory=8 disk=1\nburst A rate=4 at=10 for=1")
+  account = history.accounts[0]
+  expect account.waits[0] == Waits { stays: 3, total_ticks: 1 + 2 + 3, longest: 3 }
+  expect account.written.get([]) == only(0, 0) and account.written.get([0]) == only(1, 3)
+  expect history.last_settled_at == 13
+}
+
+test "a discarded block is listed by its kind" {
+  history = history_of("""
+    node A memory=2 disk=1
+    calibration A rate=3 at=0 for=1
+    burst A rate=3 at=0 for=1
+    """)
+  lost = history.accounts[0].lost
+  expect lost[(:calibration, :discarded_by(0))] == only(1, 2)
+  expect lost[(:event, :discarded_by(0))] == only(4, 4)
+}

@@ -3,7 +3,7 @@
 import ./blocks { Block, BlockId, Kind, NodeId, Tick }
 import ./world { Happening }
 
-pub type Cause = discarded_by(NodeId)
+pub type Cause = discarded_by(NodeId) | crash_of(NodeId) | owner_was_down
 
 // Block numbers in rising order, as runs that include both ends.
 pub data Numbers { runs: List<(Int, Int)> = [], count: Int = 0 }
@@ -44,6 +44,9 @@ pub fn History.add(edit self, happening: Happening) {
   Happening { now, node, change } = happening
   match change {
     :recorded(block) => @trails[block.id] = Trail { kind: block.kind }
+    :missed(id) => @trails[id].mishap = :owner_was_down
+    :crashed(wiped) => for id in wiped { @end_stay(id, node, now, :crash_of(node)) }
+    :restarted => {}
     :acted(:stored(block)) => @begin_stay(block.id, node, now)
     :acted(:discarded(id)) => @end_stay(id, node, now, :discarded_by(node))
     :acted(:wrote(block)) => @add_written(block, now)

@@ -33,3 +33,15 @@ test "a discarded block is listed by its kind" {
   expect lost[(:calibration, :discarded_by(0))] == only(1, 2)
   expect lost[(:event, :discarded_by(0))] == only(4, 4)
 }
+
+test "a crash loses what was in memory, and what's recorded until the restart" {
+  history = history_of("""
+    node A memory=8 disk=1
+    burst A rate=2 at=0 for=6
+    crash A at=2 for=2
+    """)
+  lost = history.accounts[0].lost
+  expect lost[(:event, :crash_of(0))] == only(2, 3)
+  expect lost[(:event, :owner_was_down)] == only(4, 7)
+  expect history.accounts[0].written_count() == 6
+}

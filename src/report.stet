@@ -115,6 +115,8 @@ fn route_text(world: World, route: Route) -> Text {
 fn cause_text(world: World, cause: Cause) -> Text {
   match cause {
     :discarded_by(id) => "discarded by {name(world, id)}"
+    :crash_of(id) => "in {name(world, id)}'s memory when it crashed"
+    :owner_was_down => "recorded while it was down"
   }
 }
 

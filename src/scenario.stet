@@ -4,7 +4,11 @@ import ./lines { Line, Mistake }
 import ./memory { Capacity }
 import ./node { Settings }
 
-pub data Scenario { computers: List<Computer> = [], sources: List<Source> = [] }
+pub data Scenario {
+  computers: List<Computer> = [],
+  sources: List<Source> = [],
+  crashes: List<Crash> = [],
+}
 
 pub data Computer { name: Text, memory: Capacity, disk: Int }
 
@@ -13,6 +17,8 @@ pub data Period { start: Tick, end: Tick }
 
 // The detector hands `rate` blocks to a computer once in every `interval` ticks of the period.
 pub data Source { computer: NodeId, kind: Kind, rate: Int, interval: Int = 1, period: Period }
+
+pub data Crash { computer: NodeId, period: Period }
 
 pub data Invalid { line_number: Int?, message: Text }
 
@@ -42,6 +48,8 @@ fn Scenario.add_line(edit self, text: Str) {
     "node" => @add_computer(edit line)
     "burst" => @add_source(edit line, :event)
     "calibration" => @add_source(edit line, :calibration)
+    "crash" =>
+      @crashes.push(Crash { computer: @find(only_name(line)), period: read_period(edit line) })
     else => fail Mistake { message: "a line can't begin with {line.keyword}" }
   }
 

@@ -2,22 +2,26 @@
 import sorted { SortedMap }
 import ./blocks { Block, BlockId, NodeId, Tick }
 import ./node { Action, Input, Node }
-import ./scenario { Scenario }
+import ./scenario { Crash, Scenario }
 
 pub data Happening { now: Tick, node: NodeId, change: Change }
 
 pub type Change =
-  | recorded(Block)  // the detector handed the node a new block
+  | recorded(Block)         // the detector handed the node a new block
+  | missed(BlockId)         // but the node was down
+  | crashed(List<BlockId>)  // with these blocks in its memory
+  | restarted
   | acted(Action)
 
 pub data Machine {
   node: Node,
   numbered: Int = 0,  // The detector keeps this count, so a crash doesn't affect it.
+  down_until: Tick? = none,
   peak_slots: Int = 0,
 }
 
 // What's due in one tick. Sources are positions in the scenario.
-type Due { sources: List<Int> = [], wakeups: Set<NodeId> = Set() }
+type Due { crashes: List<Crash> = [], sources: List<Int> = [], wakeups: Set<NodeId> = Set() }
 
 pub type World {
   pub readonly scenario: Scenario,
@@ -32,6 +36,7 @@ pub fn World.new(scenario: Scenario) -> World {
     List.filled_by(scenario.computers.size, id => Machine { node: Node(scenario.settings(id)) })
   var world = World { scenario, machines }
   for index, source in scenario.sources { world.due_at(source.period.start).sources.push(index) }
+  for crash in scenario.crashes { world.due_at(crash.period.start).crashes.push(crash) }
   world
 }
 
@@ -40,6 +45,8 @@ pub fn World.step(edit self) -> List<Happening>? {
   entry = try @agenda.pop_first()
   due = entry.value
   @now = entry.key
+
+  for crash in due.crashes { @crash(crash) }
 
   var inputs = SortedMap.new<NodeId, Input>()
   for id in due.wakeups { _ = inputs.get_or_insert(id, @empty_input(id)) }
@@ -64,6 +71,16 @@ fn World.note(edit self, node: NodeId, take change: Change) {
   @happenings.push(Happening { now: @now, node, change })
 }
 
+// A crash takes everything but the journal. If two overlap, the node is down until both are over.
+fn World.crash(edit self, crash: Crash) {
+  edit machine = @machines[crash.computer]
+  wiped = machine.node.memory.slots.keys()
+  machine.node = Node(machine.node.settings, machine.node.journal)
+  machine.down_until = max(machine.down_until else @now, crash.period.end)
+  @due_at(crash.period.end).wakeups.add(crash.computer)
+  @note(crash.computer, :crashed(wiped))
+}
+
 fn World.record(edit self, index: Int, edit input: Input) {
   source = @scenario.sources[index]
   owner = source.computer
@@ -85,6 +102,16 @@ fn World.record(edit self, index: Int, edit input: Input) {
 }
 
 fn World.run_node(edit self, id: NodeId, input: Input) {
+  if @machines[id].down_until is some(restart) {
+    if @now < restart {
+      for block in input.recorded { @note(id, :missed(block.id)) }
+      return
+    }
+
+    @machines[id].down_until = none
+    @note(id, :restarted)
+  }
+
   edit machine = @machines[id]
   actions = machine.node.step(input)
   machine.peak_slots = max(machine.peak_slots, machine.node.memory.slots.size)

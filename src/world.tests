@@ -36,3 +36,15 @@ test "sources that fire together are numbered in the order of their lines" {
 
   expect kinds == [:calibration, :calibration, :event]
 }
+
+test "a node is down until the last of its overlapping crashes is over" {
+  second = each("at=3 for=7", "at=5 for=5", "at=2 for=8")
+  world = play("""
+    node A memory=8 disk=1
+    burst A rate=1 at=0 for=12
+    crash A {second}
+    crash A at=2 for=3
+    """)
+  missed = Record { first: 2, end: 10, outcome: :lost(:never_parked) }
+  expect world.records(0) == [written(0, 2), missed, written(10, 12)]
+}

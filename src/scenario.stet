@@ -8,6 +8,9 @@ pub data Scenario {
   computers: List<Computer> = [],
   sources: List<Source> = [],
   crashes: List<Crash> = [],
+  faults: List<Faults> = [],
+  cuts: List<Cut> = [],
+  timing: Timing = Timing {},
 }
 
 pub data Computer { name: Text, memory: Capacity, disk: Int }
@@ -15,10 +18,20 @@ pub data Computer { name: Text, memory: Capacity, disk: Int }
 // The ticks from `start` up to, but not including, `end`.
 pub data Period { start: Tick, end: Tick }
 
+pub fn Period.has(self, time: Tick) -> Bool { @start <= time < @end }
+
 // The detector hands `rate` blocks to a computer once in every `interval` ticks of the period.
 pub data Source { computer: NodeId, kind: Kind, rate: Int, interval: Int = 1, period: Period }
 
 pub data Crash { computer: NodeId, period: Period }
+
+// `drop` and `repeat` are percentages of the messages, and `delay` is the most extra ticks.
+pub data Faults { drop: Int, repeat: Int, delay: Int, period: Period }
+
+// No message passes between the computers on this side and the rest.
+pub data Cut { side: List<NodeId>, period: Period }
+
+pub data Timing { latency: Int = 1 }
 
 pub data Invalid { line_number: Int?, message: Text }
 
@@ -50,6 +63,9 @@ fn Scenario.add_line(edit self, text: Str) {
     "calibration" => @add_source(edit line, :calibration)
     "crash" =>
       @crashes.push(Crash { computer: @find(only_name(line)), period: read_period(edit line) })
+    "faults" => @add_faults(edit line)
+    "cut" => @cuts.push(Cut { side: @find_all(line, 1), period: read_period(edit line) })
+    "timing" => @set_timing(edit line)
     else => fail Mistake { message: "a line can't begin with {line.keyword}" }
   }
 
@@ -80,6 +96,30 @@ fn Scenario.add_source(edit self, edit line: Line, kind: Kind) {
   })
 }
 
+fn Scenario.add_faults(edit self, edit line: Line) {
+  refuse_names(line)
+  @faults.push(Faults {
+    drop: line.optional("drop", 0, 100) else 0,
+    repeat: line.optional("repeat", 0, 100) else 0,
+    delay: line.optional("delay", 0) else 0,
+    period: read_period(edit line),
+  })
+}
+
+fn Scenario.set_timing(edit self, edit line: Line) {
+  refuse_names(line)
+  @timing.latency = line.optional("latency", 1) else @timing.latency
+}
+
+fn Scenario.find_all(self, line: Line, at_least: Int) -> List<NodeId> {
+  if line.names.size < at_least {
+    fail Mistake { message: "{line.keyword} needs at least {at_least.with_noun("name", "names")}" }
+  }
+
+  if Set.of(line.names).size < line.names.size { fail Mistake { message: "a name is given twice" } }
+  line.names.map(name => @find(name))
+}
+
 fn Scenario.find(self, name: Str) -> NodeId {
   @computers.find_where(computer => computer.name == name)
     else fail Mistake { message: "no node named {name} comes before this line" }
@@ -88,6 +128,10 @@ fn Scenario.find(self, name: Str) -> NodeId {
 fn only_name(line: Line) -> Text {
   [name] = line.names else fail Mistake { message: "{line.keyword} takes one name" }
   name
+}
+
+fn refuse_names(line: Line) {
+  if not line.names.is_empty() { fail Mistake { message: "{line.keyword} takes no names" } }
 }
 
 fn read_period(edit line: Line) -> Period {

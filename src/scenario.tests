@@ -49,3 +49,11 @@ test "a number has to be in range" {
 }
 
 expect parse("# nothing") fails Invalid { line_number: none, .. }
+
+test "each mistake about the network is explained" {
+  expect mistake_in("faults drop=101 at=0 for=1") == "drop= must be a whole number from 0 to 100"
+  expect mistake_in("faults A drop=1 at=0 for=1") == "faults takes no names"
+  expect mistake_in("cut at=0 for=1") == "cut needs at least 1 name"
+  expect mistake_in("cut A A at=0 for=1") == "a name is given twice"
+  expect mistake_in("timing latency=0") == "latency= must be a whole number from 1 to 1000000000"
+}

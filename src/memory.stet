@@ -1,18 +1,27 @@
 // One computer's memory, counted in slots of one block each, and the rule for what to discard.
 import sorted { SortedMap }
-import ./blocks { Block, BlockId, Tick }
+import ./blocks { Block, BlockId, NodeId, Tick }
 
 pub type Capacity = Int where it >= 1
 
 // `stored_at` is the last time that this computer was handed the block.
 pub data Slot { block: Block, stored_at: Tick }
 
+// Slots that are kept empty for a neighbor's blocks.
+pub data Promise { borrower: NodeId, made_at: Tick, slots: Size }
+
 pub type Memory {
   pub readonly capacity: Capacity,
   pub readonly slots: SortedMap<BlockId, Slot> = SortedMap.new(),
   calibration: Set<BlockId> = Set(),  // lets a discard find a calibration block without a search
+  pub readonly promises: List<Promise> = [],  // oldest first
+  pub readonly promised: Int = 0,
 }
-  claim @slots.size <= @capacity
+  // Its own blocks, its neighbors' blocks and its outstanding promises never exceed the memory.
+  claim @slots.size + @promises.sum(promise => promise.slots) <= @capacity
+
+  claim @promised == @promises.sum(promise => promise.slots)
+  claim every promise in @promises { promise.slots > 0 }
 
   claim @slots.is_valid()
   claim every id: BlockId {
@@ -28,7 +37,45 @@ pub fn Memory.new(capacity: Capacity) -> Memory { Memory { capacity } }
 
 pub fn Memory.has(self, id: BlockId) -> Bool { @slots.has(id) }
 
-pub fn Memory.free_slots(self) -> Int { @capacity - @slots.size }
+pub fn Memory.free_slots(self) -> Int { @capacity - @slots.size - @promised }
+
+pub fn Memory.promise(edit self, promise: Promise) {
+  require 0 < promise.slots <= @free_slots()
+
+  @promises.push(promise)
+  @promised += promise.slots
+}
+
+// Ends a promise, so that the borrower's blocks can be stored. Returns how many slots that frees,
+// which is 0 if the promise was already used, has expired or was taken back.
+pub fn Memory.redeem(edit self, borrower: NodeId, made_at: Tick) -> Size {
+  claim @free_slots() == old @free_slots() + result
+
+  index = @promises.find_where(
+    promise => promise.borrower == borrower and promise.made_at == made_at
+  ) else return 0
+  promise = @promises.remove(index)
+  @promised -= promise.slots
+  promise.slots
+}
+
+pub fn Memory.expire_promises(edit self, made_before: Tick) {
+  @promises.retain(promise => promise.made_at >= made_before)
+  @promised = @promises.sum(promise => Int(promise.slots))
+}
+
+// Shrinks the newest promise by one slot.
+fn Memory.take_back_slot(edit self) {
+  require @promised > 0
+  claim @promised == old @promised - 1
+
+  newest = @promises.pop() else panic("a promised slot belongs to a promise")
+  if newest.slots > 1 {
+    @promises.push(Promise { ..newest, slots: newest.slots - 1 })
+  }
+
+  @promised -= 1
+}
 
 // Stores a block in a free slot, or over another copy of itself.
 pub fn Memory.store(edit self, block: Block, now: Tick) {
@@ -57,7 +104,7 @@ pub fn Memory.remove(edit self, id: BlockId) -> Block? {
 pub fn Memory.admit(edit self, block: Block, now: Tick, least_needed: BlockId?) -> Block? {
   require not @has(block.id)
 
-  // Nothing is discarded while a slot is empty.
+  // Nothing is discarded while a slot is empty, even one that has been promised.
   claim (result is not none) == (old @slots.size == @capacity)
 
   // An event block is discarded only when there's no calibration block, old or new.
@@ -79,6 +126,7 @@ pub fn Memory.admit(edit self, block: Block, now: Tick, least_needed: BlockId?) 
   }
 
   if @slots.size < @capacity {
+    if @free_slots() == 0 { @take_back_slot() }
     @store(block, now)
     return none
   }

@@ -31,3 +31,25 @@ test "a full memory keeps as many event blocks as it can" (kinds: List<Kind>) {
   expect memory.slots.size == min(kinds.size, 3)
   expect events_kept == min(kinds.count(kind => kind == :event), 3)
 }
+
+test "a promise can be redeemed once, by its borrower, until it expires" {
+  var memory = Memory(9)
+  memory.promise(Promise { borrower: 1, made_at: 5, slots: 2 })
+  memory.promise(Promise { borrower: 1, made_at: 6, slots: 3 })
+  expect memory.free_slots() == 4
+
+  memory.expire_promises(6)
+  expect memory.redeem(1, 5) == 0 and memory.redeem(2, 6) == 0
+  expect memory.redeem(1, 6) == 3 and memory.redeem(1, 6) == 0
+  expect memory.free_slots() == 9
+}
+
+test "promised room is taken back before a block is discarded" {
+  var memory = Memory(3)
+  memory.promise(Promise { borrower: 1, made_at: 0, slots: 2 })
+  for number in 0..2 {
+    expect memory.admit(own(number, :calibration), 0, none) is none
+  }
+
+  expect memory.redeem(1, 0) == 1
+}

@@ -46,7 +46,8 @@ pub fn History.add(edit self, happening: Happening) {
     :recorded(block) => @trails[block.id] = Trail { kind: block.kind }
     :missed(id) => @trails[id].mishap = :owner_was_down
     :crashed(wiped) => for id in wiped { @end_stay(id, node, now, :crash_of(node)) }
-    :restarted => {}
+    :restarted | :acted(:sent(_)) => {}
+    :acted(:released(id)) => @end_stay(id, node, now, none)
     :acted(:stored(block)) => @begin_stay(block.id, node, now)
     :acted(:discarded(id)) => @end_stay(id, node, now, :discarded_by(node))
     :acted(:wrote(block)) => @add_written(block, now)

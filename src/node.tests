@@ -44,3 +44,66 @@ test "after a restart, what was in memory and what was missed are both named" {
     Record { first: 5, end: 6, outcome: :written },
   ]
 }
+
+// Delivers one message, and returns the messages that the node sends in that tick.
+fn Node.hear(edit self, now: Tick, from: NodeId, message: Message) -> List<Message> {
+  mail: List<Envelope> = [Envelope { from, to: @settings.id, message }]
+  messages_in(@step(Input { now, numbered: @numbered, mail }))
+}
+
+fn messages_in(actions: [Action]) -> List<Message> {
+  actions.filter_map(action => if action is :sent(envelope) { envelope.message } else { none })
+}
+
+fn Node.numbers(self) -> List<Int> { @memory.slots.keys().map(id => id.number) }
+
+fn park(promised_at: Tick, owner: NodeId, numbers: [Int]) -> Message {
+  :park(Park {
+    promised_at,
+    sent_at: promised_at + 1,
+    blocks: numbers.map(number => block(owner, number)),
+  })
+}
+
+fn receipt(sent_at: Tick, owner: NodeId, numbers: [Int]) -> Message {
+  :parked(Receipt { sent_at, accepted: numbers.map(number => BlockId { owner, number }) })
+}
+
+fn answer(below: Int, owner: NodeId, numbers: [Int]) -> Message {
+  :answer(Answer { below, blocks: numbers.map(number => block(owner, number)) })
+}
+
+fn lender() -> Node { Node(Settings { id: 1, memory: 8, disk: 1, reserve: 2 }) }
+
+test "a lender promises what it can spare, until the promise expires" {
+  var node = lender()
+  expect node.hear(0, 0, :ask(4)) == [:promise(0, 4)]
+  expect node.hear(1, 2, :ask(4)) == [:promise(1, 2)]
+  expect node.hear(2, 2, :ask(4)).is_empty()
+  expect node.wake_time() == 3
+  expect node.hear(3, 2, :ask(9)) == [:promise(3, 4)]
+}
+
+test "a lender accepts only what it promised, and only once" {
+  var node = lender()
+  _ = node.hear(0, 0, :ask(2))
+  expect node.hear(2, 0, park(0, 0, [7, 8, 9])) == [receipt(1, 0, [7, 8])]
+  expect node.hear(2, 0, park(0, 0, [5])).is_empty()
+  expect node.numbers() == [7, 8]
+}
+
+test "a call is answered with what's wanted, and frees what isn't" {
+  var node = lender()
+  _ = node.hear(0, 0, :ask(3))
+  _ = node.hear(2, 0, park(0, 0, [7, 8, 9]))
+  expect node.hear(3, 0, :call(Call { below: 9, wanted: [6, 8] })) == [answer(9, 0, [8])]
+  expect node.numbers() == [8, 9]
+}
+
+test "a block that a node said it lacks is refused from then on, even after a crash" {
+  var node = lender()
+  _ = node.hear(0, 0, :call(Call { below: 8, wanted: [7] }))
+  node = Node(node.settings, node.journal)
+  _ = node.hear(5, 2, :ask(2))
+  expect node.hear(7, 2, park(5, 0, [7, 8])) == [receipt(6, 0, [8])]
+}

@@ -1,0 +1,44 @@
+// The lender's rules: promising room, accepting blocks and handing them back.
+part of node
+
+// How many slots are free beyond the reserve. It's negative if the node is crowded.
+fn Node.spare_slots(self) -> Int { @memory.free_slots() - @settings.reserve }
+
+fn Node.lend(edit self, borrower: NodeId, asked_for: Size) {
+  slots = min(asked_for, @spare_slots())
+  if slots <= 0 { return }
+  @memory.promise(Promise { borrower, made_at: @now, slots })
+  @send(borrower, :promise(@now, slots))
+}
+
+fn Node.accept(edit self, sender: NodeId, park: Park) {
+  var room = @memory.redeem(sender, park.promised_at), accepted = List<BlockId>()
+  for block in park.blocks {
+    if @refuses(block.id) or room == 0 { continue }
+    if @store(block) {
+      room -= 1
+      accepted.push(block.id)
+    }
+  }
+
+  if not accepted.is_empty() {
+    @send(sender, :parked(Receipt { sent_at: park.sent_at, accepted }))
+  }
+}
+
+// Once a node has answered a call, it never accepts a block that the call covered. Otherwise a
+// block that was on the move could slip past, with each node in turn truly saying that it has no
+// copy.
+fn Node.refuses(self, id: BlockId) -> Bool { id.number < @journal.called_below(id.owner) }
+
+// The node keeps what it sends, until a later call no longer wants it.
+fn Node.answer(edit self, owner: NodeId, call: Call) {
+  @journal.note_call(owner, call.below)
+  wanted = Set.of(call.wanted)
+  var blocks = List<Block>()
+  for block in @blocks_of(owner, 0, call.below).map((_, slot) => slot.block) {
+    if wanted.has(block.id.number) { blocks.push(block) } else { @release(block.id) }
+  }
+
+  @send(owner, :answer(Answer { below: call.below, blocks }))
+}

@@ -1,0 +1,27 @@
+// What the nodes say to each other. Any message may be lost, late or repeated.
+//
+// To move blocks, a node sends `ask`, gets `promise`, sends `park` and gets `parked`.
+// To fetch its blocks from wherever they've gone, an owner sends `call` and gets `answer`.
+import ./blocks { Block, BlockId, NodeId, Tick }
+
+pub data Envelope { from: NodeId, to: NodeId, message: Message }
+
+pub type Message =
+  | ask(slots: Size)
+  | promise(made_at: Tick, slots: Size)
+  | park(Park)
+  | parked(Receipt)
+  | call(Call)
+  | answer(Answer)
+
+// Uses up a promise. It may have fewer blocks than were promised, or none.
+pub data Park { promised_at: Tick, sent_at: Tick, blocks: List<Block> }
+
+// The blocks that were accepted, from the Park that was sent at that tick.
+pub data Receipt { sent_at: Tick, accepted: List<BlockId> }
+
+// "Of my blocks numbered under `below`, send me these, drop the rest, and accept no more."
+pub data Call { below: Int, wanted: List<Int> }
+
+// "These are all that I have of your blocks under `below`, and I'll never have another."
+pub data Answer { below: Int, blocks: List<Block> }

@@ -1,11 +1,8 @@
 // The lender's rules: promising room, accepting blocks and handing them back.
 part of node
 
-// How many slots are free beyond the reserve. It's negative if the node is crowded.
-fn Node.spare_slots(self) -> Int { @memory.free_slots() - @settings.reserve }
-
 fn Node.lend(edit self, borrower: NodeId, asked_for: Size) {
-  slots = min(asked_for, @spare_slots())
+  slots = min(asked_for, @memory.free_slots() - @headroom)
   if slots <= 0 { return }
   @memory.promise(Promise { borrower, made_at: @now, slots })
   @send(borrower, :promise(@now, slots))

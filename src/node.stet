@@ -1,19 +1,21 @@
 // The rules that each computer follows. A node knows nothing of the simulation: it's given the
 // time and its input, and returns what it did.
-part lending
+part fetching, lending, parking
 
-import sorted
+import sorted { SortedSet }
 import ./blocks { Block, BlockId, NodeId, Tick }
-import ./ledger { Ledger, LossReason }
+import ./ledger { Ledger, LossReason, Outcome }
 import ./memory { Capacity, Memory, Promise, Slot }
 import ./messages { Answer, Call, Envelope, Message, Park, Receipt }
 
 pub data Settings {
   id: NodeId,
   memory: Capacity,
-  disk: Int,            // blocks written in a tick
-  reserve: Int = 0,     // slots that it tries to keep free for a burst
-  round_trip: Int = 2,  // the most ticks that it expects to wait for a reply
+  disk: Int,                     // blocks written in a tick
+  reserve: Int = 0,              // slots that it tries to keep free for a burst
+  round_trip: Int = 2,           // the most ticks that it expects to wait for a reply
+  neighbors: List<NodeId> = [],  // the nodes that it may ask for room
+  node_count: Int = 1,
 }
 
 pub data Input {
@@ -34,7 +36,8 @@ pub type Action =
 // What a node keeps on its disk, and so still has after a crash.
 pub data Journal {
   ledger: Ledger = Ledger(),
-  calls: Map<NodeId, Int> = Map(),  // for each owner, the highest `below` in its calls
+  parked: SortedSet<Int> = SortedSet.new(),  // its unsettled blocks that it has ever sent off
+  calls: Map<NodeId, Int> = Map(),           // for each owner, the highest `below` in its calls
 }
 
 fn Journal.called_below(self, owner: NodeId) -> Int { @calls.get(owner) else 0 }
@@ -47,6 +50,9 @@ pub type Node {
   pub readonly settings: Settings,
   pub readonly journal: Journal,
   pub readonly memory: Memory,
+  peers: Map<NodeId, Peer>,
+  handoffs: Map<BlockId, Tick> = Map(),  // blocks in memory that await a receipt, and since when
+  headroom: Int = 0,
   now: Tick = 0,
   numbered: Int = 0,
   actions: List<Action> = [],  // what it has done so far in this tick
@@ -54,49 +60,92 @@ pub type Node {
 
 // Starts a node with an empty memory. After a crash, pass the journal that it had.
 pub fn Node.new(take settings: Settings, take journal: Journal = Journal {}) -> Node {
-  Node { memory: Memory(settings.memory), settings, journal }
+  var peers = Map<NodeId, Peer>()
+  for id in 0..settings.node_count {
+    if id != settings.id { peers[id] = Peer {} }
+  }
+
+  Node { memory: Memory(settings.memory), settings, journal, peers }
 }
 
-// Does one tick's work. The disk goes first, so that a block that it can take needs no memory.
+// Does one tick's work.
 pub fn Node.step(edit self, input: Input) -> List<Action> {
   @now = input.now
   @numbered = input.numbered
-  @memory.expire_promises(@now - @settings.round_trip)
+  @headroom = headroom(@settings, input.recorded.size)
 
-  // First come the messages that can free memory or feed the disk.
-  var in_hand = Map.of(input.recorded, block => (block.id, block))
-  for envelope in input.mail {
-    if envelope.message is :call(call) { @answer(envelope.from, call) }
-  }
+  expired_before = @now - @settings.round_trip
+  @memory.expire_promises(expired_before)
+  @handoffs.retain((_, sent_at) => sent_at >= expired_before)
 
-  @write_in_sequence(edit in_hand)
-  for block in input.recorded {
-    if in_hand.has(block.id) { @admit(block) }
-  }
-
-  // Loans are made only from the room that its own blocks have left.
-  for envelope in input.mail {
-    match envelope.message {
-      :ask(slots) => @lend(envelope.from, slots)
-      :park(park) => @accept(envelope.from, park)
-      :promise(_, _) | :parked(_) | :call(_) | :answer(_) => {}
-    }
-  }
-
+  returned = @collect_returns(input.mail)
+  @write_and_keep(input.recorded, returned)
+  @arrange_loans(input.mail)
+  @call_peers()
   replace(edit @actions, [])
 }
 
 // The next tick at which the node has work to do even if nothing arrives.
 pub fn Node.wake_time(self) -> Tick? {
-  if @journal.ledger.next < @numbered { return @now + 1 }
+  if @journal.ledger.next < @numbered or @peers.any((_, peer) => @must_call(peer)) {
+    return @now + 1
+  }
+
   @memory.promises.first().map(oldest => oldest.made_at + @settings.round_trip + 1)
 }
 
-fn Node.own_id(self, number: Int) -> BlockId { BlockId { owner: @settings.id, number } }
+// Handles the messages that can free memory or feed the disk. Returns its blocks that came home.
+fn Node.collect_returns(edit self, mail: [Envelope]) -> List<Block> {
+  var returned = List<Block>()
+  for envelope in mail {
+    match envelope.message {
+      :parked(receipt) => @take_receipt(receipt)
+      :call(call) => @answer(envelope.from, call)
+      :answer(answer) => {
+        @take_answer(envelope.from, answer)
+        returned.extend(answer.blocks)
+      }
+      :ask(_) | :promise(_, _) | :park(_) => {}
+    }
+  }
+
+  returned
+}
+
+// The disk goes first, so a block that it can take at once needs no memory. That's also why a full
+// memory can't keep out the block that the disk is waiting for.
+fn Node.write_and_keep(edit self, recorded: [Block], returned: [Block]) {
+  var in_hand = Map.of(recorded, block => (block.id, block))
+  for block in returned { in_hand[block.id] = block }
+  @write_in_sequence(in_hand)
+
+  for block in recorded {
+    if not @is_settled(block.id) { @admit(block) }
+  }
+
+  // If there's no room, the lender still has the block, and the next call asks for it again.
+  for block in returned {
+    if not @is_settled(block.id) { _ = @store(block) }
+  }
+}
+
+// This comes late in a tick, so that loans are made from the room that its own blocks have left.
+fn Node.arrange_loans(edit self, mail: [Envelope]) {
+  for envelope in mail {
+    match envelope.message {
+      :ask(slots) => @lend(envelope.from, slots)
+      :promise(made_at, slots) => @hand_off(envelope.from, made_at, slots)
+      :park(park) => @accept(envelope.from, park)
+      :parked(_) | :call(_) | :answer(_) => {}
+    }
+  }
+
+  @ask_for_room()
+}
 
 // Writes what the disk can take in a tick, from memory or from the blocks that have just arrived.
 // Loss records are small, and don't count against that.
-fn Node.write_in_sequence(edit self, edit in_hand: Map<BlockId, Block>) {
+fn Node.write_in_sequence(edit self, in_hand: Map<BlockId, Block>) {
   var disk_left = @settings.disk
   while @journal.ledger.next < @numbered {
     id = @own_id(@journal.ledger.next)
@@ -104,21 +153,38 @@ fn Node.write_in_sequence(edit self, edit in_hand: Map<BlockId, Block>) {
     if available is some(block) {
       if disk_left == 0 { return }
       disk_left -= 1
-      @journal.ledger.settle(block.id.number, :written)
+      @settle(block.id, :written)
       @actions.push(:wrote(block))
-      in_hand.swap_remove(id)
-      _ = @memory.remove(id)
     } else {
-      @journal.ledger.settle(id.number, :lost(:never_parked))
-      @actions.push(:gave_up(id, :never_parked))
+      reason = @loss_reason(id.number) else return
+      @settle(id, :lost(reason))
+      @actions.push(:gave_up(id, reason))
     }
   }
 }
 
+fn Node.settle(edit self, id: BlockId, outcome: Outcome) {
+  @journal.ledger.settle(id.number, outcome)
+  _ = @memory.remove(id)
+  @handoffs.swap_remove(id)
+
+  // Other nodes may still have copies, and only a call will free those.
+  if @journal.parked.remove(id.number) { @journal.note_call(id.owner, id.number + 1) }
+}
+
+fn Node.own_id(self, number: Int) -> BlockId { BlockId { owner: @settings.id, number } }
+
+fn Node.is_settled(self, id: BlockId) -> Bool {
+  id.owner == @settings.id and id.number < @journal.ledger.next
+}
+
 fn Node.admit(edit self, block: Block) {
-  discarded = @memory.admit(block, @now, none)
+  discarded = @memory.admit(block, @now, @least_needed())
   if @memory.has(block.id) { @actions.push(:stored(block)) }
-  if discarded is some(gone) { @actions.push(:discarded(gone.id)) }
+  if discarded is some(gone) {
+    @handoffs.swap_remove(gone.id)
+    @actions.push(:discarded(gone.id))
+  }
 }
 
 // Stores a block that another node sent. Returns false if there's no room for it.
@@ -132,6 +198,7 @@ fn Node.store(edit self, block: Block) -> Bool {
 
 fn Node.release(edit self, id: BlockId) {
   _ = @memory.remove(id)
+  @handoffs.swap_remove(id)
   @actions.push(:released(id))
 }
 

@@ -107,3 +107,53 @@ test "a block that a node said it lacks is refused from then on, even after a cr
   _ = node.hear(5, 2, :ask(2))
   expect node.hear(7, 2, park(5, 0, [7, 8])) == [receipt(6, 0, [8])]
 }
+
+// Node 0 of three, at tick 1. It has written blocks 0 and 1, and has sent 7 and 8 to node 1.
+fn borrower() -> Node {
+  var node = Node(Settings { id: 0, memory: 8, disk: 1, reserve: 3, neighbors: [1], node_count: 3 })
+  expect messages_in(node.record(0, List.filled(9, Kind.event))) == [:ask(8)]
+  expect node.hear(1, 1, :promise(0, 2)) == [park(0, 0, [8, 7])]
+  node
+}
+
+// The same node at tick 9, with a receipt for both blocks, and nothing else left to write.
+fn waiting_borrower() -> Node {
+  var node = borrower()
+  _ = node.hear(2, 1, receipt(1, 0, [7, 8]))
+  for now in 3..=9 { _ = node.record(now, []) }
+  node
+}
+
+test "a block stays in memory until its receipt comes" {
+  var node = borrower()
+  expect node.numbers() == [2, 3, 4, 5, 6, 7, 8]
+  _ = node.hear(2, 1, receipt(1, 0, [8]))
+  expect node.numbers() == [3, 4, 5, 6, 7]
+}
+
+test "a late receipt is ignored once a call has told the lender to drop that block" {
+  var node = borrower()
+  _ = node.hear(2, 1, receipt(1, 0, [8]))
+  for now in 3..=4 { _ = node.record(now, []) }
+  expect node.hear(5, 1, receipt(1, 0, [7])).has(:call(Call { below: 9, wanted: [8] }))
+  expect node.numbers() == [6, 7]
+}
+
+test "parked blocks are written in sequence, whichever comes home first" {
+  var node = waiting_borrower()
+  _ = node.hear(10, 2, answer(9, 0, [8]))
+  expect node.journal.ledger.next == 7
+  _ = node.hear(11, 1, answer(9, 0, [7]))
+  _ = node.hear(12, 1, answer(9, 0, [7]))
+  expect node.journal.ledger.records == [Record { first: 0, end: 9, outcome: :written }]
+}
+
+test "a parked block is given up only when every other node lacks it" {
+  var node = waiting_borrower()
+  _ = node.hear(10, 1, answer(9, 0, []))
+  expect node.journal.ledger.next == 7
+  _ = node.hear(11, 2, answer(9, 0, []))
+  expect node.journal.ledger.records.last()
+    == Record { first: 7, end: 9, outcome: :lost(:nobody_has_it) }
+  expect node.wake_time() is none
+}

@@ -1,0 +1,77 @@
+// The owner's rules: calling its blocks home in time for the disk, and deciding that one is lost.
+//
+// An owner doesn't track where its blocks are, since a lender may move them or crash. It calls
+// every other node, and a block is lost when none of them can have it.
+part of node
+
+// What an owner knows about another node, from that node's latest answer.
+type Peer {
+  below: Int = 0,
+  holding: Set<Int> = Set(),  // all that it has of the blocks under `below`
+}
+
+fn Peer.may_hold(self, number: Int) -> Bool { number >= @below or @holding.has(number) }
+
+// How many blocks ahead of the disk to fetch: enough to keep it busy, with room left for a burst.
+fn Node.fetch_window(self) -> Int {
+  max(min(@settings.disk * 2 * @settings.round_trip, @settings.memory / 2), 1)
+}
+
+fn Node.note_parked(edit self, number: Int) { _ = @journal.parked.add(number) }
+
+// For a block that's next for the disk and isn't here. Returns none while it may still turn up.
+fn Node.loss_reason(self, number: Int) -> LossReason? {
+  if not @journal.parked.has(number) { return :never_parked }
+  if @peers.any((_, peer) => peer.may_hold(number)) { none } else { :nobody_has_it }
+}
+
+fn Node.take_answer(edit self, from: NodeId, answer: Answer) {
+  edit peer = @peers[from]
+  if answer.below < peer.below { return }
+  peer.below = answer.below
+  peer.holding = Set.of(answer.blocks.map(block => block.id.number))
+}
+
+// Extends the call to the last block that the disk will soon need and that isn't here.
+fn Node.extend_call(edit self) {
+  if @journal.parked.is_empty() { return }
+  window = @fetch_window()
+  var upcoming = List<Int>()
+  for number in @journal.parked.iter() {
+    if upcoming.size == window { break }
+    upcoming.push(number)
+  }
+
+  for index, entry in @blocks_of(@settings.id, 0, @numbered) {
+    if index == window { break }
+    upcoming.push(entry.key.number)
+  }
+
+  upcoming.sort()
+  upcoming.dedup()
+  if upcoming.first_items(window).last_where(number => @is_away(number)) is some(last) {
+    @journal.note_call(@settings.id, last + 1)
+  }
+}
+
+fn Node.is_away(self, number: Int) -> Bool { not @memory.has(@own_id(number)) }
+
+// A peer is called until it says that it has none of the blocks that the call covers. That also
+// clears away the spare copies that lost receipts leave behind.
+fn Node.must_call(self, peer: Peer) -> Bool {
+  peer.below < @journal.called_below(@settings.id) or not peer.holding.is_empty()
+}
+
+fn Node.call_peers(edit self) {
+  @extend_call()
+  below = @journal.called_below(@settings.id)
+  if below == 0 { return }
+  var wanted = List<Int>()
+  for number in @journal.parked.iter().less_than(below) {
+    if @is_away(number) { wanted.push(number) }
+  }
+
+  for id in @peers.keys() {
+    if @must_call(@peers[id]) { @send(id, :call(Call { below, wanted })) }
+  }
+}

@@ -1,0 +1,68 @@
+// The rules for a crowded node: asking its neighbors for room, and moving blocks there.
+part of node
+
+// How many blocks have to leave, beyond those that are already on their way.
+fn Node.excess(self) -> Int {
+  @memory.slots.size - @handoffs.size - (@settings.memory - @headroom)
+}
+
+// The room to keep free. A block's slot is only freed two round trips after the node asks for room,
+// so in a fast burst that has to be enough for what will pile up in the meantime.
+fn headroom(settings: Settings, recorded: Int) -> Int {
+  pile_up = (recorded - settings.disk) * 2 * settings.round_trip
+  min(max(settings.reserve, pile_up), settings.memory)
+}
+
+// It asks again in every tick, so a lost message needs no timer. Asking for too much does no harm,
+// since the reply to each promise gives back what isn't used.
+fn Node.ask_for_room(edit self) {
+  excess = @excess()
+  if excess <= 0 { return }
+  for neighbor in copy @settings.neighbors { @send(neighbor, :ask(excess)) }
+}
+
+// The node keeps each block until it has a receipt for it.
+fn Node.hand_off(edit self, lender: NodeId, promised_at: Tick, slots: Size) {
+  blocks = @blocks_to_move(min(slots, @excess()))
+  for block in blocks {
+    @handoffs[block.id] = @now
+    if block.id.owner == @settings.id { @note_parked(block.id.number) }
+  }
+
+  @send(lender, :park(Park { promised_at, sent_at: @now, blocks }))
+}
+
+// The newest blocks go, since the disk needs them last.
+fn Node.blocks_to_move(self, count: Int) -> List<Block> {
+  first_movable = max(@journal.called_below(@settings.id), @journal.ledger.next + @fetch_window())
+  var blocks = List<Block>()
+  for entry in @blocks_of(@settings.id, first_movable, @numbered).descending() {
+    if blocks.size >= count { break }
+    if not @handoffs.has(entry.key) { blocks.push(entry.value.block) }
+  }
+
+  blocks
+}
+
+fn Node.take_receipt(edit self, receipt: Receipt) {
+  for id in receipt.accepted {
+    if @may_let_go(id, receipt.sent_at) { @release(id) }
+  }
+}
+
+// Whether a receipt still means that this node's copy isn't needed.
+fn Node.may_let_go(self, id: BlockId, sent_at: Tick) -> Bool {
+  slot = @memory.slots.get(id) else return false
+
+  // If the block has come back since, whoever sent it is relying on this copy.
+  if slot.stored_at > sent_at { return false }
+
+  // If a call has covered it, the lender has been told that it can drop its copy.
+  not (id.owner == @settings.id and id.number < @journal.called_below(id.owner))
+}
+
+// The block to give up if an event block has to be discarded. One that has been sent off will
+// probably survive anyway.
+fn Node.least_needed(self) -> BlockId? {
+  if @handoffs.is_empty() { none } else { @handoffs.key_at(0) }
+}

@@ -11,7 +11,8 @@ pub data Numbers { runs: List<(Int, Int)> = [], count: Int = 0 }
 // The stays that one computer's blocks made in one computer's memory.
 pub data Waits { stays: Int = 0, total_ticks: Int = 0, longest: Int = 0 }
 
-// The computers whose memory took a block in, in order.
+// The computers whose memory took a block in, in order. It ends with the owner, or is empty
+// if the block never waited.
 pub type Route = List<NodeId>
 
 // What became of one computer's blocks.
@@ -21,7 +22,8 @@ pub data Account {
   lost: Map<(Kind, Cause), Numbers> = Map(),
 }
 
-type Stay { host: NodeId, since: Tick }
+// `hops` is the length of the route when the stay began.
+type Stay { host: NodeId, since: Tick, hops: Size }
 
 type Trail {
   kind: Kind,
@@ -56,13 +58,13 @@ pub fn History.add(edit self, happening: Happening) {
 }
 
 fn History.begin_stay(edit self, id: BlockId, host: NodeId, now: Tick) {
-  edit trail = @trails[id]
-  trail.stays.push(Stay { host, since: now })
+  edit trail = @trails.get(id) else return  // A spare copy can outlast the block's trail.
   trail.route.push(host)
+  trail.stays.push(Stay { host, since: now, hops: trail.route.size })
 }
 
 fn History.end_stay(edit self, id: BlockId, host: NodeId, now: Tick, mishap: Cause?) {
-  edit trail = @trails[id]
+  edit trail = @trails.get(id) else return
   index = trail.stays.find_where(stay => stay.host == host) else panic("the host had the block")
   @accounts[id.owner].add_wait(trail.stays.remove(index), now)
   trail.mishap = mishap else trail.mishap
@@ -70,7 +72,17 @@ fn History.end_stay(edit self, id: BlockId, host: NodeId, now: Tick, mishap: Cau
 
 fn History.add_written(edit self, block: Block, now: Tick) {
   trail = @settle(block.id, now)
-  @accounts[block.id.owner].written.get_or_insert(trail.route, Numbers {}).add(block.id.number)
+  route = trail.route_to_disk(block.id.owner)
+  @accounts[block.id.owner].written.get_or_insert(route, Numbers {}).add(block.id.number)
+}
+
+fn Trail.route_to_disk(self, owner: NodeId) -> Route {
+  // If the owner kept a copy, it doesn't matter where others went after that.
+  if @stays.first_where(stay => stay.host == owner) is some(stay) {
+    return copy @route[..stay.hops]
+  }
+
+  if @route.is_empty() or @route.last() == owner { @route } else { @route + [owner] }
 }
 
 fn History.add_lost(edit self, id: BlockId, now: Tick) {

@@ -45,3 +45,41 @@ test "a crash loses what was in memory, and what's recorded until the restart" {
   expect lost[(:event, :owner_was_down)] == only(4, 7)
   expect history.accounts[0].written_count() == 6
 }
+
+// A's burst leaves a backlog of 60 blocks, and its memory holds 40.
+const pair = """
+  node A memory=40 disk=1
+  node B memory=40 disk=1
+  neighbors A B
+  burst A rate=4 at=0 for=20
+  """
+
+test "a burst that's too large for one memory waits in a neighbor's" {
+  history = history_of(pair)
+  account = history.accounts[0]
+  expect account.written_count() == 80 and account.written[[0, 1, 0]].count == 30
+
+  // The blocks come back early enough that the disk is never idle.
+  expect history.last_settled_at == 79
+}
+
+test "without the neighbor, the same burst loses blocks" {
+  expect history_of(pair.replace("neighbors A B", "")).accounts[0].lost_count(:event) == 20
+}
+
+test "faulty messages lose no blocks when there's room to spare" {
+  roomy = pair.replace("A memory=40", "A memory=50").replace("B memory=40", "B memory=200")
+  account = history_of("{roomy}\nfaults drop=30 repeat=30 delay=1 at=0 for=999").accounts[0]
+  expect account.written_count() == 80
+}
+
+test "a lender's crash loses the blocks that it held, and no others" {
+  account = history_of("{pair}\ncrash B at=22 for=3").accounts[0]
+  expect account.lost.keys() == [(:event, :crash_of(1))]
+}
+
+test "an owner's parked blocks survive its crash" {
+  account = history_of("{pair}\ncrash A at=22 for=3").accounts[0]
+  expect account.lost.keys() == [(:event, :crash_of(0))]
+  expect account.written[[0, 1, 0]].count == 30
+}

@@ -9,7 +9,10 @@ import ./world { World }
 
 // Simulates detector computers that lend each other memory, and reports where blocks waited and
 // which were lost. It reads the scenario from standard input if no file is named.
-data Options { file: cli.File? }
+data Options {
+  file: cli.File?,
+  seed: u64 = 1,  // chooses which messages the faults hit
+}
 
 Options is cli.Cli { file as "SCENARIO" }
 
@@ -24,8 +27,8 @@ fn read_scenario(file: cli.File?) -> Scenario {
   }
 }
 
-fn simulate<E>(scenario: Scenario, print: fn([u8]) fails E) {
-  var world = World(scenario), history = History(scenario.computers.size)
+fn simulate<E>(scenario: Scenario, options: Options, print: fn([u8]) fails E) {
+  var world = World(scenario, options.seed), history = History(scenario.computers.size)
   while world.step() is some(happenings) {
     for happening in happenings { history.add(happening) }
   }
@@ -35,7 +38,7 @@ fn simulate<E>(scenario: Scenario, print: fn([u8]) fails E) {
 
 fn run(options: Options) {
   chosen = read_scenario(options.file)
-  io.with_stdout(print => simulate(chosen, print)) catch e {
+  io.with_stdout(print => simulate(chosen, options, print)) catch e {
     fail Failure.write_failed("the output is incomplete: {e.text()}")
   }
 }

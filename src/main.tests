@@ -26,7 +26,7 @@ test "the whole report for one overloaded node" with scenarios {
     Owner  Waited in  Stays  Mean ticks  Longest
     A      A              5         0.6        2
 
-    Written blocks, by the memories that they passed through:
+    Written blocks, by route:
     A, 1 block straight to disk
         0
     A, 2 blocks via A
@@ -37,6 +37,8 @@ test "the whole report for one overloaded node" with scenarios {
         1-2
     A, 1 event block discarded by A
         4
+
+    Messages: 0 sent, 0 dropped, 0 repeated.
 
     """
   with_tool(() => {

@@ -179,6 +179,7 @@ fn Node.is_settled(self, id: BlockId) -> Bool {
 }
 
 fn Node.admit(edit self, block: Block) {
+  // allow(slow-guard): checking that the block is new is one binary search
   discarded = @memory.admit(block, @now, @least_needed())
   if @memory.has(block.id) { @actions.push(:stored(block)) }
   if discarded is some(gone) {

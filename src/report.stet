@@ -12,11 +12,9 @@ pub fn describe(world: World, history: History) -> Text {
     summary(world, history),
     node_table(world, history),
     section("Where blocks waited", wait_table(world, history)),
-    section(
-      "Written blocks, by the memories that they passed through",
-      written_list(world, history),
-    ),
+    section("Written blocks, by route", written_list(world, history)),
     section("Lost blocks", lost_list(world, history)),
+    "Messages: {world.network.sent} sent, {world.network.dropped} dropped, {world.network.repeated} repeated.\n",
   ].join("\n")
 }
 

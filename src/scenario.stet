@@ -13,7 +13,13 @@ pub data Scenario {
   timing: Timing = Timing {},
 }
 
-pub data Computer { name: Text, memory: Capacity, disk: Int }
+pub data Computer {
+  name: Text,
+  memory: Capacity,
+  disk: Int,
+  reserve: Int,
+  neighbors: List<NodeId> = [],
+}
 
 // The ticks from `start` up to, but not including, `end`.
 pub data Period { start: Tick, end: Tick }
@@ -31,13 +37,22 @@ pub data Faults { drop: Int, repeat: Int, delay: Int, period: Period }
 // No message passes between the computers on this side and the rest.
 pub data Cut { side: List<NodeId>, period: Period }
 
-pub data Timing { latency: Int = 1 }
+pub data Timing { latency: Int = 1, round_trip: Int? = none }
 
 pub data Invalid { line_number: Int?, message: Text }
 
 pub fn Scenario.settings(self, id: NodeId) -> Settings {
   computer = @computers[id]
-  Settings { id, memory: computer.memory, disk: computer.disk }
+  longest_delay = @faults.map(faults => faults.delay).max() else 0
+  Settings {
+    id,
+    memory: computer.memory,
+    disk: computer.disk,
+    reserve: computer.reserve,
+    round_trip: @timing.round_trip else (2 * (@timing.latency + longest_delay)),
+    neighbors: computer.neighbors,
+    node_count: @computers.size,
+  }
 }
 
 pub fn parse(text: Str) -> Scenario {
@@ -59,6 +74,7 @@ fn Scenario.add_line(edit self, text: Str) {
   var line = lines.split(text) else return
   match line.keyword {
     "node" => @add_computer(edit line)
+    "neighbors" => @add_neighbors(line)
     "burst" => @add_source(edit line, :event)
     "calibration" => @add_source(edit line, :calibration)
     "crash" =>
@@ -83,7 +99,17 @@ fn Scenario.add_computer(edit self, edit line: Line) {
   }
 
   memory = line.required("memory", 1)
-  @computers.push(Computer { name, memory, disk: line.required("disk", 1) })
+  reserve = line.optional("reserve", 0, memory) else (memory / 4)
+  @computers.push(Computer { name, memory, reserve, disk: line.required("disk", 1) })
+}
+
+fn Scenario.add_neighbors(edit self, line: Line) {
+  group = @find_all(line, 2)
+  for id in group {
+    for other in group {
+      if other != id { @computers[id].neighbors.push_unique(other) }
+    }
+  }
 }
 
 fn Scenario.add_source(edit self, edit line: Line, kind: Kind) {
@@ -109,6 +135,7 @@ fn Scenario.add_faults(edit self, edit line: Line) {
 fn Scenario.set_timing(edit self, edit line: Line) {
   refuse_names(line)
   @timing.latency = line.optional("latency", 1) else @timing.latency
+  @timing.round_trip = line.optional("round_trip", 1) else @timing.round_trip
 }
 
 fn Scenario.find_all(self, line: Line, at_least: Int) -> List<NodeId> {

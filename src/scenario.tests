@@ -57,3 +57,21 @@ test "each mistake about the network is explained" {
   expect mistake_in("cut A A at=0 for=1") == "a name is given twice"
   expect mistake_in("timing latency=0") == "latency= must be a whole number from 1 to 1000000000"
 }
+
+test "neighbors lend both ways, and a node's other settings have defaults" {
+  scenario = parse("""
+    node A memory=9 disk=1
+    node B memory=9 disk=1 reserve=0
+    node C memory=9 disk=1
+    neighbors A B
+    neighbors C B A
+    timing latency=2
+    faults delay=3 at=0 for=1
+    """)
+  expect scenario.settings(1).neighbors == [0, 2] and scenario.settings(2).neighbors == [1, 0]
+  expect scenario.settings(0).reserve == 2 and scenario.settings(1).reserve == 0
+  expect scenario.settings(0).round_trip == 10
+  expect mistake_in("neighbors A") == "neighbors needs at least 2 names"
+  expect mistake_in("node C memory=4 disk=1 reserve=5")
+    == "reserve= must be a whole number from 0 to 4"
+}

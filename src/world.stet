@@ -1,6 +1,8 @@
 // The simulation: it plays a scenario against the nodes, and skips the ticks when nothing happens.
 import sorted { SortedMap }
 import ./blocks { Block, BlockId, NodeId, Tick }
+import ./messages { Envelope }
+import ./network { Network }
 import ./node { Action, Input, Node }
 import ./scenario { Crash, Scenario }
 
@@ -21,20 +23,26 @@ pub data Machine {
 }
 
 // What's due in one tick. Sources are positions in the scenario.
-type Due { crashes: List<Crash> = [], sources: List<Int> = [], wakeups: Set<NodeId> = Set() }
+type Due {
+  crashes: List<Crash> = [],
+  sources: List<Int> = [],
+  mail: List<Envelope> = [],
+  wakeups: Set<NodeId> = Set(),
+}
 
 pub type World {
   pub readonly scenario: Scenario,
   pub readonly machines: List<Machine>,
+  pub readonly network: Network,
   agenda: SortedMap<Tick, Due> = SortedMap.new(),
   now: Tick = 0,
   happenings: List<Happening> = [],  // so far in this tick
 }
 
-pub fn World.new(scenario: Scenario) -> World {
+pub fn World.new(scenario: Scenario, seed: u64 = 1) -> World {
   machines =
     List.filled_by(scenario.computers.size, id => Machine { node: Node(scenario.settings(id)) })
-  var world = World { scenario, machines }
+  var world = World { scenario, machines, network: Network(scenario, seed) }
   for index, source in scenario.sources { world.due_at(source.period.start).sources.push(index) }
   for crash in scenario.crashes { world.due_at(crash.period.start).crashes.push(crash) }
   world
@@ -50,6 +58,9 @@ pub fn World.step(edit self) -> List<Happening>? {
 
   var inputs = SortedMap.new<NodeId, Input>()
   for id in due.wakeups { _ = inputs.get_or_insert(id, @empty_input(id)) }
+  for envelope in due.mail {
+    inputs.get_or_insert(envelope.to, @empty_input(envelope.to)).mail.push(envelope)
+  }
 
   // Sources that fire together are numbered in the order of their lines.
   for index in due.sources.sorted() {
@@ -114,7 +125,17 @@ fn World.run_node(edit self, id: NodeId, input: Input) {
 
   edit machine = @machines[id]
   actions = machine.node.step(input)
-  machine.peak_slots = max(machine.peak_slots, machine.node.memory.slots.size)
+  machine.peak_slots =
+    max(machine.peak_slots, machine.node.memory.slots.size + machine.node.memory.promised)
   if machine.node.wake_time() is some(time) { @due_at(time).wakeups.add(id) }
-  for action in take actions { @note(id, :acted(action)) }
+  for action in take actions {
+    if action is :sent(envelope) { @post(envelope) }
+    @note(id, :acted(action))
+  }
+}
+
+fn World.post(edit self, envelope: Envelope) {
+  for arrival in @network.send(envelope.from, envelope.to, @now) {
+    @due_at(arrival).mail.push(envelope)
+  }
 }

@@ -42,7 +42,7 @@ fn Node.extend_call(edit self) {
     upcoming.push(number)
   }
 
-  for index, entry in @blocks_of(@settings.id, 0, @numbered) {
+  for index, entry in @blocks_of(@settings.id, 0) {
     if index == window { break }
     upcoming.push(entry.key.number)
   }

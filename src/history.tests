@@ -83,3 +83,28 @@ test "an owner's parked blocks survive its crash" {
   expect account.lost.keys() == [(:event, :crash_of(0))]
   expect account.written[[0, 1, 0]].count == 30
 }
+
+// C is B's neighbor but not A's, and B's burst comes while it's full of A's blocks.
+const chain = """
+  {pair}
+  node C memory=200 disk=1
+  neighbors B C
+  burst B rate=3 at=22 for=15
+  """
+
+test "a recall pushes blocks onward, and their owner still finds them" {
+  history = history_of(chain)
+  expect history.accounts.all(account => account.lost.is_empty())
+  expect history.accounts[0].written.has([0, 1, 2, 0])
+}
+
+test "blocks that were pushed onward survive a crash of the lender that moved them" {
+  account = history_of("{chain}\ncrash B at=40 for=5").accounts[0]
+  expect account.written[[0, 1, 2, 0]] == history_of(chain).accounts[0].written[[0, 1, 2, 0]]
+}
+
+test "a recall with nowhere to go discards the guests, and not the lender's own blocks" {
+  history = history_of(chain.replace("neighbors B C", ""))
+  expect history.accounts[0].lost.keys() == [(:event, :discarded_by(1))]
+  expect history.accounts[1].lost.is_empty()
+}

@@ -208,7 +208,12 @@ fn Node.send(edit self, to: NodeId, take message: Message) {
 }
 
 // The blocks in memory that have this owner, numbered from `first` up to, but not including, `end`.
-fn Node.blocks_of(self, owner: NodeId, first: Int, end: Int) -> sorted.Iter<BlockId, Slot> {
+fn Node.blocks_of(
+  self,
+  owner: NodeId,
+  first: Int,
+  end: Int = Int.max_value(),
+) -> sorted.Iter<BlockId, Slot> {
   @memory.slots.iter()
     .at_least(BlockId { owner, number: first })
     .less_than(BlockId { owner, number: end })

@@ -157,3 +157,35 @@ test "a parked block is given up only when every other node lacks it" {
     == Record { first: 7, end: 9, outcome: :lost(:nobody_has_it) }
   expect node.wake_time() is none
 }
+
+test "a lender with its own burst moves its guests first" {
+  var node = lender()
+  _ = node.hear(0, 0, :ask(2))
+  _ = node.hear(2, 0, park(0, 0, [7, 8]))
+  _ = node.record(3, List.filled(7, Kind.event))
+  expect node.hear(4, 2, :promise(3, 5)) == [park(3, 0, [8])]
+}
+
+test "a full lender discards calibration first, then guests, and its own events last" {
+  var node = Node(Settings { id: 1, memory: 3, disk: 1 })
+  _ = node.hear(0, 2, :ask(1))
+  _ = node.hear(2, 2, park(0, 2, [7]))
+  discarded = node.record(3, [:event, :calibration, :event, :event, :event, :event])
+    .filter_map(action => if action is :discarded(id) { (id.owner, id.number) } else { none })
+  expect discarded == [(1, 1), (2, 7), (1, 4)]
+}
+
+test "a late receipt is ignored if the block has come back since" {
+  var node = lender()
+  _ = node.hear(0, 0, :ask(2))
+  _ = node.hear(2, 0, park(0, 0, [7, 8]))
+  _ = node.record(3, List.filled(7, Kind.event))
+  _ = node.hear(4, 2, :promise(3, 5))
+
+  // Node 2 took block 8, but now sends it back, and will drop it on hearing that it's here.
+  for now in 5..9 { _ = node.record(now, []) }
+  _ = node.hear(9, 2, :ask(1))
+  expect node.hear(11, 2, park(9, 0, [8])) == [receipt(10, 0, [8])]
+  _ = node.hear(12, 2, receipt(4, 0, [8]))
+  expect node.numbers() == [7, 8]
+}

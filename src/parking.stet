@@ -32,16 +32,37 @@ fn Node.hand_off(edit self, lender: NodeId, promised_at: Tick, slots: Size) {
   @send(lender, :park(Park { promised_at, sent_at: @now, blocks }))
 }
 
-// The newest blocks go, since the disk needs them last.
+// A crowded lender recalls its loans before it parks any blocks of its own. A guest goes to
+// whichever neighbor has room, which may be its owner.
 fn Node.blocks_to_move(self, count: Int) -> List<Block> {
-  first_movable = max(@journal.called_below(@settings.id), @journal.ledger.next + @fetch_window())
   var blocks = List<Block>()
-  for entry in @blocks_of(@settings.id, first_movable, @numbered).descending() {
-    if blocks.size >= count { break }
-    if not @handoffs.has(entry.key) { blocks.push(entry.value.block) }
+  for owner in @guest_owners() {
+    @pick_newest(owner, @journal.called_below(owner), count, edit blocks)
   }
 
+  first_movable = max(@journal.called_below(@settings.id), @journal.ledger.next + @fetch_window())
+  @pick_newest(@settings.id, first_movable, count, edit blocks)
   blocks
+}
+
+// Fills `blocks` up to `count` with an owner's newest blocks, since its disk needs those last.
+fn Node.pick_newest(self, owner: NodeId, first_movable: Int, count: Int, edit blocks: List<Block>) {
+  for entry in @blocks_of(owner, first_movable).descending() {
+    if blocks.size >= count { return }
+    if not @handoffs.has(entry.key) { blocks.push(entry.value.block) }
+  }
+}
+
+// The other nodes that have blocks here.
+fn Node.guest_owners(self) -> List<NodeId> {
+  var owners = List<NodeId>(), rest = @memory.slots.iter()
+  while rest.next() is some(entry) {
+    owner = entry.key.owner
+    if owner != @settings.id { owners.push(owner) }
+    rest = rest.at_least(BlockId { owner: owner + 1, number: 0 })
+  }
+
+  owners
 }
 
 fn Node.take_receipt(edit self, receipt: Receipt) {
@@ -62,7 +83,9 @@ fn Node.may_let_go(self, id: BlockId, sent_at: Tick) -> Bool {
 }
 
 // The block to give up if an event block has to be discarded. One that has been sent off will
-// probably survive anyway.
+// probably survive anyway. After those, the guests go before the node's own blocks.
 fn Node.least_needed(self) -> BlockId? {
-  if @handoffs.is_empty() { none } else { @handoffs.key_at(0) }
+  if not @handoffs.is_empty() { return @handoffs.key_at(0) }
+  owner = try @guest_owners().first()
+  @blocks_of(owner, 0).descending().first()?.key
 }

@@ -1,13 +1,16 @@
 // The owner's rules: calling its blocks home in time for the disk, and deciding that one is lost.
 //
 // An owner doesn't track where its blocks are, since a lender may move them or crash. It calls
-// every other node, and a block is lost when none of them can have it.
+// every other node, and a block is lost when each has either said that it has no copy, or been
+// silent for too long.
 part of node
 
 // What an owner knows about another node, from that node's latest answer.
 type Peer {
   below: Int = 0,
   holding: Set<Int> = Set(),  // all that it has of the blocks under `below`
+  called_at: Tick = 0,
+  silent_since: Tick? = none,  // when it was first called after it last answered
 }
 
 fn Peer.may_hold(self, number: Int) -> Bool { number >= @below or @holding.has(number) }
@@ -17,16 +20,35 @@ fn Node.fetch_window(self) -> Int {
   max(min(@settings.disk * 2 * @settings.round_trip, @settings.memory / 2), 1)
 }
 
-fn Node.note_parked(edit self, number: Int) { _ = @journal.parked.add(number) }
+fn Node.note_parked(edit self, number: Int) {
+  // A peer may have come back since it was last called, so each new loan starts the wait afresh.
+  if @journal.parked.is_empty() {
+    for _, edit peer in @peers { peer.silent_since = none }
+  }
+
+  _ = @journal.parked.add(number)
+}
 
 // For a block that's next for the disk and isn't here. Returns none while it may still turn up.
 fn Node.loss_reason(self, number: Int) -> LossReason? {
   if not @journal.parked.has(number) { return :never_parked }
-  if @peers.any((_, peer) => peer.may_hold(number)) { none } else { :nobody_has_it }
+  var reason = LossReason.nobody_has_it
+  for _, peer in @peers {
+    if not peer.may_hold(number) { continue }
+    if not @has_lost_patience_with(peer) { return none }
+    reason = :no_answer
+  }
+
+  reason
+}
+
+fn Node.has_lost_patience_with(self, peer: Peer) -> Bool {
+  peer.silent_since is some(since) and @now - since >= @settings.patience
 }
 
 fn Node.take_answer(edit self, from: NodeId, answer: Answer) {
   edit peer = @peers[from]
+  peer.silent_since = none
   if answer.below < peer.below { return }
   peer.below = answer.below
   peer.holding = Set.of(answer.blocks.map(block => block.id.number))
@@ -58,20 +80,30 @@ fn Node.is_away(self, number: Int) -> Bool { not @memory.has(@own_id(number)) }
 
 // A peer is called until it says that it has none of the blocks that the call covers. That also
 // clears away the spare copies that lost receipts leave behind.
-fn Node.must_call(self, peer: Peer) -> Bool {
-  peer.below < @journal.called_below(@settings.id) or not peer.holding.is_empty()
+fn Node.next_call(self, peer: Peer) -> Tick? {
+  if peer.below >= @journal.called_below(@settings.id) and peer.holding.is_empty() { return none }
+  since = peer.silent_since else return @now
+
+  // When no block depends on the answer, a silent peer is called less and less often.
+  pause = if @journal.parked.is_empty() { (peer.called_at - since) / 4 } else { 0 }
+  peer.called_at + 1 + pause
 }
 
 fn Node.call_peers(edit self) {
   @extend_call()
+  due = @peers.keys().filter(id => @next_call(@peers[id]) is some(time) and time <= @now)
+  if due.is_empty() { return }
+
   below = @journal.called_below(@settings.id)
-  if below == 0 { return }
   var wanted = List<Int>()
   for number in @journal.parked.iter().less_than(below) {
     if @is_away(number) { wanted.push(number) }
   }
 
-  for id in @peers.keys() {
-    if @must_call(@peers[id]) { @send(id, :call(Call { below, wanted })) }
+  for id in due {
+    edit peer = @peers[id]
+    peer.called_at = @now
+    peer.silent_since = peer.silent_since else @now
+    @send(id, :call(Call { below, wanted }))
   }
 }

@@ -3,7 +3,7 @@
 import ./blocks { Block, BlockId, Kind, NodeId, Tick }
 import ./world { Happening }
 
-pub type Cause = discarded_by(NodeId) | crash_of(NodeId) | owner_was_down
+pub type Cause = discarded_by(NodeId) | crash_of(NodeId) | owner_was_down | stranded_on(NodeId)
 
 // Block numbers in rising order, as runs that include both ends.
 pub data Numbers { runs: List<(Int, Int)> = [], count: Int = 0 }
@@ -87,7 +87,12 @@ fn Trail.route_to_disk(self, owner: NodeId) -> Route {
 
 fn History.add_lost(edit self, id: BlockId, now: Tick) {
   trail = @settle(id, now)
-  cause = trail.mishap else panic("no block is lost without a cause")
+  cause: Cause = if trail.stays.first() is some(stay) {
+    :stranded_on(stay.host)
+  } else {
+    trail.mishap else panic("no block is lost without a cause")
+  }
+
   @accounts[id.owner].lost.get_or_insert((trail.kind, cause), Numbers {}).add(id.number)
 }
 

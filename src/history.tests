@@ -108,3 +108,14 @@ test "a recall with nowhere to go discards the guests, and not the lender's own 
   expect history.accounts[0].lost.keys() == [(:event, :discarded_by(1))]
   expect history.accounts[1].lost.is_empty()
 }
+
+test "an owner waits out a cut that's shorter than its patience" {
+  account = history_of("{pair}\ncut B at=25 for=100").accounts[0]
+  expect account.written_count() == 80
+}
+
+test "an owner gives up on blocks behind a longer cut, and writes the rest" {
+  history = history_of("{pair}\ncut B at=25 for=1000000000")
+  expect history.accounts[0].lost.keys() == [(:event, :stranded_on(1))]
+  expect history.accounts[0].written_count() == 50 and history.last_settled_at < 200
+}

@@ -14,6 +14,7 @@ pub data Settings {
   disk: Int,                     // blocks written in a tick
   reserve: Int = 0,              // slots that it tries to keep free for a burst
   round_trip: Int = 2,           // the most ticks that it expects to wait for a reply
+  patience: Int = 100,           // how long it calls a silent node before it gives up on a block
   neighbors: List<NodeId> = [],  // the nodes that it may ask for room
   node_count: Int = 1,
 }
@@ -87,11 +88,13 @@ pub fn Node.step(edit self, input: Input) -> List<Action> {
 
 // The next tick at which the node has work to do even if nothing arrives.
 pub fn Node.wake_time(self) -> Tick? {
-  if @journal.ledger.next < @numbered or @peers.any((_, peer) => @must_call(peer)) {
-    return @now + 1
+  if @journal.ledger.next < @numbered { return @now + 1 }
+  var times = @peers.filter_map((_, peer) => @next_call(peer))
+  if @memory.promises.first() is some(oldest) {
+    times.push(oldest.made_at + @settings.round_trip + 1)
   }
 
-  @memory.promises.first().map(oldest => oldest.made_at + @settings.round_trip + 1)
+  times.min()
 }
 
 // Handles the messages that can free memory or feed the disk. Returns its blocks that came home.

@@ -115,6 +115,7 @@ fn cause_text(world: World, cause: Cause) -> Text {
     :discarded_by(id) => "discarded by {name(world, id)}"
     :crash_of(id) => "in {name(world, id)}'s memory when it crashed"
     :owner_was_down => "recorded while it was down"
+    :stranded_on(id) => "stranded on {name(world, id)}, which didn't answer in time"
   }
 }
 

@@ -37,19 +37,21 @@ pub data Faults { drop: Int, repeat: Int, delay: Int, period: Period }
 // No message passes between the computers on this side and the rest.
 pub data Cut { side: List<NodeId>, period: Period }
 
-pub data Timing { latency: Int = 1, round_trip: Int? = none }
+pub data Timing { latency: Int = 1, round_trip: Int? = none, patience: Int? = none }
 
 pub data Invalid { line_number: Int?, message: Text }
 
 pub fn Scenario.settings(self, id: NodeId) -> Settings {
   computer = @computers[id]
   longest_delay = @faults.map(faults => faults.delay).max() else 0
+  round_trip = @timing.round_trip else (2 * (@timing.latency + longest_delay))
   Settings {
     id,
     memory: computer.memory,
     disk: computer.disk,
     reserve: computer.reserve,
-    round_trip: @timing.round_trip else (2 * (@timing.latency + longest_delay)),
+    round_trip,
+    patience: @timing.patience else (50 * round_trip),
     neighbors: computer.neighbors,
     node_count: @computers.size,
   }
@@ -136,6 +138,7 @@ fn Scenario.set_timing(edit self, edit line: Line) {
   refuse_names(line)
   @timing.latency = line.optional("latency", 1) else @timing.latency
   @timing.round_trip = line.optional("round_trip", 1) else @timing.round_trip
+  @timing.patience = line.optional("patience", 1) else @timing.patience
 }
 
 fn Scenario.find_all(self, line: Line, at_least: Int) -> List<NodeId> {

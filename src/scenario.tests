@@ -70,7 +70,7 @@ test "neighbors lend both ways, and a node's other settings have defaults" {
     """)
   expect scenario.settings(1).neighbors == [0, 2] and scenario.settings(2).neighbors == [1, 0]
   expect scenario.settings(0).reserve == 2 and scenario.settings(1).reserve == 0
-  expect scenario.settings(0).round_trip == 10
+  expect scenario.settings(0).round_trip == 10 and scenario.settings(0).patience == 500
   expect mistake_in("neighbors A") == "neighbors needs at least 2 names"
   expect mistake_in("node C memory=4 disk=1 reserve=5")
     == "reserve= must be a whole number from 0 to 4"

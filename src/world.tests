@@ -48,3 +48,14 @@ test "a node is down until the last of its overlapping crashes is over" {
   missed = Record { first: 2, end: 10, outcome: :lost(:never_parked) }
   expect world.records(0) == [written(0, 2), missed, written(10, 12)]
 }
+
+test "stranded blocks are cleared away after a long cut, with few calls" {
+  world = play("""
+    node A memory=40 disk=1
+    node B memory=40 disk=1
+    neighbors A B
+    burst A rate=4 at=0 for=20
+    cut B at=25 for=1000000000
+    """)
+  expect world.machines[1].node.memory.slots.is_empty() and world.network.sent < 500
+}

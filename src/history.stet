@@ -65,9 +65,12 @@ fn History.begin_stay(edit self, id: BlockId, host: NodeId, now: Tick) {
 
 fn History.end_stay(edit self, id: BlockId, host: NodeId, now: Tick, mishap: Cause?) {
   edit trail = @trails.get(id) else return
-  index = trail.stays.find_where(stay => stay.host == host) else panic("the host had the block")
-  @accounts[id.owner].add_wait(trail.stays.remove(index), now)
   trail.mishap = mishap else trail.mishap
+
+  // A calibration block that finds the memory full is discarded with no stay.
+  if trail.stays.find_where(stay => stay.host == host) is some(index) {
+    @accounts[id.owner].add_wait(trail.stays.remove(index), now)
+  }
 }
 
 fn History.add_written(edit self, block: Block, now: Tick) {

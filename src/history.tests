@@ -119,3 +119,9 @@ test "an owner gives up on blocks behind a longer cut, and writes the rest" {
   expect history.accounts[0].lost.keys() == [(:event, :stranded_on(1))]
   expect history.accounts[0].written_count() == 50 and history.last_settled_at < 200
 }
+
+test "a calibration block can be discarded without ever being stored" {
+  account = history_of("node A memory=1 disk=1\ncalibration A rate=3 at=0 for=1").accounts[0]
+  expect account.lost[(:calibration, :discarded_by(0))] == only(2, 2)
+  expect account.waits[0].stays == 1
+}

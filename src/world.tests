@@ -1,4 +1,8 @@
+import ./audit { Audit }
+import ./history { History }
 import ./ledger { Record }
+import ./made_up
+import ./report
 
 fn play(text: Str) -> World {
   var world = World(scenario.parse(text))
@@ -58,4 +62,38 @@ test "stranded blocks are cleared away after a long cut, with few calls" {
     cut B at=25 for=1000000000
     """)
   expect world.machines[1].node.memory.slots.is_empty() and world.network.sent < 500
+}
+
+// Plays a scenario, checks every rule on the way, and returns the report.
+fn audited_report(text: Str, seed: u64) -> Text {
+  var world = World(scenario.parse(text), seed)
+  var audit = Audit(world.machines.size), history = History(world.machines.size)
+  while world.agenda.first() is some(entry) {
+    mail = entry.value.mail
+    happenings = world.step() else panic("something is due")
+    audit.check_tick(world, world.now, mail, happenings)
+    for happening in happenings { history.add(happening) }
+    expect world.now < 100_000
+  }
+
+  printed = report.describe(world, history)
+  audit.check_end(world)
+  audit.check_report(world, printed)
+  printed
+}
+
+test "every rule holds in any scenario, and a run can be repeated" (shape: u32, seed: u64) {
+  text = made_up.scenario_text(shape)
+  expect audited_report(text, seed) == audited_report(text, seed)
+}
+
+test "every rule holds in a thousand scenarios, which lose blocks in every way" {
+  set_time_limit(120s)
+  reports = List.filled_by(1000, shape => audited_report(made_up.scenario_text(shape), 1))
+  for phrase in ["discarded by", "when it crashed", "was down", "stranded on"] {
+    expect reports.count(printed => printed.contains(phrase)) >= 10
+  }
+
+  // Blocks are pushed onward too.
+  expect reports.count(printed => printed.lines().any(line => line.count(">") >= 3)) >= 10
 }

@@ -5,6 +5,7 @@ import system
 import ./history { History }
 import ./report
 import ./scenario { Scenario }
+import ./tracing
 import ./world { World }
 
 // Simulates detector computers that lend each other memory, and reports where blocks waited and
@@ -12,6 +13,7 @@ import ./world { World }
 data Options {
   file: cli.File?,
   seed: u64 = 1,  // chooses which messages the faults hit
+  trace: Bool,    // print each step before the report
 }
 
 Options is cli.Cli { file as "SCENARIO" }
@@ -30,7 +32,10 @@ fn read_scenario(file: cli.File?) -> Scenario {
 fn simulate<E>(scenario: Scenario, options: Options, print: fn([u8]) fails E) {
   var world = World(scenario, options.seed), history = History(scenario.computers.size)
   while world.step() is some(happenings) {
-    for happening in happenings { history.add(happening) }
+    for happening in happenings {
+      if options.trace { print(tracing.line(scenario, happening)) }
+      history.add(happening)
+    }
   }
 
   print(report.describe(world, history))

@@ -54,3 +54,31 @@ test "input that can't be used is refused with exit code 2" with scenarios {
     expect run_command("", input: "\nnode A disk=1") == refusal("line 2: node needs memory=")
   })
 }
+
+const lending = """
+  node A memory=8 disk=1
+  node B memory=20 disk=1
+  neighbors A B
+  burst A rate=2 at=0 for=10
+  """
+
+test "--trace prints each step of a loan, and then the same report" with scenarios {
+  with_tool(() => {
+    traced = run_command("--trace", input: lending).stdout
+    expect traced.starts_with(
+      "0 A records event block A:0\n0 A records event block A:1\n0 A writes A:0\n"
+    )
+    expect traced.contains("\n4 A to B: asks for room for 1 block\n")
+    expect traced.contains("\n5 B to A: promises room for 1 block\n")
+    expect traced.contains("\n7 B stores A:13\n7 B to A: has accepted 1 block\n")
+    expect traced.ends_with(run_command("", input: lending).stdout)
+  })
+}
+
+test "--seed chooses which messages the faults hit" with scenarios {
+  input = "{lending}\nfaults drop=30 at=0 for=99"
+  with_tool(() => {
+    expect run_command("", input: input) == run_command("--seed 1", input: input)
+    expect run_command("", input: input).stdout != run_command("--seed 2", input: input).stdout
+  })
+}

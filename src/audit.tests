@@ -58,13 +58,13 @@ fn Audit.check(edit self, world: World, happening: Happening) {
       @held[node].clear()
     }
     :restarted | :acted(:sent(_)) => {}
-    :acted(:stored(block)) => expect @held[node].add(block.id)
+    :acted(:stored(block, _)) => expect @held[node].add(block.id)
     :acted(:released(id)) => {
       expect @held[node].swap_remove(id)
       expect @held.any(ids => ids.has(id)) or @harmed.has(id) or @is_settled(id)
     }
     :acted(:discarded(id)) => @check_discard(node, id, world.scenario.computers[node].memory)
-    :acted(:wrote(block)) => {
+    :acted(:wrote(block, _)) => {
       expect block == @recorded[block.id]
       expect @held[node].swap_remove(block.id) or @arrived.has((node, block.id))
       @writes.increment(node)

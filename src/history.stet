@@ -1,6 +1,6 @@
 // Follows every block through a run, to learn where it waited and why it was lost. No node knows
 // all of this. It keeps a block's details only until the block is settled.
-import ./blocks { Block, BlockId, Kind, NodeId, Tick }
+import ./blocks { BlockId, Kind, NodeId, Tick }
 import ./world { Happening }
 
 pub type Cause = discarded_by(NodeId) | crash_of(NodeId) | owner_was_down | stranded_on(NodeId)
@@ -11,8 +11,7 @@ pub data Numbers { runs: List<(Int, Int)> = [], count: Int = 0 }
 // The stays that one computer's blocks made in one computer's memory.
 pub data Waits { stays: Int = 0, total_ticks: Int = 0, longest: Int = 0 }
 
-// The computers whose memory took a block in, in order. It ends with the owner, or is empty
-// if the block never waited.
+// The computers that a copy of a block has been through, or none if it went straight to disk.
 pub type Route = List<NodeId>
 
 // What became of one computer's blocks.
@@ -22,14 +21,13 @@ pub data Account {
   lost: Map<(Kind, Cause), Numbers> = Map(),
 }
 
-// `hops` is the length of the route when the stay began.
-type Stay { host: NodeId, since: Tick, hops: Size }
+type Stay { host: NodeId, since: Tick }
 
 type Trail {
   kind: Kind,
-  route: Route = [],
-  stays: List<Stay> = [],  // one for each copy that's in a memory now
-  mishap: Cause? = none,   // what last destroyed a copy
+  routes: List<Route> = [],  // of every copy that was ever stored
+  stays: List<Stay> = [],    // one for each copy that's in a memory now
+  mishap: Cause? = none,     // what last destroyed a copy
 }
 
 pub type History {
@@ -50,17 +48,17 @@ pub fn History.add(edit self, happening: Happening) {
     :crashed(wiped) => for id in wiped { @end_stay(id, node, now, :crash_of(node)) }
     :restarted | :acted(:sent(_)) => {}
     :acted(:released(id)) => @end_stay(id, node, now, none)
-    :acted(:stored(block)) => @begin_stay(block.id, node, now)
+    :acted(:stored(block, from)) => @begin_stay(block.id, from, node, now)
     :acted(:discarded(id)) => @end_stay(id, node, now, :discarded_by(node))
-    :acted(:wrote(block)) => @add_written(block, now)
+    :acted(:wrote(block, from)) => @add_written(block.id, from, now)
     :acted(:gave_up(id, _)) => @add_lost(id, now)
   }
 }
 
-fn History.begin_stay(edit self, id: BlockId, host: NodeId, now: Tick) {
+fn History.begin_stay(edit self, id: BlockId, from: NodeId, host: NodeId, now: Tick) {
   edit trail = @trails.get(id) else return  // A spare copy can outlast the block's trail.
-  trail.route.push(host)
-  trail.stays.push(Stay { host, since: now, hops: trail.route.size })
+  trail.routes.push(trail.route_to(from) + [host])
+  trail.stays.push(Stay { host, since: now })
 }
 
 fn History.end_stay(edit self, id: BlockId, host: NodeId, now: Tick, mishap: Cause?) {
@@ -73,19 +71,16 @@ fn History.end_stay(edit self, id: BlockId, host: NodeId, now: Tick, mishap: Cau
   }
 }
 
-fn History.add_written(edit self, block: Block, now: Tick) {
-  trail = @settle(block.id, now)
-  route = trail.route_to_disk(block.id.owner)
-  @accounts[block.id.owner].written.get_or_insert(route, Numbers {}).add(block.id.number)
+fn History.add_written(edit self, id: BlockId, from: NodeId, now: Tick) {
+  trail = @settle(id, now)
+  var route = trail.route_to(from)
+  if from != id.owner { route.push(id.owner) }
+  @accounts[id.owner].written.get_or_insert(route, Numbers {}).add(id.number)
 }
 
-fn Trail.route_to_disk(self, owner: NodeId) -> Route {
-  // If the owner kept a copy, it doesn't matter where others went after that.
-  if @stays.first_where(stay => stay.host == owner) is some(stay) {
-    return copy @route[..stay.hops]
-  }
-
-  if @route.is_empty() or @route.last() == owner { @route } else { @route + [owner] }
+// How the latest copy to be stored on this computer got there.
+fn Trail.route_to(self, host: NodeId) -> Route {
+  @routes.last_where(route => route.last() == host) else []
 }
 
 fn History.add_lost(edit self, id: BlockId, now: Tick) {

@@ -12,7 +12,7 @@ fn Node.accept(edit self, sender: NodeId, park: Park) {
   var room = @memory.redeem(sender, park.promised_at), accepted = List<BlockId>()
   for block in park.blocks {
     if @refuses(block.id) or room == 0 { continue }
-    if @store(block) {
+    if @store(block, sender) {
       room -= 1
       accepted.push(block.id)
     }

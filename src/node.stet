@@ -26,13 +26,17 @@ pub data Input {
   mail: List<Envelope> = [],
 }
 
+// `from` is the node that handed the block over, which is this one for a block that was already
+// here.
 pub type Action =
-  | stored(Block)
+  | stored(block: Block, from: NodeId)
   | released(BlockId)   // dropped because it's no longer needed here
   | discarded(BlockId)  // dropped for lack of room
-  | wrote(Block)
+  | wrote(block: Block, from: NodeId)
   | gave_up(BlockId, LossReason)
   | sent(Envelope)
+
+type Arrival { block: Block, from: NodeId }
 
 // What a node keeps on its disk, and so still has after a crash.
 pub data Journal {
@@ -98,15 +102,15 @@ pub fn Node.wake_time(self) -> Tick? {
 }
 
 // Handles the messages that can free memory or feed the disk. Returns its blocks that came home.
-fn Node.collect_returns(edit self, mail: [Envelope]) -> List<Block> {
-  var returned = List<Block>()
+fn Node.collect_returns(edit self, mail: [Envelope]) -> List<Arrival> {
+  var returned = List<Arrival>()
   for envelope in mail {
     match envelope.message {
       :parked(receipt) => @take_receipt(receipt)
       :call(call) => @answer(envelope.from, call)
       :answer(answer) => {
         @take_answer(envelope.from, answer)
-        returned.extend(answer.blocks)
+        for block in answer.blocks { returned.push(Arrival { block, from: envelope.from }) }
       }
       :ask(_) | :promise(_, _) | :park(_) => {}
     }
@@ -117,9 +121,9 @@ fn Node.collect_returns(edit self, mail: [Envelope]) -> List<Block> {
 
 // The disk goes first, so a block that it can take at once needs no memory. That's also why a full
 // memory can't keep out the block that the disk is waiting for.
-fn Node.write_and_keep(edit self, recorded: [Block], returned: [Block]) {
-  var in_hand = Map.of(recorded, block => (block.id, block))
-  for block in returned { in_hand[block.id] = block }
+fn Node.write_and_keep(edit self, recorded: [Block], returned: [Arrival]) {
+  var in_hand = Map.of(recorded, block => (block.id, Arrival { block, from: @settings.id }))
+  for arrival in returned { in_hand[arrival.block.id] = arrival }
   @write_in_sequence(in_hand)
 
   for block in recorded {
@@ -127,8 +131,8 @@ fn Node.write_and_keep(edit self, recorded: [Block], returned: [Block]) {
   }
 
   // If there's no room, the lender still has the block, and the next call asks for it again.
-  for block in returned {
-    if not @is_settled(block.id) { _ = @store(block) }
+  for arrival in returned {
+    if not @is_settled(arrival.block.id) { _ = @store(arrival.block, arrival.from) }
   }
 }
 
@@ -148,16 +152,17 @@ fn Node.arrange_loans(edit self, mail: [Envelope]) {
 
 // Writes what the disk can take in a tick, from memory or from the blocks that have just arrived.
 // Loss records are small, and don't count against that.
-fn Node.write_in_sequence(edit self, in_hand: Map<BlockId, Block>) {
+fn Node.write_in_sequence(edit self, in_hand: Map<BlockId, Arrival>) {
   var disk_left = @settings.disk
   while @journal.ledger.next < @numbered {
     id = @own_id(@journal.ledger.next)
-    available = in_hand.get(id) else @memory.slots.get(id)?.block
-    if available is some(block) {
+    available = @memory.slots.get(id).map(slot => Arrival { block: slot.block, from: @settings.id })
+      else in_hand.get(id)
+    if available is some(Arrival { block, from }) {
       if disk_left == 0 { return }
       disk_left -= 1
       @settle(block.id, :written)
-      @actions.push(:wrote(block))
+      @actions.push(:wrote(block, from))
     } else {
       reason = @loss_reason(id.number) else return
       @settle(id, :lost(reason))
@@ -184,7 +189,7 @@ fn Node.is_settled(self, id: BlockId) -> Bool {
 fn Node.admit(edit self, block: Block) {
   // allow(slow-guard): checking that the block is new is one binary search
   discarded = @memory.admit(block, @now, @least_needed())
-  if @memory.has(block.id) { @actions.push(:stored(block)) }
+  if @memory.has(block.id) { @actions.push(:stored(block, @settings.id)) }
   if discarded is some(gone) {
     @handoffs.swap_remove(gone.id)
     @actions.push(:discarded(gone.id))
@@ -192,11 +197,11 @@ fn Node.admit(edit self, block: Block) {
 }
 
 // Stores a block that another node sent. Returns false if there's no room for it.
-fn Node.store(edit self, block: Block) -> Bool {
+fn Node.store(edit self, block: Block, from: NodeId) -> Bool {
   is_new = not @memory.has(block.id)
   if is_new and @memory.free_slots() <= 0 { return false }
   @memory.store(block, @now)
-  if is_new { @actions.push(:stored(block)) }
+  if is_new { @actions.push(:stored(block, from)) }
   true
 }
 

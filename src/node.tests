@@ -16,7 +16,7 @@ fn Node.drain(edit self) {
 
 test "blocks that the disk can take at once need no memory" {
   var node = Node(Settings { id: 0, memory: 1, disk: 2 })
-  expect node.record(0, [:event, :event]) == [:wrote(block(0, 0)), :wrote(block(0, 1))]
+  expect node.record(0, [:event, :event]) == [:wrote(block(0, 0), 0), :wrote(block(0, 1), 0)]
   expect node.wake_time() is none
 }
 

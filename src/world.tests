@@ -34,7 +34,7 @@ test "sources that fire together are numbered in the order of their lines" {
   var kinds = List<blocks.Kind>()
   while world.step() is some(happenings) {
     for happening in happenings {
-      if happening.change is :acted(:wrote(block)) { kinds.push(block.kind) }
+      if happening.change is :acted(:wrote(block, _)) { kinds.push(block.kind) }
     }
   }
 
@@ -74,6 +74,16 @@ fn audited_report(text: Str, seed: u64) -> Text {
     audit.check_tick(world, world.now, mail, happenings)
     for happening in happenings { history.add(happening) }
     expect world.now < 100_000
+  }
+
+  // A block moves only between neighbors, except when it's called home.
+  for owner, account in history.accounts {
+    for route, _ in account.written {
+      for hop in 1..route.size {
+        expect route[hop] == owner
+          or world.scenario.settings(route[hop - 1]).neighbors.has(route[hop])
+      }
+    }
   }
 
   printed = report.describe(world, history)

@@ -3,6 +3,7 @@ import unicode { Align }
 import unicode/wrapping
 import ./blocks { NodeId }
 import ./history { Cause, History, Numbers, Route }
+import ./network { Network }
 import ./world { World }
 
 const list_width = 92.0
@@ -14,7 +15,7 @@ pub fn describe(world: World, history: History) -> Text {
     section("Where blocks waited", wait_table(world, history)),
     section("Written blocks, by route", written_list(world, history)),
     section("Lost blocks", lost_list(world, history)),
-    "Messages: {world.network.sent} sent, {world.network.dropped} dropped, {world.network.repeated} repeated.\n",
+    message_counts(world.network),
   ].join("\n")
 }
 
@@ -27,7 +28,13 @@ fn summary(world: World, history: History) -> Text {
   written = history.accounts.sum(account => account.written_count())
   lost =
     history.accounts.sum(account => account.lost_count(:event) + account.lost_count(:calibration))
-  "{recorded.with_noun("block", "blocks")} recorded, {written} written and {lost} lost, by tick {history.last_settled_at}.\n"
+  outcomes = "{written.with_commas()} written and {lost.with_commas()} lost"
+  "{recorded.with_noun("block", "blocks")} recorded, {outcomes}, by tick {history.last_settled_at}.\n"
+}
+
+fn message_counts(network: Network) -> Text {
+  faults = "{network.dropped.with_commas()} dropped, {network.repeated.with_commas()} repeated"
+  "Messages: {network.sent.with_commas()} sent, {faults}.\n"
 }
 
 fn node_table(world: World, history: History) -> Text {
@@ -38,10 +45,10 @@ fn node_table(world: World, history: History) -> Text {
     account = history.accounts[id]
     rows.push([
       name(world, id),
-      "{machine.numbered}",
-      "{account.written_count()}",
-      "{account.lost_count(:event)}",
-      "{account.lost_count(:calibration)}",
+      machine.numbered.with_commas(),
+      account.written_count().with_commas(),
+      account.lost_count(:event).with_commas(),
+      account.lost_count(:calibration).with_commas(),
       "{machine.peak_slots}/{machine.node.settings.memory}",
     ])
   }
@@ -58,9 +65,9 @@ fn wait_table(world: World, history: History) -> Text {
       rows.push([
         name(world, owner),
         name(world, host),
-        "{waits.stays}",
+        waits.stays.with_commas(),
         mean.to_fixed(1),
-        "{waits.longest}",
+        waits.longest.with_commas(),
       ])
     }
   }

@@ -89,9 +89,15 @@ fn Node.next_call(self, peer: Peer) -> Tick? {
   peer.called_at + 1 + pause
 }
 
+// Each peer that has to be called, and when. Most nodes never borrow, and skip the search.
+fn Node.planned_calls(self) -> List<(NodeId, Tick)> {
+  if @journal.called_below(@settings.id) == 0 { return [] }
+  @peers.filter_map((id, peer) => @next_call(peer).map(time => (id, time)))
+}
+
 fn Node.call_peers(edit self) {
   @extend_call()
-  due = @peers.keys().filter(id => @next_call(@peers[id]) is some(time) and time <= @now)
+  due = @planned_calls().filter(((_, time)) => time <= @now)
   if due.is_empty() { return }
 
   below = @journal.called_below(@settings.id)
@@ -100,7 +106,7 @@ fn Node.call_peers(edit self) {
     if @is_away(number) { wanted.push(number) }
   }
 
-  for id in due {
+  for (id, _) in due {
     edit peer = @peers[id]
     peer.called_at = @now
     peer.silent_since = peer.silent_since else @now

@@ -93,7 +93,7 @@ pub fn Node.step(edit self, input: Input) -> List<Action> {
 // The next tick at which the node has work to do even if nothing arrives.
 pub fn Node.wake_time(self) -> Tick? {
   if @journal.ledger.next < @numbered { return @now + 1 }
-  var times = @peers.filter_map((_, peer) => @next_call(peer))
+  var times = @planned_calls().map(((_, time)) => time)
   if @memory.promises.first() is some(oldest) {
     times.push(oldest.made_at + @settings.round_trip + 1)
   }

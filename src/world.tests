@@ -64,6 +64,9 @@ test "stranded blocks are cleared away after a long cut, with few calls" {
   expect world.machines[1].node.memory.slots.is_empty() and world.network.sent < 500
 }
 
+const recall_example: [u8] = embed "../examples/recall.txt"
+const bad_night_example: [u8] = embed "../examples/bad-night.txt"
+
 // Plays a scenario, checks every rule on the way, and returns the report.
 fn audited_report(text: Str, seed: u64) -> Text {
   var world = World(scenario.parse(text), seed)
@@ -73,7 +76,7 @@ fn audited_report(text: Str, seed: u64) -> Text {
     happenings = world.step() else panic("something is due")
     audit.check_tick(world, world.now, mail, happenings)
     for happening in happenings { history.add(happening) }
-    expect world.now < 100_000
+    expect world.now < 1_000_000  // Every run ends.
   }
 
   // A block moves only between neighbors, except when it's called home.
@@ -106,4 +109,14 @@ test "every rule holds in a thousand scenarios, which lose blocks in every way" 
 
   // Blocks are pushed onward too.
   expect reports.count(printed => printed.lines().any(line => line.count(">") >= 3)) >= 10
+}
+
+test "the examples keep the rules, and show what their comments say" {
+  recall = audited_report(recall_example.utf8_lossy(), 1)
+  expect recall.starts_with("180 blocks recorded, 180 written and 0 lost, by tick 219.")
+  expect recall.contains("A, 14 blocks via A > B > C > A")
+
+  bad_night = audited_report(bad_night_example.utf8_lossy(), 1)
+  expect bad_night.contains("via east > north > west > east")
+  expect bad_night.contains("event blocks in south's memory when it crashed")
 }

@@ -1,0 +1,32 @@
+#!/bin/sh
+# Runs the built program on 150 computers in a storm of faults, and on the largest numbers that a
+# scenario may have.
+set -eu
+
+{
+  for i in $(seq 0 149); do echo "node n$i memory=2000 disk=10"; done
+  for i in $(seq 0 149); do echo "neighbors n$i n$(((i + 1) % 150)) n$(((i + 2) % 150))"; done
+  for i in $(seq 0 10 149); do echo "burst n$i rate=50 at=$i for=200"; done
+  echo "faults drop=10 repeat=5 delay=2 at=0 for=9000"
+  echo "crash n1 at=150 for=1000000000"
+} > storm
+"$PROGRAM" storm > out
+grep -q '^150,000 blocks recorded' out
+grep -q "in n1's memory when it crashed" out
+
+# Every block is listed, as either written or lost.
+listed=$(awk '/^    / { for (i = 1; i <= NF; i++) { n = split($i, ends, "-"); sum += ends[n] - ends[1] + 1 } }
+  END { print sum }' out)
+[ "$listed" = 150000 ] || { echo "the report lists $listed blocks"; exit 1; }
+
+most=1000000000
+"$PROGRAM" > out <<END
+node A memory=$most disk=1 reserve=$most
+node B memory=$most disk=$most
+neighbors A B
+timing latency=$most
+faults repeat=100 delay=$most at=$most for=$most
+burst A rate=1000 at=$most for=$most every=$most
+crash B at=$most for=$most
+END
+grep -q '^1,000 blocks recorded, 1,000 written and 0 lost' out

@@ -14,3 +14,15 @@
 5. Lost, late and repeated messages never destroy a block, and a block is never given up while a computer that answers has a copy.
 6. Every loan ends: once the bursts and faults are over, all memory is free again.
 7. The report names exactly the blocks that were lost, and the same scenario always gives the same report.
+
+## Other rules
+- Each computer's blocks are numbered from 0 by the detector, which goes on numbering while the computer is down. Sources that fire in the same tick are numbered in the order of their lines.
+- A small journal on the disk survives a crash: the ledger, the numbers of the blocks that were sent off, and how far each owner has called. Writing it, or a loss record, takes none of the disk's time.
+- Any two computers can exchange messages, of any size. `neighbors` only says who may be asked for room.
+- A block that the disk takes in the tick when it arrives needs no memory.
+- Turning away a block that another computer sent isn't a discard, since the sender is still responsible for it.
+- A lost receipt leaves two copies of a block. Both take up memory until the owner's call covers it, and the block is lost only if both are.
+- A lender doesn't lend its reserve, so a borrower may have to discard while a neighbor has empty slots.
+- A crash takes effect at the start of its tick. A computer is down until the last of its overlapping crashes ends.
+- Faults and cuts apply to a message at the tick when it's sent. Where periods of faults overlap, each gets its chance to drop or repeat it, and the longest delay applies. The report's count of dropped messages includes cuts, but not messages that reach a computer while it's down.
+- A later `timing` line replaces just the values that it gives, for the whole run.

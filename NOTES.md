@@ -11,7 +11,7 @@
 2. A computer's own blocks, the blocks that it holds for others and its outstanding promises never exceed its memory.
 3. An event block is never discarded while that computer has a calibration block.
 4. Nothing is discarded while that computer's memory has an empty slot.
-5. Lost, late and repeated messages never destroy a block, and a block is never given up while a computer that answers has a copy.
+5. Lost, late and repeated messages never make the computers drop every copy of a block between them, and a block is never given up while a computer that answers has a copy. This rule stops at `patience`: if an owner calls for that many ticks and no answer gets through, it gives up the blocks on that computer as stranded, even if the only fault was in the messages. Nor does it cover a block that's discarded because faults held up a loan.
 6. Every loan ends: once the bursts and faults are over, all memory is free again.
 7. The report names exactly the blocks that were lost, and the same scenario always gives the same report.
 

@@ -90,6 +90,11 @@ Quiet ticks are skipped, so a run's cost depends on its blocks and busy ticks. T
   there's none, an event block does: one that's been sent off, or else a guest, or else the node's
   own newest.
 
+Message faults alone can lose a block in two ways. They can hold up a loan until a memory overflows,
+and the block is discarded. Or they can keep every answer from an owner for `patience` ticks, and it
+gives up the block as stranded, though the lender is running and still has it. To ride out a longer
+spell of faults, raise `patience`.
+
 src/node.stet joins these, and knows nothing of the simulation in src/world.stet.
 
 ## What's proved, and what's tested
@@ -105,6 +110,5 @@ Checked on every call: a block is settled only in its turn, and a lost block has
 Only tested, by examples and by an audit of every tick in a thousand made-up scenarios:
 - Every block does get written or named in a loss record, and what's written is what was recorded.
 - Nodes drop a block only by the discard rule, or when another node has taken it or it's settled.
-  So message faults never destroy one, though they can delay a loan until a memory overflows.
 - A block isn't given up while a computer that answers has it.
 - All memory is free at the end, the report agrees with the disks, and a run can be repeated.

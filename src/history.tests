@@ -125,3 +125,24 @@ test "a calibration block can be discarded without ever being stored" {
   expect account.lost[(:calibration, :discarded_by(0))] == only(2, 2)
   expect account.waits[0].stays == 1
 }
+
+// A parks 163 blocks on B, and first calls for one at tick 111. Its patience runs out at tick 211.
+const large_loan = """
+  node A memory=100 disk=1
+  node B memory=400 disk=1
+  neighbors A B
+  burst A rate=4 at=10 for=80
+  """
+
+test "dropped messages strand blocks if they outlast the owner's patience" {
+  account = history_of("{large_loan}\nfaults drop=100 at=100 for=250").accounts[0]
+  expect account.lost.keys() == [(:event, :stranded_on(1))] and account.lost_count(:event) == 163
+
+  patient = history_of("{large_loan}\nfaults drop=100 at=100 for=250\ntiming patience=250")
+  expect patient.accounts[0].written_count() == 320
+}
+
+test "an answer that comes in the last tick of the owner's patience saves every block" {
+  expect history_of("{large_loan}\nfaults drop=100 at=100 for=109").accounts[0].lost.is_empty()
+  expect not history_of("{large_loan}\nfaults drop=100 at=100 for=110").accounts[0].lost.is_empty()
+}

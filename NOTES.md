@@ -22,6 +22,9 @@
 - A block that the disk takes in the tick when it arrives needs no memory.
 - Turning away a block that another computer sent isn't a discard, since the sender is still responsible for it.
 - A lost receipt leaves two copies of a block. Both take up memory until the owner's call covers it, and the block is lost only if both are.
+- An owner's patience runs from its first unanswered call to that computer. It starts afresh when the owner restarts, and when it parks a block while it has none out.
+- A lost block that's still in some memory is reported as stranded there. Any other is reported with the last mishap to one of its copies.
+- Peak memory is measured at the end of each tick.
 - A lender doesn't lend its reserve, so a borrower may have to discard while a neighbor has empty slots.
 - A crash takes effect at the start of its tick. A computer is down until the last of its overlapping crashes ends.
 - Faults and cuts apply to a message at the tick when it's sent. Where periods of faults overlap, each gets its chance to drop or repeat it, and the longest delay applies. The report's count of dropped messages includes cuts, but not messages that reach a computer while it's down.

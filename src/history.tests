@@ -146,3 +146,18 @@ test "an answer that comes in the last tick of the owner's patience saves every 
   expect history_of("{large_loan}\nfaults drop=100 at=100 for=109").accounts[0].lost.is_empty()
   expect not history_of("{large_loan}\nfaults drop=100 at=100 for=110").accounts[0].lost.is_empty()
 }
+
+test "a block that had two copies is lost to the last mishap" {
+  // A sends block 8 at tick 2, and B's receipt is dropped, so each has a copy.
+  two_copies = """
+    node A memory=8 disk=1 reserve=3
+    node B memory=20 disk=1
+    neighbors A B
+    burst A rate=9 at=0 for=1
+    cut B at=3 for=2
+    """
+  (first, last) = each(("A", "B"), ("B", "A"))
+  history = history_of("{two_copies}\ncrash {first} at=4 for=9\ncrash {last} at=5 for=9")
+  cause = Cause.crash_of(if last == "A" { 0 } else { 1 })
+  expect history.accounts[0].lost[(:event, cause)].runs.last()?.1 == 8
+}

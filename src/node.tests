@@ -189,3 +189,43 @@ test "a late receipt is ignored if the block has come back since" {
   _ = node.hear(12, 2, receipt(4, 0, [8]))
   expect node.numbers() == [7, 8]
 }
+
+// Lets the node run with no mail, until just before `end`.
+fn Node.run_until(edit self, end: Tick) {
+  while @wake_time() is some(now) and now < end { _ = @record(now, []) }
+}
+
+test "a node that has never answered is waited for until the patience runs out, and no longer" {
+  var node = waiting_borrower()
+
+  // The first call was at tick 3.
+  node.run_until(103)
+  expect node.journal.ledger.next == 7
+  node.run_until(104)
+  expect node.journal.ledger.records.last()
+    == Record { first: 7, end: 9, outcome: :lost(:no_answer) }
+}
+
+test "a new loan starts the wait for a silent node afresh" {
+  var node = waiting_borrower()
+  node.run_until(1000)
+  expect node.journal.ledger.next == 9
+
+  // Node 1 still hasn't answered a call, but it's back, and takes blocks 16 and 17.
+  _ = node.record(1000, List.filled(9, Kind.event))
+  expect node.hear(1001, 1, :promise(1000, 2)).has(park(1000, 0, [17, 16]))
+  _ = node.hear(1002, 1, receipt(1001, 0, [16, 17]))
+  node.run_until(1101)
+  expect node.journal.ledger.next == 16
+  node.run_until(1102)
+  expect node.journal.ledger.records.last()
+    == Record { first: 16, end: 18, outcome: :lost(:no_answer) }
+}
+
+test "adding to a loan doesn't put off giving up on a silent node" {
+  var node = waiting_borrower()
+  _ = node.record(10, List.filled(7, Kind.event))
+  expect node.hear(11, 1, :promise(10, 1)).has(park(10, 0, [15]))
+  node.run_until(104)
+  expect node.journal.ledger.next > 8
+}

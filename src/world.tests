@@ -20,6 +20,18 @@ test "a burst that fits in memory is all written" {
   expect world.machines[0].peak_slots == 8 and world.now == 16
 }
 
+test "peak memory includes promised room, even if it's never used" {
+  // B promises 8 slots at tick 1, and the cut drops that promise.
+  world = play("""
+    node A memory=8 disk=1
+    node B memory=20 disk=1
+    neighbors A B
+    burst A rate=9 at=0 for=1
+    cut B at=1 for=99
+    """)
+  expect world.machines[1].peak_slots == 8
+}
+
 test "quiet ticks are skipped" {
   world = play("node A memory=1 disk=1\ncalibration A rate=1 every=100000000 at=0 for=1000000000")
   expect world.records(0) == [written(0, 10)] and world.now == 900_000_000

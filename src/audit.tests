@@ -1,12 +1,14 @@
 // Watches a whole run and checks the rules in NOTES.md, with its own plain account of every block.
-import ./blocks { Block, BlockId, NodeId, Tick }
+import ./blocks { BlockId, NodeId, Tick }
+import ./copies { Copies }
 import ./messages { Envelope }
 import ./world { Happening, World }
 
 pub type Audit {
-  recorded: Map<BlockId, Block> = Map(),
+  recorded: Map<BlockId, Copies> = Map(),
   held: List<Set<BlockId>>,                          // by each node
   harmed: Set<BlockId> = Set(),                      // a copy was discarded, wiped or missed
+  sent_at: Map<Envelope, List<Tick>> = Map(),        // every time that this was sent
   answered_at: Map<(NodeId, NodeId), Tick> = Map(),  // when an owner last got a peer's answer
   arrived: Set<(NodeId, BlockId)> = Set(),           // in this tick
   writes: Map<NodeId, Int> = Map(),                  // in this tick
@@ -34,7 +36,7 @@ pub fn Audit.check_tick(
     }
   }
 
-  for happening in happenings { @check(world, happening) }
+  for happening in happenings { @check(world, mail, happening) }
 
   for id, machine in world.machines {
     memory = machine.node.memory
@@ -45,33 +47,35 @@ pub fn Audit.check_tick(
   }
 }
 
-fn Audit.check(edit self, world: World, happening: Happening) {
+fn Audit.check(edit self, world: World, mail: [Envelope], happening: Happening) {
   Happening { now, node, change } = happening
   match change {
     :recorded(block) => {
-      @recorded[block.id] = block
+      @recorded[block.id] = Copies { block }
       @arrived.add((node, block.id))
     }
     :missed(id) => @harmed.add(id)
-    :crashed(_) => {
-      @harmed.add_all(@held[node])
-      @held[node].clear()
+    :crashed(wiped) => {
+      expect Set.of(wiped) == @held[node]
+      for id in wiped { @destroy(node, id, now) }
     }
-    :restarted | :acted(:sent(_)) => {}
-    :acted(:stored(block, _)) => expect @held[node].add(block.id)
-    :acted(:released(id)) => {
-      expect @held[node].swap_remove(id)
-      expect @held.any(ids => ids.has(id)) or @harmed.has(id) or @is_settled(id)
+    :restarted => {}
+    :acted(:sent(envelope)) => @sent_at.get_or_insert(envelope, []).push(now)
+    :acted(:stored(block, _)) => {
+      expect @held[node].add(block.id)
+      @recorded[block.id].store(node, now)
     }
-    :acted(:discarded(id)) => @check_discard(node, id, world.scenario.computers[node].memory)
+    :acted(:released(id)) => @check_release(node, id, now, mail)
+    :acted(:discarded(id)) => @check_discard(node, id, now, world.scenario.computers[node].memory)
     :acted(:wrote(block, _)) => {
-      expect block == @recorded[block.id]
+      expect block == @recorded[block.id].block
       expect @held[node].swap_remove(block.id) or @arrived.has((node, block.id))
+      _ = @recorded[block.id].end(node, now, :written)
       @writes.increment(node)
       @settle(node, block.id, true)
     }
     :acted(:gave_up(id, reason)) => {
-      holders = List.filled_by(@held.size, index => index).filter(holder => @held[holder].has(id))
+      holders = @recorded[id].holders()
       expect if holders.is_empty() { @harmed.has(id) } else { reason == :no_answer }
       for holder in holders {
         expect holder != node
@@ -85,12 +89,43 @@ fn Audit.check(edit self, world: World, happening: Happening) {
   }
 }
 
-fn Audit.check_discard(edit self, node: NodeId, id: BlockId, capacity: Int) {
+// A release needs a message from a node that had the block when it spoke. If it drops the last
+// copy, the one that it relied on has to have been destroyed since.
+fn Audit.check_release(edit self, node: NodeId, id: BlockId, now: Tick, mail: [Envelope]) {
+  expect @held[node].swap_remove(id)
+  grounds = mail.filter(envelope => envelope.to == node and frees(envelope, id))
+  expect not grounds.is_empty()
+
+  // Messages that are alike can't be told apart, so any of them may be the one that has arrived.
+  relying_on = grounds.flat_map(
+    envelope => @sent_at[envelope].filter_map(time => @recorded[id].find_on(envelope.from, time))
+  )
+  index = @recorded[id].end(node, now, :released(relying_on)) else panic("the node has a copy")
+  if @is_settled(id) { return }
+  expect not relying_on.is_empty()
+  expect not @recorded[id].holders().is_empty() or @recorded[id].relied_on_destroyed(index)
+}
+
+fn frees(envelope: Envelope, id: BlockId) -> Bool {
+  match envelope.message {
+    :parked(receipt) => receipt.accepted.has(id)
+    :call(call) =>
+      envelope.from == id.owner and id.number < call.below and not call.wanted.has(id.number)
+    else => false
+  }
+}
+
+fn Audit.destroy(edit self, node: NodeId, id: BlockId, now: Tick) {
   @held[node].swap_remove(id)
   @harmed.add(id)
+  _ = @recorded[id].end(node, now, :destroyed)
+}
+
+fn Audit.check_discard(edit self, node: NodeId, id: BlockId, now: Tick, capacity: Int) {
+  @destroy(node, id, now)
   expect @held[node].size == capacity
-  if @recorded[id].kind == :event {
-    expect @held[node].all(kept => @recorded[kept].kind == :event)
+  if @recorded[id].block.kind == :event {
+    expect @held[node].all(kept => @recorded[kept].block.kind == :event)
   }
 }
 
@@ -133,7 +168,7 @@ pub fn Audit.check_report(self, world: World, report: Str) {
       for number in ends[0]..=ends[ends.size - 1] {
         id = BlockId { owner, number }
         expect listed.add(id) and @was_written[owner][number] == is_written
-        expect is_written or heading.contains(" {@recorded[id].kind.name} block")
+        expect is_written or heading.contains(" {@recorded[id].block.kind.name} block")
       }
     }
   }

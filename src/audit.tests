@@ -1,15 +1,19 @@
 // Watches a whole run and checks the rules in NOTES.md, with its own plain account of every block.
 import ./blocks { BlockId, NodeId, Tick }
 import ./copies { Copies }
+import ./ledger { LossReason }
 import ./messages { Envelope }
 import ./world { Happening, World }
+
+// An owner called a peer in every tick from `first` to `last`, and has had no answer.
+data Calls { first: Tick, last: Tick }
 
 pub type Audit {
   recorded: Map<BlockId, Copies> = Map(),
   held: List<Set<BlockId>>,                          // by each node
   harmed: Set<BlockId> = Set(),                      // a copy was discarded, wiped or missed
   sent_at: Map<Envelope, List<Tick>> = Map(),        // every time that this was sent
-  answered_at: Map<(NodeId, NodeId), Tick> = Map(),  // when an owner last got a peer's answer
+  unanswered: Map<(NodeId, NodeId), Calls> = Map(),  // from an owner to a peer
   arrived: Set<(NodeId, BlockId)> = Set(),           // in this tick
   writes: Map<NodeId, Int> = Map(),                  // in this tick
   pub readonly was_written: List<List<Bool>>,        // by owner and number
@@ -31,7 +35,7 @@ pub fn Audit.check_tick(
   @writes.clear()
   for envelope in mail {
     if envelope.message is :answer(answer) {
-      @answered_at[(envelope.to, envelope.from)] = now
+      @unanswered.swap_remove((envelope.to, envelope.from))
       for block in answer.blocks { @arrived.add((envelope.to, block.id)) }
     }
   }
@@ -60,7 +64,10 @@ fn Audit.check(edit self, world: World, mail: [Envelope], happening: Happening) 
       for id in wiped { @destroy(node, id, now) }
     }
     :restarted => {}
-    :acted(:sent(envelope)) => @sent_at.get_or_insert(envelope, []).push(now)
+    :acted(:sent(envelope)) => {
+      @sent_at.get_or_insert(envelope, []).push(now)
+      if envelope.message is :call(_) { @note_call(node, envelope.to, now) }
+    }
     :acted(:stored(block, _)) => {
       expect @held[node].add(block.id)
       @recorded[block.id].store(node, now)
@@ -75,17 +82,28 @@ fn Audit.check(edit self, world: World, mail: [Envelope], happening: Happening) 
       @settle(node, block.id, true)
     }
     :acted(:gave_up(id, reason)) => {
-      holders = @recorded[id].holders()
-      expect if holders.is_empty() { @harmed.has(id) } else { reason == :no_answer }
-      for holder in holders {
-        expect holder != node
-        if @answered_at.get((node, holder)) is some(time) {
-          expect now - time >= world.scenario.settings(node).patience
-        }
-      }
-
+      @check_loss(id, reason, now, world.scenario.settings(node).patience)
       @settle(node, id, false)
     }
+  }
+}
+
+fn Audit.note_call(edit self, owner: NodeId, peer: NodeId, now: Tick) {
+  edit calls = @unanswered.get_or_insert((owner, peer), Calls { first: now, last: now })
+  if calls.last < now - 1 { calls.first = now }
+  calls.last = now
+}
+
+// A block that still exists is given up only after each of its holders has been called in vain in
+// every one of the last `patience` ticks, whether or not it has ever answered.
+fn Audit.check_loss(self, id: BlockId, reason: LossReason, now: Tick, patience: Int) {
+  expect not @arrived.has((id.owner, id))
+  holders = @recorded[id].holders()
+  expect if holders.is_empty() { @harmed.has(id) } else { reason == :no_answer }
+  for holder in holders {
+    expect @unanswered.get((id.owner, holder)) is some(calls)
+      and calls.first <= now - patience
+      and calls.last == now - 1
   }
 }
 

@@ -1,10 +1,11 @@
-// Makes up small, stormy scenarios.
+// Makes up small scenarios.
 import random { Rng }
 
 fn period(edit rng: Rng, longest: Int) -> Text {
   "at={rng.below(60)} for={rng.between(1, longest)}"
 }
 
+// Everything happens at once, in a hundred ticks or so.
 pub fn scenario_text(seed: Int) -> Text {
   var rng = random.new(seed), text = ""
   count = rng.between(2, 5)
@@ -42,5 +43,44 @@ pub fn scenario_text(seed: Int) -> Text {
     text.add("timing round_trip={rng.between(1, 8)} patience={rng.between(1, 40)}\n")
   }
 
+  text
+}
+
+// Neighbors take turns to borrow, so that blocks can come back while old messages are still on
+// their way. There are long cuts between bursts too, so that a lender can fall silent between two
+// loans.
+pub fn long_night_text(seed: Int) -> Text {
+  var rng = random.new(seed), text = "", names = ""
+  count = rng.between(2, 3)
+  for id in 0..count {
+    memory = rng.between(12, 40)
+    text.add("node n{id} memory={memory} disk=1 reserve={rng.between(2, memory / 2)}\n")
+    names.add(" n{id}")
+  }
+
+  text.add("neighbors{names}\n")
+  var now = 0
+  for _ in 0..rng.between(6, 12) {
+    pace = "rate={rng.between(2, 4)} for={rng.between(5, 15)}"
+    text.add("burst n{rng.below(count)} {pace} at={now}\n")
+    now += rng.between(4, 15)
+    match rng.below(8) {
+      0 => text.add("crash n{rng.below(count)} at={now} for={rng.between(1, 30)}\n")
+      1..=3 => {
+        length = rng.between(20, 200)
+        text.add("cut n{rng.below(count)} at={now} for={length}\n")
+        now += length
+      }
+      else => {}
+    }
+  }
+
+  // A few ticks' messages are very late, while the rest are prompt.
+  for _ in 0..now / 8 {
+    text.add("faults repeat=80 delay={rng.between(5, 40)} at={rng.below(now)} for=1\n")
+  }
+
+  text.add("faults drop={rng.below(30)} at=0 for={now + 100}\n")
+  text.add("timing round_trip={rng.between(2, 3)} patience={rng.between(3, 40)}\n")
   text
 }

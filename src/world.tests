@@ -83,12 +83,14 @@ const bad_night_example: [u8] = embed "../examples/bad-night.txt"
 fn audited_report(text: Str, seed: u64) -> Text {
   var world = World(scenario.parse(text), seed)
   var audit = Audit(world.machines.size), history = History(world.machines.size)
+  var previous = -1
   while world.agenda.first() is some(entry) {
     mail = entry.value.mail
     happenings = world.step() else panic("something is due")
     audit.check_tick(world, world.now, mail, happenings)
     for happening in happenings { history.add(happening) }
-    expect world.now < 1_000_000  // Every run ends.
+    expect previous < world.now < 1_000_000  // Every run ends.
+    previous = world.now
   }
 
   // A block moves only between neighbors, except when it's called home.
@@ -108,7 +110,12 @@ fn audited_report(text: Str, seed: u64) -> Text {
 }
 
 test "every rule holds in any scenario, and a run can be repeated" (shape: u32, seed: u64) {
-  text = made_up.scenario_text(shape)
+  text = if each(true, false) {
+    made_up.scenario_text(shape)
+  } else {
+    made_up.long_night_text(shape)
+  }
+
   expect audited_report(text, seed) == audited_report(text, seed)
 }
 
@@ -121,6 +128,12 @@ test "every rule holds in a thousand scenarios, which lose blocks in every way" 
 
   // Blocks are pushed onward too.
   expect reports.count(printed => printed.lines().any(line => line.count(">") >= 3)) >= 10
+}
+
+test "every rule holds in a thousand long nights, with one loan after another" {
+  set_time_limit(120s)
+  reports = List.filled_by(1000, shape => audited_report(made_up.long_night_text(shape), 1))
+  expect reports.count(printed => printed.contains("stranded on")) >= 100
 }
 
 test "the examples keep the rules, and show what their comments say" {

@@ -1,6 +1,6 @@
 // Watches a whole run and checks the rules in NOTES.md, with its own plain account of every block.
 import ./blocks { BlockId, NodeId, Tick }
-import ./copies { Copies }
+import ./copies { Copies, Mishap }
 import ./ledger { LossReason }
 import ./messages { Envelope }
 import ./world { Happening, World }
@@ -9,18 +9,23 @@ import ./world { Happening, World }
 data Calls { first: Tick, last: Tick }
 
 pub type Audit {
-  recorded: Map<BlockId, Copies> = Map(),
-  held: List<Set<BlockId>>,                          // by each node
-  harmed: Set<BlockId> = Set(),                      // a copy was discarded, wiped or missed
-  sent_at: Map<Envelope, List<Tick>> = Map(),        // every time that this was sent
-  unanswered: Map<(NodeId, NodeId), Calls> = Map(),  // from an owner to a peer
-  arrived: Set<(NodeId, BlockId)> = Set(),           // in this tick
-  writes: Map<NodeId, Int> = Map(),                  // in this tick
-  pub readonly was_written: List<List<Bool>>,        // by owner and number
+  pub readonly recorded: Map<BlockId, Copies> = Map(),
+  held: List<Set<BlockId>>,                                 // by each node
+  pub readonly sent_at: Map<Envelope, List<Tick>> = Map(),  // every time that this was sent
+  unanswered: Map<(NodeId, NodeId), Calls> = Map(),         // from an owner to a peer
+  arrived: Set<(NodeId, BlockId)> = Set(),                  // in this tick
+  writes: Map<NodeId, Int> = Map(),                         // in this tick
+  pub readonly delivered: Int = 0,                          // messages
+  pub readonly peaks: List<Int>,                            // by node
+  pub readonly was_written: List<List<Bool>>,               // by owner and number
 }
 
 pub fn Audit.new(node_count: Size) -> Audit {
-  Audit { held: List.filled(node_count, Set()), was_written: List.filled(node_count, []) }
+  Audit {
+    held: List.filled(node_count, Set()),
+    peaks: List.filled(node_count, 0),
+    was_written: List.filled(node_count, []),
+  }
 }
 
 // `mail` is what the network delivered in this tick.
@@ -33,6 +38,7 @@ pub fn Audit.check_tick(
 ) {
   @arrived.clear()
   @writes.clear()
+  @delivered += mail.size
   for envelope in mail {
     if envelope.message is :answer(answer) {
       @unanswered.swap_remove((envelope.to, envelope.from))
@@ -46,7 +52,9 @@ pub fn Audit.check_tick(
     memory = machine.node.memory
     computer = world.scenario.computers[id]
     expect Set.of(memory.slots.keys()) == @held[id]
-    expect @held[id].size + memory.promises.sum(promise => Int(promise.slots)) <= computer.memory
+    used = @held[id].size + memory.promises.sum(promise => Int(promise.slots))
+    expect used <= computer.memory
+    @peaks[id] = max(@peaks[id], used)
     expect (@writes.get(id) else 0) <= computer.disk
   }
 }
@@ -58,10 +66,10 @@ fn Audit.check(edit self, world: World, mail: [Envelope], happening: Happening) 
       @recorded[block.id] = Copies { block }
       @arrived.add((node, block.id))
     }
-    :missed(id) => @harmed.add(id)
+    :missed(id) => @recorded[id].mishaps.push(:missed)
     :crashed(wiped) => {
       expect Set.of(wiped) == @held[node]
-      for id in wiped { @destroy(node, id, now) }
+      for id in wiped { @destroy(node, id, now, :wiped(node)) }
     }
     :restarted => {}
     :acted(:sent(envelope)) => {
@@ -79,11 +87,11 @@ fn Audit.check(edit self, world: World, mail: [Envelope], happening: Happening) 
       expect @held[node].swap_remove(block.id) or @arrived.has((node, block.id))
       _ = @recorded[block.id].end(node, now, :written)
       @writes.increment(node)
-      @settle(node, block.id, true)
+      @settle(node, block.id, now, true)
     }
     :acted(:gave_up(id, reason)) => {
       @check_loss(id, reason, now, world.scenario.settings(node).patience)
-      @settle(node, id, false)
+      @settle(node, id, now, false)
     }
   }
 }
@@ -99,7 +107,12 @@ fn Audit.note_call(edit self, owner: NodeId, peer: NodeId, now: Tick) {
 fn Audit.check_loss(self, id: BlockId, reason: LossReason, now: Tick, patience: Int) {
   expect not @arrived.has((id.owner, id))
   holders = @recorded[id].holders()
-  expect if holders.is_empty() { @harmed.has(id) } else { reason == :no_answer }
+  expect if holders.is_empty() {
+    not @recorded[id].mishaps.is_empty()
+  } else {
+    reason == :no_answer
+  }
+
   for holder in holders {
     expect @unanswered.get((id.owner, holder)) is some(calls)
       and calls.first <= now - patience
@@ -133,14 +146,14 @@ fn frees(envelope: Envelope, id: BlockId) -> Bool {
   }
 }
 
-fn Audit.destroy(edit self, node: NodeId, id: BlockId, now: Tick) {
+fn Audit.destroy(edit self, node: NodeId, id: BlockId, now: Tick, mishap: Mishap) {
   @held[node].swap_remove(id)
-  @harmed.add(id)
+  if not @is_settled(id) { @recorded[id].mishaps.push(mishap) }
   _ = @recorded[id].end(node, now, :destroyed)
 }
 
 fn Audit.check_discard(edit self, node: NodeId, id: BlockId, now: Tick, capacity: Int) {
-  @destroy(node, id, now)
+  @destroy(node, id, now, :discarded(node))
   expect @held[node].size == capacity
   if @recorded[id].block.kind == :event {
     expect @held[node].all(kept => @recorded[kept].block.kind == :event)
@@ -149,9 +162,11 @@ fn Audit.check_discard(edit self, node: NodeId, id: BlockId, now: Tick, capacity
 
 fn Audit.is_settled(self, id: BlockId) -> Bool { id.number < @was_written[id.owner].size }
 
-fn Audit.settle(edit self, node: NodeId, id: BlockId, was_written: Bool) {
+fn Audit.settle(edit self, node: NodeId, id: BlockId, now: Tick, was_written: Bool) {
   expect id == BlockId { owner: node, number: @was_written[node].size }
   @was_written[node].push(was_written)
+  @recorded[id].settled_at = now
+  @recorded[id].when_settled = @recorded[id].stays
 }
 
 pub fn Audit.check_end(self, world: World) {
@@ -166,30 +181,4 @@ pub fn Audit.check_end(self, world: World) {
 
     expect on_disk == @was_written[id]
   }
-}
-
-// Reads the numbers back out of the report, and checks that each block is listed once, and rightly.
-pub fn Audit.check_report(self, world: World, report: Str) {
-  (_, some(lists)) = report.cut_text("Written blocks") else panic("the report lists written blocks")
-  var listed = Set<BlockId>(), is_written = true, heading = ""
-  for line in lists.lines() {
-    if line.starts_with("Lost blocks") { is_written = false }
-    if not line.starts_with(" ") {
-      heading = line
-      continue
-    }
-
-    owner = world.scenario.computers.find_where(computer => heading.starts_with("{computer.name},"))
-      else panic("a heading names the owner")
-    for run in line.words() {
-      ends = run.split('-').map(end => end.to_int() else panic("a run is made of numbers"))
-      for number in ends[0]..=ends[ends.size - 1] {
-        id = BlockId { owner, number }
-        expect listed.add(id) and @was_written[owner][number] == is_written
-        expect is_written or heading.contains(" {@recorded[id].block.kind.name} block")
-      }
-    }
-  }
-
-  expect listed.size == @recorded.size
 }

@@ -6,7 +6,15 @@ pub type Fate = written | destroyed | released(relying_on: List<Int>)
 
 pub data Stay { host: NodeId, since: Tick, until: Tick? = none, fate: Fate? = none }
 
-pub data Copies { block: Block, stays: List<Stay> = [] }
+pub type Mishap = missed | discarded(NodeId) | wiped(NodeId)
+
+pub data Copies {
+  block: Block,
+  stays: List<Stay> = [],
+  mishaps: List<Mishap> = [],  // until it was settled
+  settled_at: Tick? = none,
+  when_settled: List<Stay> = [],  // the stays as they were then
+}
 
 pub fn Copies.holders(self) -> List<NodeId> {
   @stays.filter(stay => stay.until is none).map(stay => stay.host)

@@ -3,6 +3,7 @@ import ./history { History }
 import ./ledger { Record }
 import ./made_up
 import ./report
+import ./report_audit
 
 fn play(text: Str) -> World {
   var world = World(scenario.parse(text))
@@ -105,7 +106,7 @@ fn audited_report(text: Str, seed: u64) -> Text {
 
   printed = report.describe(world, history)
   audit.check_end(world)
-  audit.check_report(world, printed)
+  report_audit.check(printed, audit, world)
   printed
 }
 

@@ -1,6 +1,6 @@
 // Watches a whole run and checks the rules in NOTES.md, with its own plain account of every block.
-import ./blocks { BlockId, NodeId, Tick }
-import ./copies { Copies, Mishap }
+import ./blocks { Block, BlockId, NodeId, Tick }
+import ./copies { Copies, Mishap, Routes }
 import ./ledger { LossReason }
 import ./messages { Envelope }
 import ./world { Happening, World }
@@ -76,16 +76,31 @@ fn Audit.check(edit self, world: World, mail: [Envelope], happening: Happening) 
       @sent_at.get_or_insert(envelope, []).push(now)
       if envelope.message is :call(_) { @note_call(node, envelope.to, now) }
     }
-    :acted(:stored(block, _)) => {
+    :acted(:stored(block, from)) => {
       expect @held[node].add(block.id)
-      @recorded[block.id].store(node, now)
+      routes: Routes = if from == node {
+        [[node]]
+      } else {
+        @routes_by_mail(block, from, node, mail)
+      }
+
+      expect from != node or block.recorded_at == now
+      @recorded[block.id].store(node, now, routes)
     }
     :acted(:released(id)) => @check_release(node, id, now, mail)
     :acted(:discarded(id)) => @check_discard(node, id, now, world.scenario.computers[node].memory)
-    :acted(:wrote(block, _)) => {
+    :acted(:wrote(block, from)) => {
       expect block == @recorded[block.id].block
       expect @held[node].swap_remove(block.id) or @arrived.has((node, block.id))
-      _ = @recorded[block.id].end(node, now, :written)
+      stay = @recorded[block.id].end(node, now, :written)
+      @recorded[block.id].written_via = if stay is some(index) {
+        @recorded[block.id].stays[index].routes
+      } else if from == node {
+        [[]]
+      } else {
+        @routes_by_mail(block, from, node, mail)
+      }
+
       @writes.increment(node)
       @settle(node, block.id, now, true)
     }
@@ -93,6 +108,32 @@ fn Audit.check(edit self, world: World, mail: [Envelope], happening: Happening) 
       @check_loss(id, reason, now, world.scenario.settings(node).patience)
       @settle(node, id, now, false)
     }
+  }
+}
+
+// How the block came to `to`, given that it's in this tick's mail from `from`.
+fn Audit.routes_by_mail(self, block: Block, from: NodeId, to: NodeId, mail: [Envelope]) -> Routes {
+  copies = @recorded[block.id]
+  var routes: Routes = []
+  for envelope in mail {
+    if envelope.from != from or envelope.to != to or not carries(envelope, block) { continue }
+    for time in @sent_at[envelope] {
+      // An answer is sent early in a tick, so its copy may be gone by the end.
+      sent = copies.find_on(from, if envelope.message is :answer(_) { time - 1 } else { time })
+        else panic("a node sends only the blocks that it has")
+      for route in copies.stays[sent].routes { routes.push_unique(route + [to]) }
+    }
+  }
+
+  expect not routes.is_empty()
+  routes
+}
+
+fn carries(envelope: Envelope, block: Block) -> Bool {
+  match envelope.message {
+    :park(park) => park.blocks.has(block)
+    :answer(answer) => answer.blocks.has(block)
+    else => false
   }
 }
 

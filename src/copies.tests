@@ -4,7 +4,10 @@ import ./blocks { Block, BlockId, NodeId, Tick }
 // A copy is released on the word of another node, whose copies are given by their positions.
 pub type Fate = written | destroyed | released(relying_on: List<Int>)
 
-pub data Stay { host: NodeId, since: Tick, until: Tick? = none, fate: Fate? = none }
+// The routes that a copy may have taken. There's more than one if it was sent more than once.
+pub type Routes = List<List<NodeId>>
+
+pub data Stay { host: NodeId, since: Tick, routes: Routes, until: Tick? = none, fate: Fate? = none }
 
 pub type Mishap = missed | discarded(NodeId) | wiped(NodeId)
 
@@ -12,6 +15,7 @@ pub data Copies {
   block: Block,
   stays: List<Stay> = [],
   mishaps: List<Mishap> = [],  // until it was settled
+  written_via: Routes = [],
   settled_at: Tick? = none,
   when_settled: List<Stay> = [],  // the stays as they were then
 }
@@ -27,7 +31,9 @@ pub fn Copies.find_on(self, host: NodeId, time: Tick) -> Int? {
   )
 }
 
-pub fn Copies.store(edit self, host: NodeId, now: Tick) { @stays.push(Stay { host, since: now }) }
+pub fn Copies.store(edit self, host: NodeId, now: Tick, take routes: Routes) {
+  @stays.push(Stay { host, since: now, routes })
+}
 
 // Returns the position of the copy, or none if the node has none.
 pub fn Copies.end(edit self, host: NodeId, now: Tick, take fate: Fate) -> Int? {
@@ -57,7 +63,7 @@ test "only the loss of a copy that was relied on excuses a release" {
     block: Block { id: BlockId { owner: 0, number: 0 }, kind: :event, recorded_at: 0 },
   }
 
-  for host in 0..5 { copies.store(host, 0) }
+  for host in 0..5 { copies.store(host, 0, []) }
   _ = copies.end(0, 1, :destroyed)
   _ = copies.end(1, 2, :released([0]))
   _ = copies.end(2, 3, :released([1]))

@@ -18,7 +18,7 @@ pub fn check(report: Str, audit: Audit, world: World) {
   expect written_under.size + lost_under.size == audit.recorded.size
   for id, block in audit.recorded {
     if audit.was_written[id.owner][id.number] {
-      expect written_under.has(id)
+      expect block.written_via.map(route => route_of(route, names)).has(written_under[id])
     } else {
       expect lost_under.get(id) == "{block.block.kind.name} {cause_of(block, names)}"
     }
@@ -73,6 +73,10 @@ fn wait_rows(audit: Audit, names: [Text]) -> List<Text> {
     mean = F64(ticks.sum()) / F64(ticks.size)
     "{names[key.0]} {names[key.1]} {ticks.size} {mean.to_fixed(1)} {ticks.max() else 0}"
   })
+}
+
+fn route_of(route: [NodeId], names: [Text]) -> Text {
+  if route.is_empty() { "straight to disk" } else { "via {route.map(id => names[id]).join(" > ")}" }
 }
 
 fn cause_of(block: Copies, names: [Text]) -> Text {

@@ -4,6 +4,7 @@ import ./ledger { Record }
 import ./made_up
 import ./report
 import ./report_audit
+import ./schedule_audit
 
 fn play(text: Str) -> World {
   var world = World(scenario.parse(text))
@@ -84,12 +85,13 @@ const bad_night_example: [u8] = embed "../examples/bad-night.txt"
 fn audited_report(text: Str, seed: u64) -> Text {
   var world = World(scenario.parse(text), seed)
   var audit = Audit(world.machines.size), history = History(world.machines.size)
-  var previous = -1
+  var run = List<Happening>(), previous = -1
   while world.agenda.first() is some(entry) {
     mail = entry.value.mail
     happenings = world.step() else panic("something is due")
     audit.check_tick(world, world.now, mail, happenings)
     for happening in happenings { history.add(happening) }
+    run.append(happenings)
     expect previous < world.now < 1_000_000  // Every run ends.
     previous = world.now
   }
@@ -105,6 +107,7 @@ fn audited_report(text: Str, seed: u64) -> Text {
   }
 
   printed = report.describe(world, history)
+  schedule_audit.check(world.scenario, run)
   audit.check_end(world)
   report_audit.check(printed, audit, world)
   printed

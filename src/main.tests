@@ -82,3 +82,20 @@ test "--seed chooses which messages the faults hit" with scenarios {
     expect run_command("", input: input).stdout != run_command("--seed 2", input: input).stdout
   })
 }
+
+test "--trace names each block that's lost, and how" with scenarios {
+  input = "node A memory=1 disk=1\nburst A rate=3 at=0 for=2\ncrash A at=1 for=1"
+  expected = """
+    0 A discards A:1
+    1 A crashes with 1 block in memory
+    1 A records event block A:3
+    1 A records event block A:4
+    1 A records event block A:5
+    1 A is down, and misses A:3
+    1 A is down, and misses A:4
+    1 A is down, and misses A:5
+    2 A restarts
+    2 A writes a loss record for A:1: it was never parked
+    """
+  with_tool(() => expect run_command("--trace", input: input).stdout.contains(expected))
+}

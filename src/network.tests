@@ -24,3 +24,18 @@ test "faults happen about as often as the scenario says" {
   expect arrivals.size == network.sent - network.dropped + network.repeated
   expect Set.of(arrivals) == Set.of([1, 2, 3])
 }
+
+test "where faults overlap, any of them can drop or repeat a message, and the longest delay applies" {
+  calm = "faults at=0 for=9"
+  stormy = "faults drop=100 at=0 for=1\nfaults repeat=100 delay=2 at=1 for=1"
+  var network = network_with(each("{calm}\n{stormy}", "{stormy}\n{calm}"))
+  expect network.send(0, 1, 0).is_empty()
+
+  arrivals = List.filled_by(50, _ => network.send(0, 1, 1)).flat_map(times => times)
+  expect arrivals.size == 100 and Set.of(arrivals) == Set.of([2, 3, 4])
+}
+
+test "a cut drops messages during faults too, and they're counted" {
+  var network = network_with("cut A at=0 for=1\nfaults repeat=100 at=0 for=1")
+  expect network.send(0, 1, 0).is_empty() and network.dropped == 1 and network.repeated == 0
+}

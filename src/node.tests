@@ -229,3 +229,46 @@ test "adding to a loan doesn't put off giving up on a silent node" {
   node.run_until(104)
   expect node.journal.ledger.next > 8
 }
+
+fn discarded_in(actions: [Action]) -> List<BlockId> {
+  actions.filter_map(action => if action is :discarded(id) { id } else { none })
+}
+
+test "a full borrower first discards the blocks that it has sent off" {
+  var node = borrower()
+  discarded = discarded_in(node.record(2, List.filled(4, Kind.event)))
+  expect discarded.map(id => id.number).sorted() == [7, 8]
+}
+
+test "a full lender discards the guest that its owner needs last" {
+  var node = Node(Settings { id: 1, memory: 2, disk: 1 })
+  _ = node.hear(0, 0, :ask(2))
+  _ = node.hear(2, 0, park(0, 0, [7, 8]))
+  expect discarded_in(node.record(3, [:event, :event])) == [block(0, 8).id]
+}
+
+test "a block is sent again once its receipt is overdue, and not before" {
+  var node = Node(Settings { id: 1, memory: 20, disk: 1, reserve: 18 })
+  _ = node.record(0, List.filled(12, Kind.event))
+  expect node.hear(1, 0, :promise(0, 1)) == [park(0, 1, [11])]
+  expect node.hear(3, 0, :promise(2, 1)) == [park(2, 1, [10])]
+  expect node.hear(4, 0, :promise(3, 1)) == [park(3, 1, [11])]
+}
+
+test "a late answer doesn't undo what a newer one said" {
+  var node = waiting_borrower()
+  _ = node.hear(10, 1, answer(9, 0, []))
+  _ = node.hear(11, 1, answer(7, 0, []))
+  _ = node.hear(12, 2, answer(9, 0, []))
+  expect node.journal.ledger.next == 9
+}
+
+test "a receipt is ignored if the block came back even one tick after it was sent" {
+  var node = lender()
+  _ = node.hear(0, 2, :ask(1))
+  _ = node.hear(2, 2, park(0, 0, [8]))
+  _ = node.hear(3, 2, receipt(1, 0, [8]))
+  expect node.numbers() == [8]
+  _ = node.hear(4, 2, receipt(2, 0, [8]))
+  expect node.numbers().is_empty()
+}

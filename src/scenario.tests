@@ -75,3 +75,14 @@ test "neighbors lend both ways, and a node's other settings have defaults" {
   expect mistake_in("node C memory=4 disk=1 reserve=5")
     == "reserve= must be a whole number from 0 to 4"
 }
+
+test "a later timing line replaces only the values that it gives" {
+  scenario = parse("""
+    node A memory=9 disk=1
+    timing latency=2 round_trip=7 patience=30
+    timing patience=40
+    timing
+    """)
+  expect scenario.timing == Timing { latency: 2, round_trip: 7, patience: 40 }
+  expect scenario.settings(0).round_trip == 7 and scenario.settings(0).patience == 40
+}

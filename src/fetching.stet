@@ -96,6 +96,8 @@ fn Node.planned_calls(self) -> List<(NodeId, Tick)> {
 }
 
 fn Node.call_peers(edit self) {
+  claim settles_nothing(old self, self)
+
   @extend_call()
   due = @planned_calls().filter(((_, time)) => time <= @now)
   if due.is_empty() { return }

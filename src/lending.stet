@@ -9,6 +9,8 @@ fn Node.lend(edit self, borrower: NodeId, asked_for: Size) {
 }
 
 fn Node.accept(edit self, sender: NodeId, park: Park) {
+  claim settles_nothing(old self, self)
+
   var room = @memory.redeem(sender, park.promised_at), accepted = List<BlockId>()
   for block in park.blocks {
     if @refuses(block.id) or room == 0 { continue }
@@ -30,6 +32,8 @@ fn Node.refuses(self, id: BlockId) -> Bool { id.number < @journal.called_below(i
 
 // The node keeps what it sends, until a later call no longer wants it.
 fn Node.answer(edit self, owner: NodeId, call: Call) {
+  claim settles_nothing(old self, self)
+
   @journal.note_call(owner, call.below)
   wanted = Set.of(call.wanted)
   var blocks = List<Block>()

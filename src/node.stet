@@ -1,10 +1,10 @@
 // The rules that each computer follows. A node knows nothing of the simulation: it's given the
 // time and its input, and returns what it did.
-part fetching, lending, parking
+part fetching, guarantees, lending, parking
 
 import sorted { SortedSet }
 import ./blocks { Block, BlockId, NodeId, Tick }
-import ./ledger { Ledger, LossReason, Outcome }
+import ./ledger { Ledger, LossReason, Outcome, says }
 import ./memory { Capacity, Memory, Promise, Slot }
 import ./messages { Answer, Call, Envelope, Message, Park, Receipt }
 
@@ -75,6 +75,12 @@ pub fn Node.new(take settings: Settings, take journal: Journal = Journal {}) -> 
 
 // Does one tick's work.
 pub fn Node.step(edit self, input: Input) -> List<Action> {
+  // The blocks that it says it wrote or gave up are exactly those that its ledger settled, in the
+  // same order and with the same outcomes. What the ledger said before stays as it was.
+  claim lists_settled(settlements(result), @settings.id, old @journal.ledger.next, @journal.ledger)
+  claim keeps_records(old @journal.ledger, @journal.ledger)
+
+  @actions.clear()  // It's already empty, but the claims can't assume that.
   @now = input.now
   @numbered = input.numbered
   @headroom = headroom(@settings, input.recorded.size)
@@ -103,6 +109,8 @@ pub fn Node.wake_time(self) -> Tick? {
 
 // Handles the messages that can free memory or feed the disk. Returns its blocks that came home.
 fn Node.collect_returns(edit self, mail: [Envelope]) -> List<Arrival> {
+  claim settles_nothing(old self, self)
+
   var returned = List<Arrival>()
   for envelope in mail {
     match envelope.message {
@@ -122,6 +130,9 @@ fn Node.collect_returns(edit self, mail: [Envelope]) -> List<Arrival> {
 // The disk goes first, so a block that it can take at once needs no memory. That's also why a full
 // memory can't keep out the block that the disk is waiting for.
 fn Node.write_and_keep(edit self, recorded: [Block], returned: [Arrival]) {
+  proved require settlements(@actions).is_empty()
+  claim reports_settled(old self, self)
+
   var in_hand = Map.of(recorded, block => (block.id, Arrival { block, from: @settings.id }))
   for arrival in returned { in_hand[arrival.block.id] = arrival }
   @write_in_sequence(in_hand)
@@ -138,6 +149,8 @@ fn Node.write_and_keep(edit self, recorded: [Block], returned: [Arrival]) {
 
 // This comes late in a tick, so that loans are made from the room that its own blocks have left.
 fn Node.arrange_loans(edit self, mail: [Envelope]) {
+  claim settles_nothing(old self, self)
+
   for envelope in mail {
     match envelope.message {
       :ask(slots) => @lend(envelope.from, slots)
@@ -153,6 +166,10 @@ fn Node.arrange_loans(edit self, mail: [Envelope]) {
 // Writes what the disk can take in a tick, from memory or from the blocks that have just arrived.
 // Loss records are small, and don't count against that.
 fn Node.write_in_sequence(edit self, in_hand: Map<BlockId, Arrival>) {
+  proved require every id, arrival in in_hand { arrival.block.id == id }
+  proved require settlements(@actions).is_empty()
+  claim reports_settled(old self, self)
+
   var disk_left = @settings.disk
   while @journal.ledger.next < @numbered {
     id = @own_id(@journal.ledger.next)
@@ -187,6 +204,8 @@ fn Node.is_settled(self, id: BlockId) -> Bool {
 }
 
 fn Node.admit(edit self, block: Block) {
+  claim settles_nothing(old self, self)
+
   // allow(slow-guard): checking that the block is new is one binary search
   discarded = @memory.admit(block, @now, @least_needed())
   if @memory.has(block.id) { @actions.push(:stored(block, @settings.id)) }
@@ -198,6 +217,8 @@ fn Node.admit(edit self, block: Block) {
 
 // Stores a block that another node sent. Returns false if there's no room for it.
 fn Node.store(edit self, block: Block, from: NodeId) -> Bool {
+  claim settles_nothing(old self, self)
+
   is_new = not @memory.has(block.id)
   if is_new and @memory.free_slots() <= 0 { return false }
   @memory.store(block, @now)

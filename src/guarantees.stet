@@ -1,0 +1,48 @@
+// The terms in which Node.step's claims are written. None of this runs.
+part of node
+
+// The actions that say that a block was written or given up.
+spec fn settlements(actions: [Action]) -> [Action] {
+  actions.filter(action => action is :wrote(_, _) | :gave_up(_, _))
+}
+
+// Whether the action is about this block, and the ledger gives the block the same outcome.
+spec fn agrees(action: Action, owner: NodeId, number: Int, ledger: Ledger) -> Bool {
+  match action {
+    :wrote(block, _) => block.id.owner == owner
+      and block.id.number == number
+      and says(ledger.records, number, :written)
+    :gave_up(id, reason) =>
+      id.owner == owner and id.number == number and says(ledger.records, number, :lost(reason))
+    else => false
+  }
+}
+
+// Whether these are the blocks that the ledger has settled from `first` on, each once and in order.
+spec fn lists_settled(settled: [Action], owner: NodeId, first: Int, ledger: Ledger) -> Bool {
+  ledger.next == first + settled.size
+    and every i in 0..settled.size { agrees(settled[i], owner, first + i, ledger) }
+}
+
+spec fn keeps_records(earlier: Ledger, later: Ledger) -> Bool {
+  every number in 0..earlier.next {
+    every outcome: Outcome {
+      says(later.records, number, outcome) == says(earlier.records, number, outcome)
+    }
+  }
+}
+
+spec fn settles_nothing(before: Node, after: Node) -> Bool {
+  identical(after.journal.ledger, before.journal.ledger)
+    and identical(settlements(after.actions), settlements(before.actions))
+}
+
+// For a part of a step that begins with nothing settled yet.
+spec fn reports_settled(before: Node, after: Node) -> Bool {
+  lists_settled(
+    settlements(after.actions),
+    after.settings.id,
+    before.journal.ledger.next,
+    after.journal.ledger,
+  ) and keeps_records(before.journal.ledger, after.journal.ledger)
+}

@@ -46,3 +46,34 @@ spec fn reports_settled(before: Node, after: Node) -> Bool {
     after.journal.ledger,
   ) and keeps_records(before.journal.ledger, after.journal.ledger)
 }
+
+spec fn promise_in(action: Action) -> Promise? {
+  if action is :sent(envelope) and envelope.message is :promise(made_at, slots) {
+    Promise { borrower: envelope.to, made_at, slots }
+  } else {
+    none
+  }
+}
+
+spec fn promises_sent(actions: [Action]) -> [Promise] {
+  actions.filter_map(action => promise_in(action))
+}
+
+// Whether each promise that was sent is dated `now`, and has its own room set aside in the memory.
+spec fn backs_promises(memory: Memory, actions: [Action], now: Tick) -> Bool {
+  (every promise in promises_sent(actions) { promise.made_at == now }) and every promise: Promise {
+    promises_sent(actions).count_of(promise) <= memory.promises.count_of(promise)
+  }
+}
+
+// Whether no Park uses up a promise in the very tick when it's made. Messages take at least a tick,
+// so this is true of all the mail in a simulation.
+spec fn is_causal(mail: [Envelope], now: Tick) -> Bool {
+  every envelope in mail {
+    not (envelope.message is :park(park) and park.promised_at == now)
+  }
+}
+
+spec fn promises_nothing(before: Node, after: Node) -> Bool {
+  promises_sent(after.actions) == promises_sent(before.actions)
+}

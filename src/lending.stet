@@ -2,6 +2,11 @@
 part of node
 
 fn Node.lend(edit self, borrower: NodeId, asked_for: Size) {
+  claim settles_nothing(old self, self)
+  claim if backs_promises(old @memory, old @actions, @now) {
+    backs_promises(@memory, @actions, @now)
+  }
+
   slots = min(asked_for, @memory.free_slots() - @headroom)
   if slots <= 0 { return }
   @memory.promise(Promise { borrower, made_at: @now, slots })
@@ -10,6 +15,11 @@ fn Node.lend(edit self, borrower: NodeId, asked_for: Size) {
 
 fn Node.accept(edit self, sender: NodeId, park: Park) {
   claim settles_nothing(old self, self)
+  claim promises_nothing(old self, self)
+  claim every promise: Promise {
+    promise.made_at == park.promised_at
+      or @memory.promises.count_of(promise) == (old @memory.promises).count_of(promise)
+  }
 
   var room = @memory.redeem(sender, park.promised_at), accepted = List<BlockId>()
   for block in park.blocks {
@@ -33,6 +43,7 @@ fn Node.refuses(self, id: BlockId) -> Bool { id.number < @journal.called_below(i
 // The node keeps what it sends, until a later call no longer wants it.
 fn Node.answer(edit self, owner: NodeId, call: Call) {
   claim settles_nothing(old self, self)
+  claim promises_nothing(old self, self)
 
   @journal.note_call(owner, call.below)
   wanted = Set.of(call.wanted)

@@ -80,6 +80,9 @@ pub fn Node.step(edit self, input: Input) -> List<Action> {
   claim lists_settled(settlements(result), @settings.id, old @journal.ledger.next, @journal.ledger)
   claim keeps_records(old @journal.ledger, @journal.ledger)
 
+  // Each promise that it sends has room set aside for that borrower when the step ends.
+  claim if is_causal(input.mail, input.now) { backs_promises(@memory, result, input.now) }
+
   @actions.clear()  // It's already empty, but the claims can't assume that.
   @now = input.now
   @numbered = input.numbered
@@ -110,6 +113,7 @@ pub fn Node.wake_time(self) -> Tick? {
 // Handles the messages that can free memory or feed the disk. Returns its blocks that came home.
 fn Node.collect_returns(edit self, mail: [Envelope]) -> List<Arrival> {
   claim settles_nothing(old self, self)
+  claim promises_nothing(old self, self)
 
   var returned = List<Arrival>()
   for envelope in mail {
@@ -132,6 +136,7 @@ fn Node.collect_returns(edit self, mail: [Envelope]) -> List<Arrival> {
 fn Node.write_and_keep(edit self, recorded: [Block], returned: [Arrival]) {
   proved require settlements(@actions).is_empty()
   claim reports_settled(old self, self)
+  claim promises_nothing(old self, self)
 
   var in_hand = Map.of(recorded, block => (block.id, Arrival { block, from: @settings.id }))
   for arrival in returned { in_hand[arrival.block.id] = arrival }
@@ -149,7 +154,9 @@ fn Node.write_and_keep(edit self, recorded: [Block], returned: [Arrival]) {
 
 // This comes late in a tick, so that loans are made from the room that its own blocks have left.
 fn Node.arrange_loans(edit self, mail: [Envelope]) {
+  proved require promises_sent(@actions).is_empty()
   claim settles_nothing(old self, self)
+  claim if is_causal(mail, @now) { backs_promises(@memory, @actions, @now) }
 
   for envelope in mail {
     match envelope.message {
@@ -169,6 +176,7 @@ fn Node.write_in_sequence(edit self, in_hand: Map<BlockId, Arrival>) {
   proved require every id, arrival in in_hand { arrival.block.id == id }
   proved require settlements(@actions).is_empty()
   claim reports_settled(old self, self)
+  claim promises_nothing(old self, self)
 
   var disk_left = @settings.disk
   while @journal.ledger.next < @numbered {
@@ -205,6 +213,7 @@ fn Node.is_settled(self, id: BlockId) -> Bool {
 
 fn Node.admit(edit self, block: Block) {
   claim settles_nothing(old self, self)
+  claim promises_nothing(old self, self)
 
   // allow(slow-guard): checking that the block is new is one binary search
   discarded = @memory.admit(block, @now, @least_needed())
@@ -218,6 +227,7 @@ fn Node.admit(edit self, block: Block) {
 // Stores a block that another node sent. Returns false if there's no room for it.
 fn Node.store(edit self, block: Block, from: NodeId) -> Bool {
   claim settles_nothing(old self, self)
+  claim promises_nothing(old self, self)
 
   is_new = not @memory.has(block.id)
   if is_new and @memory.free_slots() <= 0 { return false }

@@ -17,6 +17,7 @@ fn headroom(settings: Settings, recorded: Int) -> Int {
 // since the reply to each promise gives back what isn't used.
 fn Node.ask_for_room(edit self) {
   claim settles_nothing(old self, self)
+  claim promises_nothing(old self, self)
 
   excess = @excess()
   if excess <= 0 { return }
@@ -26,6 +27,7 @@ fn Node.ask_for_room(edit self) {
 // The node keeps each block until it has a receipt for it.
 fn Node.hand_off(edit self, lender: NodeId, promised_at: Tick, slots: Size) {
   claim settles_nothing(old self, self)
+  claim promises_nothing(old self, self)
 
   blocks = @blocks_to_move(min(slots, @excess()))
   for block in blocks {
@@ -71,6 +73,7 @@ fn Node.guest_owners(self) -> List<NodeId> {
 
 fn Node.take_receipt(edit self, receipt: Receipt) {
   claim settles_nothing(old self, self)
+  claim promises_nothing(old self, self)
 
   for id in receipt.accepted {
     if @may_let_go(id, receipt.sent_at) { @release(id) }

@@ -88,7 +88,8 @@ fn Audit.check(edit self, world: World, mail: [Envelope], happening: Happening) 
       @recorded[block.id].store(node, now, routes)
     }
     :acted(:released(id)) => @check_release(node, id, now, mail)
-    :acted(:discarded(id)) => @check_discard(node, id, now, world.scenario.computers[node].memory)
+    :acted(:discarded(block)) =>
+      @check_discard(node, block.id, now, world.scenario.computers[node].memory)
     :acted(:wrote(block, from)) => {
       expect block == @recorded[block.id].block
       expect @held[node].swap_remove(block.id) or @arrived.has((node, block.id))

@@ -96,7 +96,7 @@ fn Node.planned_calls(self) -> List<(NodeId, Tick)> {
 }
 
 fn Node.call_peers(edit self) {
-  claim settles_nothing(old self, self)
+  claim drops_nothing(old self, self)
   claim promises_nothing(old self, self)
 
   @extend_call()

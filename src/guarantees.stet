@@ -77,3 +77,50 @@ spec fn is_causal(mail: [Envelope], now: Tick) -> Bool {
 spec fn promises_nothing(before: Node, after: Node) -> Bool {
   promises_sent(after.actions) == promises_sent(before.actions)
 }
+
+spec fn holds(memory: Memory, block: Block) -> Bool { memory.slots.get(block.id)?.block == block }
+
+spec fn takes_away(action: Action, block: Block) -> Bool {
+  match action {
+    :wrote(written, _) => written.id == block.id
+    :released(id) => id == block.id
+    :discarded(gone) => gone == block
+    else => false
+  }
+}
+
+// Whether the block is in the memory, or an action says that it was written, released or discarded.
+spec fn accounts_for(memory: Memory, actions: [Action], block: Block) -> Bool {
+  holds(memory, block) or actions.any(action => takes_away(action, block))
+}
+
+spec fn hides_no_drop(before: Node, after: Node) -> Bool {
+  every block: Block {
+    if accounts_for(before.memory, before.actions, block) {
+      accounts_for(after.memory, after.actions, block)
+    }
+  }
+}
+
+// Whether this is a receipt for the block, or a call from its owner that says to drop it.
+spec fn permits_release(envelope: Envelope, id: BlockId) -> Bool {
+  match envelope.message {
+    :parked(receipt) => receipt.accepted.has(id)
+    :call(call) =>
+      envelope.from == id.owner and id.number < call.below and not call.wanted.has(id.number)
+    else => false
+  }
+}
+
+spec fn releases_nothing(before: Node, after: Node) -> Bool {
+  every id: BlockId {
+    after.actions.has(:released(id)) == before.actions.has(:released(id))
+  }
+}
+
+// For the parts of a step that only store blocks and send messages.
+spec fn drops_nothing(before: Node, after: Node) -> Bool {
+  settles_nothing(before, after)
+    and releases_nothing(before, after)
+    and hides_no_drop(before, after)
+}

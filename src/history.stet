@@ -49,7 +49,7 @@ pub fn History.add(edit self, happening: Happening) {
     :restarted | :acted(:sent(_)) => {}
     :acted(:released(id)) => @end_stay(id, node, now, none)
     :acted(:stored(block, from)) => @begin_stay(block.id, from, node, now)
-    :acted(:discarded(id)) => @end_stay(id, node, now, :discarded_by(node))
+    :acted(:discarded(block)) => @end_stay(block.id, node, now, :discarded_by(node))
     :acted(:wrote(block, from)) => @add_written(block.id, from, now)
     :acted(:gave_up(id, _)) => @add_lost(id, now)
   }

@@ -2,7 +2,7 @@
 part of node
 
 fn Node.lend(edit self, borrower: NodeId, asked_for: Size) {
-  claim settles_nothing(old self, self)
+  claim drops_nothing(old self, self)
   claim if backs_promises(old @memory, old @actions, @now) {
     backs_promises(@memory, @actions, @now)
   }
@@ -14,7 +14,7 @@ fn Node.lend(edit self, borrower: NodeId, asked_for: Size) {
 }
 
 fn Node.accept(edit self, sender: NodeId, park: Park) {
-  claim settles_nothing(old self, self)
+  claim drops_nothing(old self, self)
   claim promises_nothing(old self, self)
   claim every promise: Promise {
     promise.made_at == park.promised_at
@@ -44,13 +44,26 @@ fn Node.refuses(self, id: BlockId) -> Bool { id.number < @journal.called_below(i
 fn Node.answer(edit self, owner: NodeId, call: Call) {
   claim settles_nothing(old self, self)
   claim promises_nothing(old self, self)
+  claim hides_no_drop(old self, self)
+  claim every id: BlockId {
+    if @actions.has(:released(id)) {
+      (old @actions).has(:released(id))
+        or (id.owner == owner and id.number < call.below and not call.wanted.has(id.number))
+    }
+  }
 
   @journal.note_call(owner, call.below)
   wanted = Set.of(call.wanted)
   var blocks = List<Block>()
-  for block in @blocks_of(owner, 0, call.below).map((_, slot) => slot.block) {
+  for block in @called_blocks(owner, call.below) {
     if wanted.has(block.id.number) { blocks.push(block) } else { @release(block.id) }
   }
 
   @send(owner, :answer(Answer { below: call.below, blocks }))
+}
+
+fn Node.called_blocks(self, owner: NodeId, below: Int) -> List<Block> {
+  claim every block in result { block.id.owner == owner and block.id.number < below }
+
+  @blocks_of(owner, 0, below).map((_, slot) => slot.block)
 }

@@ -30,8 +30,8 @@ pub data Input {
 // here.
 pub type Action =
   | stored(block: Block, from: NodeId)
-  | released(BlockId)   // dropped because it's no longer needed here
-  | discarded(BlockId)  // dropped for lack of room
+  | released(BlockId)  // dropped because it's no longer needed here
+  | discarded(Block)   // dropped for lack of room
   | wrote(block: Block, from: NodeId)
   | gave_up(BlockId, LossReason)
   | sent(Envelope)
@@ -83,6 +83,21 @@ pub fn Node.step(edit self, input: Input) -> List<Action> {
   // Each promise that it sends has room set aside for that borrower when the step ends.
   claim if is_causal(input.mail, input.now) { backs_promises(@memory, result, input.now) }
 
+  // A block that was in memory, or has just been recorded, is in memory afterward, unless the step
+  // says that it wrote, released or discarded it.
+  claim every block: Block {
+    if holds(old @memory, block) { accounts_for(@memory, result, block) }
+  }
+
+  claim every block in input.recorded {
+    if block.id.number >= old @journal.ledger.next { accounts_for(@memory, result, block) }
+  }
+
+  // It releases a block only on a receipt for it, or on its owner's call that doesn't want it.
+  claim every id: BlockId {
+    if result.has(:released(id)) { input.mail.any(envelope => permits_release(envelope, id)) }
+  }
+
   @actions.clear()  // It's already empty, but the claims can't assume that.
   @now = input.now
   @numbered = input.numbered
@@ -114,6 +129,12 @@ pub fn Node.wake_time(self) -> Tick? {
 fn Node.collect_returns(edit self, mail: [Envelope]) -> List<Arrival> {
   claim settles_nothing(old self, self)
   claim promises_nothing(old self, self)
+  claim hides_no_drop(old self, self)
+  claim every id: BlockId {
+    if @actions.has(:released(id)) {
+      (old @actions).has(:released(id)) or mail.any(envelope => permits_release(envelope, id))
+    }
+  }
 
   var returned = List<Arrival>()
   for envelope in mail {
@@ -137,17 +158,33 @@ fn Node.write_and_keep(edit self, recorded: [Block], returned: [Arrival]) {
   proved require settlements(@actions).is_empty()
   claim reports_settled(old self, self)
   claim promises_nothing(old self, self)
+  claim hides_no_drop(old self, self)
+  claim releases_nothing(old self, self)
+  claim every block in recorded {
+    (old self).is_settled(block.id) or accounts_for(@memory, @actions, block)
+  }
 
   var in_hand = Map.of(recorded, block => (block.id, Arrival { block, from: @settings.id }))
   for arrival in returned { in_hand[arrival.block.id] = arrival }
+  prove every block in recorded { in_hand.has(block.id) }
   @write_in_sequence(in_hand)
 
-  for block in recorded {
+  for done, block in recorded {
+    invariant every at, each in recorded {
+      if at < done or @is_settled(each.id) {
+        (old self).is_settled(each.id) or accounts_for(@memory, @actions, each)
+      }
+    }
+
     if not @is_settled(block.id) { @admit(block) }
   }
 
   // If there's no room, the lender still has the block, and the next call asks for it again.
   for arrival in returned {
+    invariant every each in recorded {
+      (old self).is_settled(each.id) or accounts_for(@memory, @actions, each)
+    }
+
     if not @is_settled(arrival.block.id) { _ = @store(arrival.block, arrival.from) }
   }
 }
@@ -155,7 +192,7 @@ fn Node.write_and_keep(edit self, recorded: [Block], returned: [Arrival]) {
 // This comes late in a tick, so that loans are made from the room that its own blocks have left.
 fn Node.arrange_loans(edit self, mail: [Envelope]) {
   proved require promises_sent(@actions).is_empty()
-  claim settles_nothing(old self, self)
+  claim drops_nothing(old self, self)
   claim if is_causal(mail, @now) { backs_promises(@memory, @actions, @now) }
 
   for envelope in mail {
@@ -177,6 +214,13 @@ fn Node.write_in_sequence(edit self, in_hand: Map<BlockId, Arrival>) {
   proved require settlements(@actions).is_empty()
   claim reports_settled(old self, self)
   claim promises_nothing(old self, self)
+  claim hides_no_drop(old self, self)
+  claim releases_nothing(old self, self)
+  claim every block: Block {
+    if in_hand.has(block.id) and @is_settled(block.id) {
+      (old self).is_settled(block.id) or accounts_for(@memory, @actions, block)
+    }
+  }
 
   var disk_left = @settings.disk
   while @journal.ledger.next < @numbered {
@@ -214,25 +258,29 @@ fn Node.is_settled(self, id: BlockId) -> Bool {
 fn Node.admit(edit self, block: Block) {
   claim settles_nothing(old self, self)
   claim promises_nothing(old self, self)
+  claim hides_no_drop(old self, self)
+  claim releases_nothing(old self, self)
+  claim accounts_for(@memory, @actions, block)
 
   // allow(slow-guard): checking that the block is new is one binary search
   discarded = @memory.admit(block, @now, @least_needed())
   if @memory.has(block.id) { @actions.push(:stored(block, @settings.id)) }
   if discarded is some(gone) {
     @handoffs.swap_remove(gone.id)
-    @actions.push(:discarded(gone.id))
+    @actions.push(:discarded(gone))
   }
 }
 
-// Stores a block that another node sent. Returns false if there's no room for it.
+// Stores a block that another node sent. Returns false if there's no room for it. If the block is
+// already here, only its time is renewed.
 fn Node.store(edit self, block: Block, from: NodeId) -> Bool {
-  claim settles_nothing(old self, self)
+  claim drops_nothing(old self, self)
   claim promises_nothing(old self, self)
 
-  is_new = not @memory.has(block.id)
-  if is_new and @memory.free_slots() <= 0 { return false }
-  @memory.store(block, @now)
-  if is_new { @actions.push(:stored(block, from)) }
+  had = @memory.slots.get(block.id)?.block
+  if had is none and @memory.free_slots() <= 0 { return false }
+  @memory.store(had else block, @now)
+  if had is none { @actions.push(:stored(block, from)) }
   true
 }
 

@@ -171,7 +171,12 @@ test "a full lender discards calibration first, then guests, and its own events 
   _ = node.hear(0, 2, :ask(1))
   _ = node.hear(2, 2, park(0, 2, [7]))
   discarded = node.record(3, [:event, :calibration, :event, :event, :event, :event])
-    .filter_map(action => if action is :discarded(id) { (id.owner, id.number) } else { none })
+    .filter_map(action => if action is :discarded(gone) {
+      (gone.id.owner, gone.id.number)
+    } else {
+      none
+    })
+
   expect discarded == [(1, 1), (2, 7), (1, 4)]
 }
 
@@ -231,7 +236,7 @@ test "adding to a loan doesn't put off giving up on a silent node" {
 }
 
 fn discarded_in(actions: [Action]) -> List<BlockId> {
-  actions.filter_map(action => if action is :discarded(id) { id } else { none })
+  actions.filter_map(action => if action is :discarded(gone) { gone.id } else { none })
 }
 
 test "a full borrower first discards the blocks that it has sent off" {

@@ -16,7 +16,7 @@ fn headroom(settings: Settings, recorded: Int) -> Int {
 // It asks again in every tick, so a lost message needs no timer. Asking for too much does no harm,
 // since the reply to each promise gives back what isn't used.
 fn Node.ask_for_room(edit self) {
-  claim settles_nothing(old self, self)
+  claim drops_nothing(old self, self)
   claim promises_nothing(old self, self)
 
   excess = @excess()
@@ -26,7 +26,7 @@ fn Node.ask_for_room(edit self) {
 
 // The node keeps each block until it has a receipt for it.
 fn Node.hand_off(edit self, lender: NodeId, promised_at: Tick, slots: Size) {
-  claim settles_nothing(old self, self)
+  claim drops_nothing(old self, self)
   claim promises_nothing(old self, self)
 
   blocks = @blocks_to_move(min(slots, @excess()))
@@ -74,6 +74,12 @@ fn Node.guest_owners(self) -> List<NodeId> {
 fn Node.take_receipt(edit self, receipt: Receipt) {
   claim settles_nothing(old self, self)
   claim promises_nothing(old self, self)
+  claim hides_no_drop(old self, self)
+  claim every id: BlockId {
+    if @actions.has(:released(id)) {
+      (old @actions).has(:released(id)) or receipt.accepted.has(id)
+    }
+  }
 
   for id in receipt.accepted {
     if @may_let_go(id, receipt.sent_at) { @release(id) }

@@ -21,7 +21,7 @@ fn action_text(scenario: Scenario, action: Action) -> Text {
   match action {
     :stored(block, _) => "stores {block_name(scenario, block.id)}"
     :released(id) => "releases {block_name(scenario, id)}"
-    :discarded(id) => "discards {block_name(scenario, id)}"
+    :discarded(block) => "discards {block_name(scenario, block.id)}"
     :wrote(block, _) => "writes {block_name(scenario, block.id)}"
     :gave_up(id, reason) => "writes a loss record for {block_name(scenario, id)}: {reason.text}"
     :sent(envelope) => "to {scenario.computers[envelope.to].name}: {message_text(envelope.message)}"

@@ -123,4 +123,32 @@ spec fn drops_nothing(before: Node, after: Node) -> Bool {
   settles_nothing(before, after)
     and releases_nothing(before, after)
     and hides_no_drop(before, after)
+    and discards_nothing(before, after)
+    and stays_excused(before, after)
+}
+
+// Whether every slot holds a block, if any was discarded, and none holds a calibration block, if
+// an event block was.
+spec fn excuses_discards(memory: Memory, actions: [Action]) -> Bool {
+  every action in actions {
+    if action is :discarded(gone) {
+      memory.slots.size == memory.capacity
+        and (gone.kind == :calibration
+          or every id: BlockId { not is_calibration(memory.slots.get(id)) })
+    }
+  }
+}
+
+spec fn discard_count(actions: [Action]) -> Int { actions.count(action => action is :discarded(_)) }
+
+spec fn discards_nothing(before: Node, after: Node) -> Bool {
+  discard_count(after.actions) == discard_count(before.actions)
+}
+
+spec fn stays_excused(before: Node, after: Node) -> Bool {
+  if excuses_discards(before.memory, before.actions) {
+    excuses_discards(after.memory, after.actions)
+  } else {
+    true
+  }
 }

@@ -52,6 +52,8 @@ fn Node.answer(edit self, owner: NodeId, call: Call) {
     }
   }
 
+  claim discards_nothing(old self, self)
+
   @journal.note_call(owner, call.below)
   wanted = Set.of(call.wanted)
   var blocks = List<Block>()

@@ -5,7 +5,7 @@ part fetching, guarantees, lending, parking
 import sorted { SortedSet }
 import ./blocks { Block, BlockId, NodeId, Tick }
 import ./ledger { Ledger, LossReason, Outcome, says }
-import ./memory { Capacity, Memory, Promise, Slot }
+import ./memory { Capacity, Memory, Promise, Slot, is_calibration }
 import ./messages { Answer, Call, Envelope, Message, Park, Receipt }
 
 pub data Settings {
@@ -98,6 +98,11 @@ pub fn Node.step(edit self, input: Input) -> List<Action> {
     if result.has(:released(id)) { input.mail.any(envelope => permits_release(envelope, id)) }
   }
 
+  // It discards at most one block for each that's recorded, and only if every slot still holds a
+  // block when the step ends. If it discards an event block, none of those is a calibration block.
+  claim discard_count(result) <= input.recorded.size
+  claim excuses_discards(@memory, result)
+
   @actions.clear()  // It's already empty, but the claims can't assume that.
   @now = input.now
   @numbered = input.numbered
@@ -136,6 +141,8 @@ fn Node.collect_returns(edit self, mail: [Envelope]) -> List<Arrival> {
     }
   }
 
+  claim discards_nothing(old self, self)
+
   var returned = List<Arrival>()
   for envelope in mail {
     match envelope.message {
@@ -155,7 +162,7 @@ fn Node.collect_returns(edit self, mail: [Envelope]) -> List<Arrival> {
 // The disk goes first, so a block that it can take at once needs no memory. That's also why a full
 // memory can't keep out the block that the disk is waiting for.
 fn Node.write_and_keep(edit self, recorded: [Block], returned: [Arrival]) {
-  proved require settlements(@actions).is_empty()
+  proved require settlements(@actions).is_empty() and discard_count(@actions) == 0
   claim reports_settled(old self, self)
   claim promises_nothing(old self, self)
   claim hides_no_drop(old self, self)
@@ -163,6 +170,8 @@ fn Node.write_and_keep(edit self, recorded: [Block], returned: [Arrival]) {
   claim every block in recorded {
     (old self).is_settled(block.id) or accounts_for(@memory, @actions, block)
   }
+
+  claim discard_count(@actions) <= recorded.size and excuses_discards(@memory, @actions)
 
   var in_hand = Map.of(recorded, block => (block.id, Arrival { block, from: @settings.id }))
   for arrival in returned { in_hand[arrival.block.id] = arrival }
@@ -222,6 +231,8 @@ fn Node.write_in_sequence(edit self, in_hand: Map<BlockId, Arrival>) {
     }
   }
 
+  claim discards_nothing(old self, self)
+
   var disk_left = @settings.disk
   while @journal.ledger.next < @numbered {
     id = @own_id(@journal.ledger.next)
@@ -261,6 +272,8 @@ fn Node.admit(edit self, block: Block) {
   claim hides_no_drop(old self, self)
   claim releases_nothing(old self, self)
   claim accounts_for(@memory, @actions, block)
+  claim stays_excused(old self, self)
+  claim discard_count(@actions) <= discard_count(old @actions) + 1
 
   // allow(slow-guard): checking that the block is new is one binary search
   discarded = @memory.admit(block, @now, @least_needed())

@@ -81,6 +81,8 @@ fn Node.take_receipt(edit self, receipt: Receipt) {
     }
   }
 
+  claim discards_nothing(old self, self)
+
   for id in receipt.accepted {
     if @may_let_go(id, receipt.sent_at) { @release(id) }
   }

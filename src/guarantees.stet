@@ -125,6 +125,8 @@ spec fn drops_nothing(before: Node, after: Node) -> Bool {
     and hides_no_drop(before, after)
     and discards_nothing(before, after)
     and stays_excused(before, after)
+    and (not backs_receipts(before.memory, before.actions)
+      or backs_receipts(after.memory, after.actions))
 }
 
 // Whether every slot holds a block, if any was discarded, and none holds a calibration block, if
@@ -150,5 +152,25 @@ spec fn stays_excused(before: Node, after: Node) -> Bool {
     excuses_discards(after.memory, after.actions)
   } else {
     true
+  }
+}
+
+spec fn has_receipt(actions: [Action], id: BlockId) -> Bool {
+  actions.any(
+    action => action is :sent(envelope)
+      and envelope.message is :parked(receipt)
+      and receipt.accepted.has(id)
+  )
+}
+
+spec fn backs_receipts(memory: Memory, actions: [Action]) -> Bool {
+  every id: BlockId {
+    if has_receipt(actions, id) { memory.slots.has(id) }
+  }
+}
+
+spec fn sends_no_receipt(before: Node, after: Node) -> Bool {
+  every id: BlockId {
+    has_receipt(after.actions, id) == has_receipt(before.actions, id)
   }
 }

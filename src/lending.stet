@@ -52,6 +52,8 @@ fn Node.answer(edit self, owner: NodeId, call: Call) {
     }
   }
 
+  claim sends_no_receipt(old self, self)
+
   claim discards_nothing(old self, self)
 
   @journal.note_call(owner, call.below)

@@ -103,6 +103,9 @@ pub fn Node.step(edit self, input: Input) -> List<Action> {
   claim discard_count(result) <= input.recorded.size
   claim excuses_discards(@memory, result)
 
+  // It sends a receipt only for blocks that are in its memory when the step ends.
+  claim backs_receipts(@memory, result)
+
   @actions.clear()  // It's already empty, but the claims can't assume that.
   @now = input.now
   @numbered = input.numbered
@@ -141,6 +144,8 @@ fn Node.collect_returns(edit self, mail: [Envelope]) -> List<Arrival> {
     }
   }
 
+  claim sends_no_receipt(old self, self)
+
   claim discards_nothing(old self, self)
 
   var returned = List<Arrival>()
@@ -170,6 +175,8 @@ fn Node.write_and_keep(edit self, recorded: [Block], returned: [Arrival]) {
   claim every block in recorded {
     (old self).is_settled(block.id) or accounts_for(@memory, @actions, block)
   }
+
+  claim sends_no_receipt(old self, self)
 
   claim discard_count(@actions) <= recorded.size and excuses_discards(@memory, @actions)
 
@@ -231,6 +238,8 @@ fn Node.write_in_sequence(edit self, in_hand: Map<BlockId, Arrival>) {
     }
   }
 
+  claim sends_no_receipt(old self, self)
+
   claim discards_nothing(old self, self)
 
   var disk_left = @settings.disk
@@ -274,6 +283,7 @@ fn Node.admit(edit self, block: Block) {
   claim accounts_for(@memory, @actions, block)
   claim stays_excused(old self, self)
   claim discard_count(@actions) <= discard_count(old @actions) + 1
+  claim sends_no_receipt(old self, self)
 
   // allow(slow-guard): checking that the block is new is one binary search
   discarded = @memory.admit(block, @now, @least_needed())
@@ -289,6 +299,11 @@ fn Node.admit(edit self, block: Block) {
 fn Node.store(edit self, block: Block, from: NodeId) -> Bool {
   claim drops_nothing(old self, self)
   claim promises_nothing(old self, self)
+  claim sends_no_receipt(old self, self)
+  claim if result { @memory.has(block.id) }
+  claim every id: BlockId {
+    if (old @memory).has(id) { @memory.has(id) }
+  }
 
   had = @memory.slots.get(block.id)?.block
   if had is none and @memory.free_slots() <= 0 { return false }

@@ -81,6 +81,8 @@ fn Node.take_receipt(edit self, receipt: Receipt) {
     }
   }
 
+  claim sends_no_receipt(old self, self)
+
   claim discards_nothing(old self, self)
 
   for id in receipt.accepted {

@@ -174,3 +174,31 @@ spec fn sends_no_receipt(before: Node, after: Node) -> Bool {
     has_receipt(after.actions, id) == has_receipt(before.actions, id)
   }
 }
+
+spec fn gives_up(actions: [Action], id: BlockId) -> Bool {
+  settlements(actions).any(action => action is :gave_up(lost, _) and lost == id)
+}
+
+// Whether the block has just been recorded, or has come home in an answer.
+spec fn brings(input: Input, id: BlockId) -> Bool {
+  input.recorded.any(block => block.id == id)
+    or input.mail.any(envelope => brings_home(envelope, id))
+}
+
+spec fn brings_home(envelope: Envelope, id: BlockId) -> Bool {
+  envelope.message is :answer(answer) and answer.blocks.any(block => block.id == id)
+}
+
+// For the parts of a step that handle receipts and calls.
+spec fn only_releases(before: Node, after: Node) -> Bool {
+  settles_nothing(before, after)
+    and promises_nothing(before, after)
+    and hides_no_drop(before, after)
+    and discards_nothing(before, after)
+    and sends_no_receipt(before, after)
+    and every id: BlockId {
+      if before.memory.slots.has(id) or before.actions.has(:released(id)) {
+        after.memory.slots.has(id) or after.actions.has(:released(id))
+      }
+    }
+}

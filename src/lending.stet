@@ -42,9 +42,7 @@ fn Node.refuses(self, id: BlockId) -> Bool { id.number < @journal.called_below(i
 
 // The node keeps what it sends, until a later call no longer wants it.
 fn Node.answer(edit self, owner: NodeId, call: Call) {
-  claim settles_nothing(old self, self)
-  claim promises_nothing(old self, self)
-  claim hides_no_drop(old self, self)
+  claim only_releases(old self, self)
   claim every id: BlockId {
     if @actions.has(:released(id)) {
       (old @actions).has(:released(id))
@@ -52,14 +50,12 @@ fn Node.answer(edit self, owner: NodeId, call: Call) {
     }
   }
 
-  claim sends_no_receipt(old self, self)
-
-  claim discards_nothing(old self, self)
-
   @journal.note_call(owner, call.below)
   wanted = Set.of(call.wanted)
   var blocks = List<Block>()
   for block in @called_blocks(owner, call.below) {
+    invariant only_releases(old self, self)  // The proof is slow without this.
+
     if wanted.has(block.id.number) { blocks.push(block) } else { @release(block.id) }
   }
 

@@ -106,6 +106,14 @@ pub fn Node.step(edit self, input: Input) -> List<Action> {
   // It sends a receipt only for blocks that are in its memory when the step ends.
   claim backs_receipts(@memory, result)
 
+  // It never gives up a block that arrives in this tick, or one in its memory that it hasn't
+  // released.
+  claim every id: BlockId {
+    if gives_up(result, id) {
+      not brings(input, id) and (not (old @memory).has(id) or result.has(:released(id)))
+    }
+  }
+
   @actions.clear()  // It's already empty, but the claims can't assume that.
   @now = input.now
   @numbered = input.numbered
@@ -135,27 +143,33 @@ pub fn Node.wake_time(self) -> Tick? {
 
 // Handles the messages that can free memory or feed the disk. Returns its blocks that came home.
 fn Node.collect_returns(edit self, mail: [Envelope]) -> List<Arrival> {
-  claim settles_nothing(old self, self)
-  claim promises_nothing(old self, self)
-  claim hides_no_drop(old self, self)
+  claim only_releases(old self, self)
   claim every id: BlockId {
     if @actions.has(:released(id)) {
       (old @actions).has(:released(id)) or mail.any(envelope => permits_release(envelope, id))
     }
   }
 
-  claim sends_no_receipt(old self, self)
-
-  claim discards_nothing(old self, self)
+  claim every id: BlockId {
+    if mail.any(envelope => brings_home(envelope, id)) {
+      result.any(arrival => arrival.block.id == id)
+    }
+  }
 
   var returned = List<Arrival>()
-  for envelope in mail {
+  for done, envelope in mail {
+    invariant every id: BlockId {
+      if mail[..done].any(each => brings_home(each, id)) {
+        returned.any(arrival => arrival.block.id == id)
+      }
+    }
+
     match envelope.message {
       :parked(receipt) => @take_receipt(receipt)
       :call(call) => @answer(envelope.from, call)
       :answer(answer) => {
         @take_answer(envelope.from, answer)
-        for block in answer.blocks { returned.push(Arrival { block, from: envelope.from }) }
+        returned.append(answer.blocks.map(block => Arrival { block, from: envelope.from }))
       }
       :ask(_) | :promise(_, _) | :park(_) => {}
     }
@@ -174,6 +188,14 @@ fn Node.write_and_keep(edit self, recorded: [Block], returned: [Arrival]) {
   claim releases_nothing(old self, self)
   claim every block in recorded {
     (old self).is_settled(block.id) or accounts_for(@memory, @actions, block)
+  }
+
+  claim every id: BlockId {
+    if gives_up(@actions, id) {
+      not (old @memory).has(id)
+        and not recorded.any(block => block.id == id)
+        and not returned.any(arrival => arrival.block.id == id)
+    }
   }
 
   claim sends_no_receipt(old self, self)
@@ -238,12 +260,20 @@ fn Node.write_in_sequence(edit self, in_hand: Map<BlockId, Arrival>) {
     }
   }
 
+  claim every id: BlockId {
+    if gives_up(@actions, id) { not in_hand.has(id) and not (old @memory).has(id) }
+  }
+
   claim sends_no_receipt(old self, self)
 
   claim discards_nothing(old self, self)
 
   var disk_left = @settings.disk
   while @journal.ledger.next < @numbered {
+    invariant every other: BlockId {
+      @is_settled(other) or @memory.has(other) == (old @memory).has(other)
+    }
+
     id = @own_id(@journal.ledger.next)
     available = @memory.slots.get(id).map(slot => Arrival { block: slot.block, from: @settings.id })
       else in_hand.get(id)

@@ -72,18 +72,12 @@ fn Node.guest_owners(self) -> List<NodeId> {
 }
 
 fn Node.take_receipt(edit self, receipt: Receipt) {
-  claim settles_nothing(old self, self)
-  claim promises_nothing(old self, self)
-  claim hides_no_drop(old self, self)
+  claim only_releases(old self, self)
   claim every id: BlockId {
     if @actions.has(:released(id)) {
       (old @actions).has(:released(id)) or receipt.accepted.has(id)
     }
   }
-
-  claim sends_no_receipt(old self, self)
-
-  claim discards_nothing(old self, self)
 
   for id in receipt.accepted {
     if @may_let_go(id, receipt.sent_at) { @release(id) }

@@ -24,6 +24,7 @@ spec fn lists_settled(settled: [Action], owner: NodeId, first: Int, ledger: Ledg
     and every i in 0..settled.size { agrees(settled[i], owner, first + i, ledger) }
 }
 
+// Whether the later ledger says the same of every block that the earlier one had settled.
 spec fn keeps_records(earlier: Ledger, later: Ledger) -> Bool {
   every number in 0..earlier.next {
     every outcome: Outcome {
@@ -32,19 +33,58 @@ spec fn keeps_records(earlier: Ledger, later: Ledger) -> Bool {
   }
 }
 
-spec fn settles_nothing(before: Node, after: Node) -> Bool {
-  identical(after.journal.ledger, before.journal.ledger)
-    and identical(settlements(after.actions), settlements(before.actions))
+spec fn gives_up(actions: [Action], id: BlockId) -> Bool {
+  settlements(actions).any(action => action is :gave_up(lost, _) and lost == id)
 }
 
-// For a part of a step that begins with nothing settled yet.
-spec fn reports_settled(before: Node, after: Node) -> Bool {
-  lists_settled(
-    settlements(after.actions),
-    after.settings.id,
-    before.journal.ledger.next,
-    after.journal.ledger,
-  ) and keeps_records(before.journal.ledger, after.journal.ledger)
+// Whether the block has just been recorded, or has come home in an answer.
+spec fn brings(input: Input, id: BlockId) -> Bool {
+  input.recorded.any(block => block.id == id)
+    or input.mail.any(envelope => brings_home(envelope, id))
+}
+
+spec fn brings_home(envelope: Envelope, id: BlockId) -> Bool {
+  envelope.message is :answer(answer) and answer.blocks.any(block => block.id == id)
+}
+
+spec fn holds(memory: Memory, block: Block) -> Bool { memory.slots.get(block.id)?.block == block }
+
+spec fn takes_away(action: Action, block: Block) -> Bool {
+  match action {
+    :wrote(written, _) => written.id == block.id
+    :released(id) => id == block.id
+    :discarded(gone) => gone == block
+    else => false
+  }
+}
+
+// Whether the block is in the memory, or an action says that it was written, released or discarded.
+spec fn accounts_for(memory: Memory, actions: [Action], block: Block) -> Bool {
+  holds(memory, block) or actions.any(action => takes_away(action, block))
+}
+
+// Whether this is a receipt for the block, or a call from its owner that says to drop it.
+spec fn permits_release(envelope: Envelope, id: BlockId) -> Bool {
+  match envelope.message {
+    :parked(receipt) => receipt.accepted.has(id)
+    :call(call) =>
+      envelope.from == id.owner and id.number < call.below and not call.wanted.has(id.number)
+    else => false
+  }
+}
+
+spec fn discard_count(actions: [Action]) -> Int { actions.count(action => action is :discarded(_)) }
+
+// Whether every slot holds a block, if any was discarded, and none holds a calibration block, if
+// an event block was.
+spec fn excuses_discards(memory: Memory, actions: [Action]) -> Bool {
+  every action in actions {
+    if action is :discarded(gone) {
+      memory.slots.size == memory.capacity
+        and (gone.kind == :calibration
+          or every id: BlockId { not is_calibration(memory.slots.get(id)) })
+    }
+  }
 }
 
 spec fn promise_in(action: Action) -> Promise? {
@@ -74,87 +114,6 @@ spec fn is_causal(mail: [Envelope], now: Tick) -> Bool {
   }
 }
 
-spec fn promises_nothing(before: Node, after: Node) -> Bool {
-  promises_sent(after.actions) == promises_sent(before.actions)
-}
-
-spec fn holds(memory: Memory, block: Block) -> Bool { memory.slots.get(block.id)?.block == block }
-
-spec fn takes_away(action: Action, block: Block) -> Bool {
-  match action {
-    :wrote(written, _) => written.id == block.id
-    :released(id) => id == block.id
-    :discarded(gone) => gone == block
-    else => false
-  }
-}
-
-// Whether the block is in the memory, or an action says that it was written, released or discarded.
-spec fn accounts_for(memory: Memory, actions: [Action], block: Block) -> Bool {
-  holds(memory, block) or actions.any(action => takes_away(action, block))
-}
-
-spec fn hides_no_drop(before: Node, after: Node) -> Bool {
-  every block: Block {
-    if accounts_for(before.memory, before.actions, block) {
-      accounts_for(after.memory, after.actions, block)
-    }
-  }
-}
-
-// Whether this is a receipt for the block, or a call from its owner that says to drop it.
-spec fn permits_release(envelope: Envelope, id: BlockId) -> Bool {
-  match envelope.message {
-    :parked(receipt) => receipt.accepted.has(id)
-    :call(call) =>
-      envelope.from == id.owner and id.number < call.below and not call.wanted.has(id.number)
-    else => false
-  }
-}
-
-spec fn releases_nothing(before: Node, after: Node) -> Bool {
-  every id: BlockId {
-    after.actions.has(:released(id)) == before.actions.has(:released(id))
-  }
-}
-
-// For the parts of a step that only store blocks and send messages.
-spec fn drops_nothing(before: Node, after: Node) -> Bool {
-  settles_nothing(before, after)
-    and releases_nothing(before, after)
-    and hides_no_drop(before, after)
-    and discards_nothing(before, after)
-    and stays_excused(before, after)
-    and (not backs_receipts(before.memory, before.actions)
-      or backs_receipts(after.memory, after.actions))
-}
-
-// Whether every slot holds a block, if any was discarded, and none holds a calibration block, if
-// an event block was.
-spec fn excuses_discards(memory: Memory, actions: [Action]) -> Bool {
-  every action in actions {
-    if action is :discarded(gone) {
-      memory.slots.size == memory.capacity
-        and (gone.kind == :calibration
-          or every id: BlockId { not is_calibration(memory.slots.get(id)) })
-    }
-  }
-}
-
-spec fn discard_count(actions: [Action]) -> Int { actions.count(action => action is :discarded(_)) }
-
-spec fn discards_nothing(before: Node, after: Node) -> Bool {
-  discard_count(after.actions) == discard_count(before.actions)
-}
-
-spec fn stays_excused(before: Node, after: Node) -> Bool {
-  if excuses_discards(before.memory, before.actions) {
-    excuses_discards(after.memory, after.actions)
-  } else {
-    true
-  }
-}
-
 spec fn has_receipt(actions: [Action], id: BlockId) -> Bool {
   actions.any(
     action => action is :sent(envelope)
@@ -163,42 +122,9 @@ spec fn has_receipt(actions: [Action], id: BlockId) -> Bool {
   )
 }
 
+// Whether the memory has every block that a receipt was sent for.
 spec fn backs_receipts(memory: Memory, actions: [Action]) -> Bool {
   every id: BlockId {
     if has_receipt(actions, id) { memory.slots.has(id) }
   }
-}
-
-spec fn sends_no_receipt(before: Node, after: Node) -> Bool {
-  every id: BlockId {
-    has_receipt(after.actions, id) == has_receipt(before.actions, id)
-  }
-}
-
-spec fn gives_up(actions: [Action], id: BlockId) -> Bool {
-  settlements(actions).any(action => action is :gave_up(lost, _) and lost == id)
-}
-
-// Whether the block has just been recorded, or has come home in an answer.
-spec fn brings(input: Input, id: BlockId) -> Bool {
-  input.recorded.any(block => block.id == id)
-    or input.mail.any(envelope => brings_home(envelope, id))
-}
-
-spec fn brings_home(envelope: Envelope, id: BlockId) -> Bool {
-  envelope.message is :answer(answer) and answer.blocks.any(block => block.id == id)
-}
-
-// For the parts of a step that handle receipts and calls.
-spec fn only_releases(before: Node, after: Node) -> Bool {
-  settles_nothing(before, after)
-    and promises_nothing(before, after)
-    and hides_no_drop(before, after)
-    and discards_nothing(before, after)
-    and sends_no_receipt(before, after)
-    and every id: BlockId {
-      if before.memory.slots.has(id) or before.actions.has(:released(id)) {
-        after.memory.slots.has(id) or after.actions.has(:released(id))
-      }
-    }
 }

@@ -62,6 +62,7 @@ fn Node.answer(edit self, owner: NodeId, call: Call) {
   @send(owner, :answer(Answer { below: call.below, blocks }))
 }
 
+// The blocks here that a call covers.
 fn Node.called_blocks(self, owner: NodeId, below: Int) -> List<Block> {
   claim every block in result { block.id.owner == owner and block.id.number < below }
 

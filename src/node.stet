@@ -1,6 +1,6 @@
 // The rules that each computer follows. A node knows nothing of the simulation: it's given the
 // time and its input, and returns what it did.
-part fetching, guarantees, lending, parking
+part fetching, guarantees, lending, parking, step_proof
 
 import sorted { SortedSet }
 import ./blocks { Block, BlockId, NodeId, Tick }
@@ -183,9 +183,7 @@ fn Node.collect_returns(edit self, mail: [Envelope]) -> List<Arrival> {
 fn Node.write_and_keep(edit self, recorded: [Block], returned: [Arrival]) {
   proved require settlements(@actions).is_empty() and discard_count(@actions) == 0
   claim reports_settled(old self, self)
-  claim promises_nothing(old self, self)
-  claim hides_no_drop(old self, self)
-  claim releases_nothing(old self, self)
+  claim is_own_work(old self, self)
   claim every block in recorded {
     (old self).is_settled(block.id) or accounts_for(@memory, @actions, block)
   }
@@ -197,8 +195,6 @@ fn Node.write_and_keep(edit self, recorded: [Block], returned: [Arrival]) {
         and not returned.any(arrival => arrival.block.id == id)
     }
   }
-
-  claim sends_no_receipt(old self, self)
 
   claim discard_count(@actions) <= recorded.size and excuses_discards(@memory, @actions)
 
@@ -251,9 +247,7 @@ fn Node.write_in_sequence(edit self, in_hand: Map<BlockId, Arrival>) {
   proved require every id, arrival in in_hand { arrival.block.id == id }
   proved require settlements(@actions).is_empty()
   claim reports_settled(old self, self)
-  claim promises_nothing(old self, self)
-  claim hides_no_drop(old self, self)
-  claim releases_nothing(old self, self)
+  claim is_own_work(old self, self)
   claim every block: Block {
     if in_hand.has(block.id) and @is_settled(block.id) {
       (old self).is_settled(block.id) or accounts_for(@memory, @actions, block)
@@ -263,8 +257,6 @@ fn Node.write_in_sequence(edit self, in_hand: Map<BlockId, Arrival>) {
   claim every id: BlockId {
     if gives_up(@actions, id) { not in_hand.has(id) and not (old @memory).has(id) }
   }
-
-  claim sends_no_receipt(old self, self)
 
   claim discards_nothing(old self, self)
 
@@ -307,13 +299,10 @@ fn Node.is_settled(self, id: BlockId) -> Bool {
 
 fn Node.admit(edit self, block: Block) {
   claim settles_nothing(old self, self)
-  claim promises_nothing(old self, self)
-  claim hides_no_drop(old self, self)
-  claim releases_nothing(old self, self)
+  claim is_own_work(old self, self)
   claim accounts_for(@memory, @actions, block)
   claim stays_excused(old self, self)
   claim discard_count(@actions) <= discard_count(old @actions) + 1
-  claim sends_no_receipt(old self, self)
 
   // allow(slow-guard): checking that the block is new is one binary search
   discarded = @memory.admit(block, @now, @least_needed())
@@ -328,8 +317,7 @@ fn Node.admit(edit self, block: Block) {
 // already here, only its time is renewed.
 fn Node.store(edit self, block: Block, from: NodeId) -> Bool {
   claim drops_nothing(old self, self)
-  claim promises_nothing(old self, self)
-  claim sends_no_receipt(old self, self)
+  claim is_own_work(old self, self)
   claim if result { @memory.has(block.id) }
   claim every id: BlockId {
     if (old @memory).has(id) { @memory.has(id) }

@@ -62,6 +62,9 @@ pub type Node {
   numbered: Int = 0,
   actions: List<Action> = [],  // what it has done so far in this tick
 }
+  // The limit that the memory keeps to is the one that the node was given, which never changes.
+  claim @memory.capacity == @settings.memory
+  claim every method { identical(@settings, old @settings) }
 
 // Starts a node with an empty memory. After a crash, pass the journal that it had.
 pub fn Node.new(take settings: Settings, take journal: Journal = Journal {}) -> Node {

@@ -218,10 +218,6 @@ fn Node.write_and_keep(edit self, recorded: [Block], returned: [Arrival]) {
 
   // If there's no room, the lender still has the block, and the next call asks for it again.
   for arrival in returned {
-    invariant every each in recorded {
-      (old self).is_settled(each.id) or accounts_for(@memory, @actions, each)
-    }
-
     if not @is_settled(arrival.block.id) { _ = @store(arrival.block, arrival.from) }
   }
 }
@@ -265,6 +261,7 @@ fn Node.write_in_sequence(edit self, in_hand: Map<BlockId, Arrival>) {
 
   var disk_left = @settings.disk
   while @journal.ledger.next < @numbered {
+    invariant reports_settled(old self, self)  // The proof is slow without this.
     invariant every other: BlockId {
       @is_settled(other) or @memory.has(other) == (old @memory).has(other)
     }

@@ -22,8 +22,9 @@
 - A block that the disk takes in the tick when it arrives needs no memory.
 - Turning away a block that another computer sent isn't a discard, since the sender is still responsible for it.
 - A lost receipt leaves two copies of a block. Both take up memory until the owner's call covers it, and the block is lost only if both are.
-- An owner's patience runs from its first unanswered call to that computer. It starts afresh when the owner restarts, and when it parks a block while it has none out.
+- An owner's patience runs from its first unanswered call to that computer. It starts afresh when the owner restarts, and when it parks a block after every one that it parked before has been settled.
 - A lost block that's still in some memory is reported as stranded there. Any other is reported with the last mishap to one of its copies.
+- In the table of waits, every stay ends when its block is settled, even if a spare copy stays on.
 - Peak memory is measured at the end of each tick.
 - A lender doesn't lend its reserve, so a borrower may have to discard while a neighbor has empty slots.
 - A crash takes effect at the start of its tick. A computer is down until the last of its overlapping crashes ends.

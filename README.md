@@ -98,17 +98,47 @@ spell of faults, raise `patience`.
 src/node.stet joins these, and knows nothing of the simulation in src/world.stet.
 
 ## What's proved, and what's tested
-Proved:
-- A computer's blocks, its guests and its outstanding promises never exceed its memory.
+Proved, of a memory and a disk:
+- A computer's blocks, its guests and its outstanding promises never exceed the memory that its
+  settings give it.
 - Taking in a new block discards one only if every slot holds a block, and then only one. It's never
   an event block if that memory has a calibration block, or the new one is such a block.
 - A disk's records run in sequence from block 0 with no gap, and name each block up to there exactly
   once, as written or lost. Adding a block never changes what they say of an earlier one.
 
-Checked on every call: a block is settled only in its turn, and a lost block has a known cause.
+Proved, of one tick on one computer, whatever its mail (`Node.step` in src/node.stet):
+- A block that was in its memory, or that's newly recorded, is in its memory afterward, unless it
+  says that it wrote, released or discarded that block.
+- It releases a block only on a receipt for it, or on its owner's call that covers it and doesn't
+  want it.
+- It discards at most one block for each that's recorded, and only if every slot holds a block when
+  the tick ends. If it discards an event block, none of those is a calibration block.
+- The blocks that it says it wrote or gave up are exactly those that its disk's records gain, in the
+  same order and with the same outcomes. Earlier records keep their meaning.
+- It never gives up a block that has just been recorded or has come in an answer, or one in its
+  memory that it hasn't released.
+- It sends a receipt only for blocks that are in its memory when the tick ends.
+- Each promise that it sends has its own room set aside when the tick ends. This supposes that no
+  message uses a promise in the tick when it's made, which a latency of at least 1 rules out.
 
-Only tested, by examples and by an audit of every tick in a thousand made-up scenarios:
+The proofs stop there. They don't say that a computer ever writes or lends anything, that a receipt
+or a call is still safe to act on when it arrives, or how long a promise is kept. They cover only
+ticks that finish without a panic, and nothing in the network, the crashes or the report.
+
+Checked on every call: a block is settled only in its turn, a new block isn't already in memory, and
+a lost block has a known cause.
+
+Only tested, by examples and by an audit of every tick in two thousand made-up scenarios:
 - Every block does get written or named in a loss record, and what's written is what was recorded.
-- Nodes drop a block only by the discard rule, or when another node has taken it or it's settled.
-- A block isn't given up while a computer that answers has it.
-- All memory is free at the end, the report agrees with the disks, and a run can be repeated.
+- A block's last copy is released only if the block is settled, or if the copy that the release
+  relied on has been discarded or wiped.
+- A block that still exists is given up only after each computer that has it was called in vain for
+  `patience` ticks in a row. Message faults that last so long do lose blocks, as described above.
+- Blocks are recorded, and computers are down, just when the scenario says.
+- All memory is free at the end, and a run can be repeated.
+- The report is right about each block's number and its route or cause of loss, and about the
+  counts, peak memory and waits. Of dropped and repeated messages, the audit checks only that they
+  explain how many arrived.
+
+Reading a scenario, the network's faults, the choice among event blocks to discard and `--trace` are
+tested by examples alone.

@@ -161,3 +161,26 @@ test "a block that had two copies is lost to the last mishap" {
   cause = Cause.crash_of(if last == "A" { 0 } else { 1 })
   expect history.accounts[0].lost[(:event, cause)].runs.last()?.1 == 8
 }
+
+test "a route leaves out where another copy went while this one was on its way" {
+  // C's receipt is cut off, so A sends the same blocks to B at tick 15, and that message is late.
+  // Before it arrives, A crashes and fetches some back from C. Then it crashes again, and so the
+  // copies that it writes are B's, which have never been to C.
+  account = history_of("""
+    node A memory=60 disk=1 reserve=50
+    node B memory=100 disk=1
+    node C memory=100 disk=1
+    neighbors A B
+    neighbors A C
+    timing round_trip=10
+    burst A rate=60 at=0 for=1
+    cut B at=0 for=13
+    cut C at=3 for=13
+    faults delay=8 at=15 for=1
+    cut B at=16 for=20
+    crash A at=16 for=1
+    crash A at=25 for=1
+    """).accounts[0]
+  expect account.written[[0, 1, 0]].runs.first() == (36, 46)
+  expect not account.written.has([0, 2, 0, 1, 0])
+}

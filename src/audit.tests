@@ -76,8 +76,9 @@ fn Audit.check(edit self, world: World, mail: [Envelope], happening: Happening) 
       @sent_at.get_or_insert(envelope, []).push(now)
       if envelope.message is :call(_) { @note_call(node, envelope.to, now) }
     }
-    :acted(:stored(block, from)) => {
+    :acted(:stored(block, from, sent_at)) => {
       expect @held[node].add(block.id)
+      expect from == node or mail.any(envelope => hands_over(envelope, block, from, node, sent_at))
       routes: Routes = if from == node {
         [[node]]
       } else {
@@ -136,6 +137,11 @@ fn carries(envelope: Envelope, block: Block) -> Bool {
     :answer(answer) => answer.blocks.has(block)
     else => false
   }
+}
+
+fn hands_over(envelope: Envelope, block: Block, from: NodeId, to: NodeId, sent_at: Tick?) -> Bool {
+  parked_at: Tick? = if envelope.message is :park(park) { park.sent_at } else { none }
+  envelope.from == from and envelope.to == to and carries(envelope, block) and parked_at == sent_at
 }
 
 fn Audit.note_call(edit self, owner: NodeId, peer: NodeId, now: Tick) {

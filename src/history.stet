@@ -48,7 +48,7 @@ pub fn History.add(edit self, happening: Happening) {
     :crashed(wiped) => for id in wiped { @end_stay(id, node, now, :crash_of(node)) }
     :restarted | :acted(:sent(_)) => {}
     :acted(:released(id)) => @end_stay(id, node, now, none)
-    :acted(:stored(block, from)) => @begin_stay(block.id, from, node, now)
+    :acted(:stored(block, from, _)) => @begin_stay(block.id, from, node, now)
     :acted(:discarded(block)) => @end_stay(block.id, node, now, :discarded_by(node))
     :acted(:wrote(block, from)) => @add_written(block.id, from, now)
     :acted(:gave_up(id, _)) => @add_lost(id, now)

@@ -1,3 +1,6 @@
+import random
+import ./blocks { Block }
+import ./node { Action }
 import ./scenario
 import ./world { World }
 
@@ -183,4 +186,43 @@ test "a route leaves out where another copy went while this one was on its way" 
     """).accounts[0]
   expect account.written[[0, 1, 0]].runs.first() == (36, 46)
   expect not account.written.has([0, 2, 0, 1, 0])
+}
+
+// A copy in a message, which carries its own route.
+data Parcel { from: NodeId, to: NodeId, sent_at: Tick, route: Route }
+
+fn History.act(edit self, now: Tick, node: NodeId, action: Action) {
+  @add(Happening { now, node, change: :acted(action) })
+}
+
+test "each copy has its own route, in any order of sending, arriving and discarding" (seed: u64) {
+  block = Block { id: BlockId { owner: 0, number: 0 }, kind: :event, recorded_at: 0 }
+  var history = History(4), rng = random.new(seed)
+  history.add(Happening { now: 0, node: 0, change: :recorded(block) })
+  history.act(0, 0, :stored(block, 0, none))
+
+  var held = Map<NodeId, Route>(), parcels = List<Parcel>()
+  held[0] = [0]
+  for now in 0..40 {
+    node = rng.below(4)
+    if rng.below(2) == 0 and now > 0 and held.swap_remove(node) is not none {
+      history.act(now, node, :discarded(block))
+    }
+
+    // Any message that was ever sent may arrive now, since it can be late or repeated.
+    if not held.has(node) and rng.choice(parcels.filter(each => each.to == node)) is some(parcel) {
+      held[node] = parcel.route + [node]
+      history.act(now, node, :stored(block, parcel.from, parcel.sent_at))
+    }
+
+    route = held.get(node) else held.get(0) else continue
+    from = route[route.size - 1]
+    parcels.push(Parcel { from, to: (from + rng.between(1, 3)) % 4, sent_at: now, route })
+  }
+
+  for host, route in held {
+    var ended = copy history
+    ended.act(40, 0, :wrote(block, host))
+    expect ended.accounts[0].written.keys() == [if host == 0 { route } else { route + [0] }]
+  }
 }

@@ -24,7 +24,7 @@ fn Node.accept(edit self, sender: NodeId, park: Park) {
   var room = @memory.redeem(sender, park.promised_at), accepted = List<BlockId>()
   for block in park.blocks {
     if @refuses(block.id) or room == 0 { continue }
-    if @store(block, sender) {
+    if @store(block, sender, park.sent_at) {
       room -= 1
       accepted.push(block.id)
     }

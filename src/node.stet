@@ -27,9 +27,9 @@ pub data Input {
 }
 
 // `from` is the node that handed the block over, which is this one for a block that was already
-// here.
+// here. If it came in a Park, `sent_at` is that Park's.
 pub type Action =
-  | stored(block: Block, from: NodeId)
+  | stored(block: Block, from: NodeId, sent_at: Tick?)
   | released(BlockId)  // dropped because it's no longer needed here
   | discarded(Block)   // dropped for lack of room
   | wrote(block: Block, from: NodeId)
@@ -218,7 +218,7 @@ fn Node.write_and_keep(edit self, recorded: [Block], returned: [Arrival]) {
 
   // If there's no room, the lender still has the block, and the next call asks for it again.
   for arrival in returned {
-    if not @is_settled(arrival.block.id) { _ = @store(arrival.block, arrival.from) }
+    if not @is_settled(arrival.block.id) { _ = @store(arrival.block, arrival.from, none) }
   }
 }
 
@@ -306,7 +306,7 @@ fn Node.admit(edit self, block: Block) {
 
   // allow(slow-guard): checking that the block is new is one binary search
   discarded = @memory.admit(block, @now, @least_needed())
-  if @memory.has(block.id) { @actions.push(:stored(block, @settings.id)) }
+  if @memory.has(block.id) { @actions.push(:stored(block, @settings.id, none)) }
   if discarded is some(gone) {
     @handoffs.swap_remove(gone.id)
     @actions.push(:discarded(gone))
@@ -315,7 +315,7 @@ fn Node.admit(edit self, block: Block) {
 
 // Stores a block that another node sent. Returns false if there's no room for it. If the block is
 // already here, only its time is renewed.
-fn Node.store(edit self, block: Block, from: NodeId) -> Bool {
+fn Node.store(edit self, block: Block, from: NodeId, sent_at: Tick?) -> Bool {
   claim drops_nothing(old self, self)
   claim is_own_work(old self, self)
   claim if result { @memory.has(block.id) }
@@ -326,7 +326,7 @@ fn Node.store(edit self, block: Block, from: NodeId) -> Bool {
   had = @memory.slots.get(block.id)?.block
   if had is none and @memory.free_slots() <= 0 { return false }
   @memory.store(had else block, @now)
-  if had is none { @actions.push(:stored(block, from)) }
+  if had is none { @actions.push(:stored(block, from, sent_at)) }
   true
 }
 

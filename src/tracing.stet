@@ -19,7 +19,7 @@ pub fn line(scenario: Scenario, happening: Happening) -> Text {
 
 fn action_text(scenario: Scenario, action: Action) -> Text {
   match action {
-    :stored(block, _) => "stores {block_name(scenario, block.id)}"
+    :stored(block, _, _) => "stores {block_name(scenario, block.id)}"
     :released(id) => "releases {block_name(scenario, id)}"
     :discarded(block) => "discards {block_name(scenario, block.id)}"
     :wrote(block, _) => "writes {block_name(scenario, block.id)}"

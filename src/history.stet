@@ -23,11 +23,14 @@ pub data Account {
 
 type Stay { host: NodeId, since: Tick }
 
+// How a copy got to the last computer on its route, and when.
+type Journey { route: Route, arrived_at: Tick }
+
 type Trail {
   kind: Kind,
-  routes: List<Route> = [],  // of every copy that was ever stored
-  stays: List<Stay> = [],    // one for each copy that's in a memory now
-  mishap: Cause? = none,     // what last destroyed a copy
+  journeys: List<Journey> = [],  // of every copy that was ever stored
+  stays: List<Stay> = [],        // one for each copy that's in a memory now
+  mishap: Cause? = none,         // what last destroyed a copy
 }
 
 pub type History {
@@ -48,16 +51,24 @@ pub fn History.add(edit self, happening: Happening) {
     :crashed(wiped) => for id in wiped { @end_stay(id, node, now, :crash_of(node)) }
     :restarted | :acted(:sent(_)) => {}
     :acted(:released(id)) => @end_stay(id, node, now, none)
-    :acted(:stored(block, from, _)) => @begin_stay(block.id, from, node, now)
+    :acted(:stored(block, from, sent_at)) => @begin_stay(block.id, from, sent_at, node, now)
     :acted(:discarded(block)) => @end_stay(block.id, node, now, :discarded_by(node))
     :acted(:wrote(block, from)) => @add_written(block.id, from, now)
     :acted(:gave_up(id, _)) => @add_lost(id, now)
   }
 }
 
-fn History.begin_stay(edit self, id: BlockId, from: NodeId, host: NodeId, now: Tick) {
+fn History.begin_stay(
+  edit self,
+  id: BlockId,
+  from: NodeId,
+  sent_at: Tick?,
+  host: NodeId,
+  now: Tick,
+) {
   edit trail = @trails.get(id) else return  // A spare copy can outlast the block's trail.
-  trail.routes.push(trail.route_to(from) + [host])
+  route = trail.route_to(from, sent_at else now) + [host]
+  trail.journeys.push(Journey { route, arrived_at: now })
   trail.stays.push(Stay { host, since: now })
 }
 
@@ -73,14 +84,15 @@ fn History.end_stay(edit self, id: BlockId, host: NodeId, now: Tick, mishap: Cau
 
 fn History.add_written(edit self, id: BlockId, from: NodeId, now: Tick) {
   trail = @settle(id, now)
-  var route = trail.route_to(from)
+  var route = trail.route_to(from, now)
   if from != id.owner { route.push(id.owner) }
   @accounts[id.owner].written.get_or_insert(route, Numbers {}).add(id.number)
 }
 
-// How the latest copy to be stored on this computer got there.
-fn Trail.route_to(self, host: NodeId) -> Route {
-  @routes.last_where(route => route.last() == host) else []
+// How the last copy that this computer had stored by that tick got there. A computer can take
+// another copy while its Park is on the way, but never once it has sent the block in an answer.
+fn Trail.route_to(self, host: NodeId, time: Tick) -> Route {
+  @journeys.last_where(each => each.route.last() == host and each.arrived_at <= time)?.route else []
 }
 
 fn History.add_lost(edit self, id: BlockId, now: Tick) {

@@ -226,3 +226,24 @@ test "each copy has its own route, in any order of sending, arriving and discard
     expect ended.accounts[0].written.keys() == [if host == 0 { route } else { route + [0] }]
   }
 }
+
+const roomy_neighbor = "node B memory=1000000 disk=1\nneighbors A B"
+
+test "a long burst goes on being parked while the disk is busy with fetched blocks" {
+  account = history_of("""
+    node A memory=100 disk=8
+    {roomy_neighbor}
+    burst A rate=12 at=0 for=1000
+    """).accounts[0]
+  expect account.written_count() == 12_000
+}
+
+test "a burst that comes in pulses is parked between them" {
+  pace = each("rate=7", "rate=14 every=2", "rate=21 every=3", "rate=35 every=5")
+  account = history_of("""
+    node A memory=60 disk=1
+    {roomy_neighbor}
+    burst A {pace} at=0 for=90
+    """).accounts[0]
+  expect account.written_count() == 630
+}

@@ -247,3 +247,21 @@ test "a burst that comes in pulses is parked between them" {
     """).accounts[0]
   expect account.written_count() == 630
 }
+
+// It takes two round trips to free a slot, and as many ticks' worth of blocks are kept for the
+// disk.
+test "a burst of any pace and length loses nothing, given memory for two round trips" {
+  var rng = random.new(each(0..3000))
+  (latency, disk) = (rng.between(1, 3), rng.between(1, 6))
+  (rate, interval) = (rng.between(1, 30), if rng.below(2) == 0 { 1 } else { rng.between(2, 15) })
+  ticks = 4 * latency
+  memory = rate * ticks.ceil_div(interval) + disk * ticks + [0, 0, 1, 20, 200][rng.below(5)]
+  reserve = [0, memory / 4, rng.between(0, memory)][rng.below(3)]
+  account = history_of("""
+    node A memory={memory} disk={disk} reserve={reserve}
+    {roomy_neighbor}
+    timing latency={latency}
+    burst A rate={rate} every={interval} at=0 for={rng.between(1, 200)}
+    """).accounts[0]
+  expect account.lost.is_empty()
+}

@@ -26,7 +26,8 @@
 - A lost block that's still in some memory is reported as stranded there. Any other is reported with the last mishap to one of its copies.
 - In the table of waits, every stay ends when its block is settled, even if a spare copy stays on.
 - Peak memory is measured at the end of each tick.
-- A lender doesn't lend its reserve, so a borrower may have to discard while a neighbor has empty slots.
+- In a burst, a computer tries to keep free what would pile up in two round trips at that pace, if that's more than its reserve. It goes by the fastest tick of the last round trip. It can't foresee a rise in the pace, so its reserve has to absorb that.
+- A lender doesn't lend the room that it's trying to keep free, so a borrower may have to discard while a neighbor has empty slots.
 - A crash takes effect at the start of its tick. A computer is down until the last of its overlapping crashes ends.
 - Faults and cuts apply to a message at the tick when it's sent. Where periods of faults overlap, each gets its chance to drop or repeat it, and the longest delay applies. The report's count of dropped messages includes cuts, but not messages that reach a computer while it's down.
 - A later `timing` line replaces just the values that it gives, for the whole run.

@@ -58,6 +58,7 @@ pub type Node {
   peers: Map<NodeId, Peer>,
   handoffs: Map<BlockId, Tick> = Map(),  // blocks in memory that await a receipt, and since when
   headroom: Int = 0,
+  needs: List<Need> = [],  // the recent ones that could still set the headroom, largest first
   now: Tick = 0,
   numbered: Int = 0,
   actions: List<Action> = [],  // what it has done so far in this tick
@@ -120,7 +121,7 @@ pub fn Node.step(edit self, input: Input) -> List<Action> {
   @actions.clear()  // It's already empty, but the claims can't assume that.
   @now = input.now
   @numbered = input.numbered
-  @headroom = headroom(@settings, input.recorded.size)
+  @plan_headroom(input.recorded.size)
 
   expired_before = @now - @settings.round_trip
   @memory.expire_promises(expired_before)

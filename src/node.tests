@@ -112,7 +112,7 @@ test "a block that a node said it lacks is refused from then on, even after a cr
 fn borrower() -> Node {
   var node = Node(Settings { id: 0, memory: 8, disk: 1, reserve: 3, neighbors: [1], node_count: 3 })
   expect messages_in(node.record(0, List.filled(9, Kind.event))) == [:ask(8)]
-  expect node.hear(1, 1, :promise(0, 2)) == [park(0, 0, [8, 7])]
+  expect node.hear(1, 1, :promise(0, 2)) == [park(0, 0, [8, 7]), :ask(5)]
   node
 }
 
@@ -163,7 +163,9 @@ test "a lender with its own burst moves its guests first" {
   _ = node.hear(0, 0, :ask(2))
   _ = node.hear(2, 0, park(0, 0, [7, 8]))
   _ = node.record(3, List.filled(7, Kind.event))
-  expect node.hear(4, 2, :promise(3, 5)) == [park(3, 0, [8])]
+  moved: List<Block> = [block(0, 8), block(0, 7), block(1, 6)]
+  expect node.hear(4, 2, :promise(3, 3))
+    == [:park(Park { promised_at: 3, sent_at: 4, blocks: moved })]
 }
 
 test "a full lender discards calibration first, then guests, and its own events last" {
@@ -185,7 +187,7 @@ test "a late receipt is ignored if the block has come back since" {
   _ = node.hear(0, 0, :ask(2))
   _ = node.hear(2, 0, park(0, 0, [7, 8]))
   _ = node.record(3, List.filled(7, Kind.event))
-  _ = node.hear(4, 2, :promise(3, 5))
+  _ = node.hear(4, 2, :promise(3, 1))
 
   // Node 2 took block 8, but now sends it back, and will drop it on hearing that it's here.
   for now in 5..9 { _ = node.record(now, []) }
@@ -276,4 +278,19 @@ test "a receipt is ignored if the block came back even one tick after it was sen
   expect node.numbers() == [8]
   _ = node.hear(4, 2, receipt(2, 0, [8]))
   expect node.numbers().is_empty()
+}
+
+test "a node keeps the room that a pulse needed for one round trip, and then lends it again" {
+  var node = Node(Settings { id: 1, memory: 20, disk: 1, reserve: 2 })
+  _ = node.record(0, List.filled(5, Kind.event))
+  _ = node.record(1, [])
+  expect node.hear(2, 0, :ask(20)) == [:promise(2, 2)]
+  expect node.hear(3, 0, :ask(20)) == [:promise(3, 15)]
+}
+
+test "once a burst is over, a node parks only what's in its reserve" {
+  var node = Node(Settings { id: 1, memory: 20, disk: 1, reserve: 12 })
+  _ = node.record(0, List.filled(14, Kind.event))
+  node.run_until(3)
+  expect node.hear(3, 0, :promise(2, 5)) == [park(2, 1, [13, 12])]
 }

@@ -6,11 +6,26 @@ fn Node.excess(self) -> Int {
   @memory.slots.size - @handoffs.size - (@settings.memory - @headroom)
 }
 
-// The room to keep free. A block's slot is only freed two round trips after the node asks for room,
-// so in a fast burst that has to be enough for what will pile up in the meantime.
-fn headroom(settings: Settings, recorded: Int) -> Int {
-  pile_up = (recorded - settings.disk) * 2 * settings.round_trip
-  min(max(settings.reserve, pile_up), settings.memory)
+// The free room that one tick's new blocks called for.
+type Need { at: Tick, slots: Int }
+
+// The room to keep free is the most that the node has needed in the last round trip, so that it
+// still uses a promise that arrives between two pulses of a burst.
+fn Node.plan_headroom(edit self, recorded: Int) {
+  slots = @room_needed(recorded)
+  oldest = @now - @settings.round_trip
+  @needs.retain(need => need.at >= oldest and need.slots > slots)
+  @needs.push(Need { at: @now, slots })
+  @headroom = @needs[0].slots
+}
+
+// A block's slot is only freed two round trips after the node asks for room, so in a fast burst it
+// needs enough for what will pile up in the meantime. While it's calling blocks home, those keep
+// the disk busy, and every new block piles up.
+fn Node.room_needed(self, recorded: Int) -> Int {
+  is_fetching = @journal.ledger.next < @journal.called_below(@settings.id)
+  growth = if is_fetching { recorded } else { recorded - @settings.disk }
+  min(max(@settings.reserve, growth * 2 * @settings.round_trip), @settings.memory)
 }
 
 // It asks again in every tick, so a lost message needs no timer. Asking for too much does no harm,

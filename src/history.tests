@@ -265,3 +265,15 @@ test "a burst of any pace and length loses nothing, given memory for two round t
     """).accounts[0]
   expect account.lost.is_empty()
 }
+
+test "a recalled block that comes home is written, even if its owner has just called for it" {
+  account = history_of("""
+    node A memory=40 disk=1
+    node B memory=48 disk=1
+    neighbors A B
+    timing latency=2
+    burst A rate=4 at=0 for=13
+    burst B rate=6 at=21 for=8
+    """).accounts[0]
+  expect account.written_count() == 52
+}

@@ -1,4 +1,4 @@
-// The terms in which Node.step's claims are written. None of this runs.
+// The terms in which the claims of Node.step and Node.accept are written. None of this runs.
 part of node
 
 // The actions that say that a block was written or given up.
@@ -111,6 +111,27 @@ spec fn backs_promises(memory: Memory, actions: [Action], now: Tick) -> Bool {
 spec fn is_causal(mail: [Envelope], now: Tick) -> Bool {
   every envelope in mail {
     not (envelope.message is :park(park) and park.promised_at == now)
+  }
+}
+
+// Whether the memory holds the promise that this Park names, with room for all of its blocks. A
+// repeated ask can leave two promises with one name, and then it has to fit either.
+spec fn fits_promise(memory: Memory, sender: NodeId, park: Park) -> Bool {
+  memory.promises.any(each => each.borrower == sender and each.made_at == park.promised_at)
+    and every each in memory.promises {
+      if each.borrower == sender and each.made_at == park.promised_at {
+        each.slots >= park.blocks.size
+      }
+    }
+}
+
+// Whether the node has settled this block of its own, or has answered a call that covers this
+// guest.
+spec fn is_too_late(node: Node, id: BlockId) -> Bool {
+  if id.owner == node.settings.id {
+    id.number < node.journal.ledger.next
+  } else {
+    id.number < (node.journal.calls.get(id.owner) else 0)
   }
 }
 

@@ -14,6 +14,13 @@ fn Node.lend(edit self, borrower: NodeId, asked_for: Size) {
 }
 
 fn Node.accept(edit self, sender: NodeId, park: Park) {
+  // The sender may have discarded these blocks, so a promise that's still held is honored in full.
+  claim if fits_promise(old @memory, sender, park) {
+    every block in park.blocks {
+      @memory.slots.has(block.id) or is_too_late(old self, block.id)
+    }
+  }
+
   claim drops_nothing(old self, self)
   claim promises_nothing(old self, self)
   claim every promise: Promise {
@@ -22,7 +29,16 @@ fn Node.accept(edit self, sender: NodeId, park: Park) {
   }
 
   var room = @memory.redeem(sender, park.promised_at), accepted = List<BlockId>()
-  for block in park.blocks {
+  for done, block in park.blocks {
+    invariant drops_nothing(old self, self)
+    invariant every id in accepted { @memory.slots.has(id) }
+    invariant 0 <= room <= @memory.free_slots()
+    invariant if fits_promise(old @memory, sender, park) {
+      room >= park.blocks.size - done and every each in park.blocks[..done] {
+        @memory.slots.has(each.id) or is_too_late(old self, each.id)
+      }
+    }
+
     if @refuses(block.id) or room == 0 { continue }
     if @store(block, sender, park.sent_at) {
       room -= 1

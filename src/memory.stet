@@ -50,6 +50,9 @@ pub fn Memory.promise(edit self, promise: Promise) {
 // which is 0 if the promise was already used, has expired or was taken back.
 pub fn Memory.redeem(edit self, borrower: NodeId, made_at: Tick) -> Size {
   claim @free_slots() == old @free_slots() + result
+  claim if (old @promises).any(each => each.borrower == borrower and each.made_at == made_at) {
+    (old @promises).has(Promise { borrower, made_at, slots: result })
+  }
 
   index = @promises.find_where(
     promise => promise.borrower == borrower and promise.made_at == made_at

@@ -319,7 +319,8 @@ fn Node.admit(edit self, block: Block) {
 fn Node.store(edit self, block: Block, from: NodeId, sent_at: Tick?) -> Bool {
   claim drops_nothing(old self, self)
   claim is_own_work(old self, self)
-  claim if result { @memory.has(block.id) }
+  claim if result { @memory.has(block.id) } else { old @memory.free_slots() <= 0 }
+  claim @memory.free_slots() >= old @memory.free_slots() - 1
   claim every id: BlockId {
     if (old @memory).has(id) { @memory.has(id) }
   }

@@ -121,6 +121,10 @@ Proved, of one tick on one computer, whatever its mail (`Node.step` in src/node.
 - Each promise that it sends has its own room set aside when the tick ends. This supposes that no
   message uses a promise in the tick when it's made, which a latency of at least 1 rules out.
 
+Proved, of the part of a tick that takes in parked blocks (`Node.accept` in src/lending.stet):
+- If it still holds a promise with room for all the blocks that are sent for it, it stores each one,
+  unless that's its own and already settled, or is a guest that it has answered a call for.
+
 The proofs stop there. They don't say that a computer ever writes or lends anything, that a receipt
 or a call is still safe to act on when it arrives, or how long a promise is kept. They cover only
 ticks that finish without a panic, and nothing in the network, the crashes or the report.

@@ -53,8 +53,11 @@ fn Node.accept(edit self, sender: NodeId, park: Park) {
 
 // Once a node has answered a call, it never accepts a block that the call covered. Otherwise a
 // block that was on the move could slip past, with each node in turn truly saying that it has no
-// copy.
-fn Node.refuses(self, id: BlockId) -> Bool { id.number < @journal.called_below(id.owner) }
+// copy. No block can slip past its owner, which takes it until it's settled.
+fn Node.refuses(self, id: BlockId) -> Bool {
+  if id.owner == @settings.id { return @is_settled(id) }
+  id.number < @journal.called_below(id.owner)
+}
 
 // The node keeps what it sends, until a later call no longer wants it.
 fn Node.answer(edit self, owner: NodeId, call: Call) {

@@ -277,3 +277,16 @@ test "a recalled block that comes home is written, even if its owner has just ca
     """).accounts[0]
   expect account.written_count() == 52
 }
+
+fn lost_total(text: Str) -> Int {
+  history_of(text).accounts.sum(account => account.lost.values().sum(numbers => numbers.count))
+}
+
+test "blocks that were given up don't crowd out a burst long after the cut has ended" {
+  // The cut strands 30 blocks, which is all the room that B lends.
+  night = "{pair}\nnode C memory=40 disk=1\nneighbors B C\ncut B at=25 for=100000"
+  expect lost_total(night) == 30
+
+  later = each("burst A rate=4 for=20", "calibration B rate=2 for=35", "burst C rate=2 for=50")
+  expect lost_total("{night}\n{later} at=100500") == 30
+}

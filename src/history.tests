@@ -290,3 +290,31 @@ test "blocks that were given up don't crowd out a burst long after the cut has e
   later = each("burst A rate=4 for=20", "calibration B rate=2 for=35", "burst C rate=2 for=50")
   expect lost_total("{night}\n{later} at=100500") == 30
 }
+
+test "once an outage is over, any computer has room for the bursts that it had before" {
+  var rng = random.new(each(0..1000)), network = ""
+  names = ["A", "B", "C", "D"]
+  for index, name in names {
+    network.add("node {name} memory={rng.between(48, 80)} disk=1\n")
+    if index > 0 { network.add("neighbors {name} {names[rng.below(index)]}\n") }
+  }
+
+  // The second burst may push the first one's blocks onward.
+  var night = copy network
+  for start in [0, 30] {
+    night.add("burst {names[rng.below(4)]} rate=4 at={start} for={rng.between(10, 30)}\n")
+  }
+
+  name = names[rng.below(4)]
+  outage = ["cut {name}", "crash {name}", "faults drop=100"][rng.below(3)]
+  (start, length) = (rng.between(20, 60), 1000 * 10.pow(rng.below(6)))
+  night.add("{outage} at={start} for={length}\n")
+
+  // The longest burst, in steps of 10 ticks, that loses nothing with 10 ticks to spare.
+  source = "{["burst", "calibration"][rng.below(2)]} {names[rng.below(4)]} rate=2"
+  var ticks = 10
+  while lost_total("{network}{source} at=0 for={ticks + 20}") == 0 { ticks += 10 }
+
+  later = "{source} at={start + length + rng.between(0, 200)} for={ticks}"
+  expect lost_total("{night}{later}") == lost_total(night)
+}

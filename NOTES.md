@@ -23,6 +23,7 @@
 - Turning away a block that another computer sent isn't a discard, since the sender is still responsible for it.
 - A lost receipt leaves two copies of a block. Both take up memory until the owner's call covers it, and the block is lost only if both are.
 - An owner's patience runs from its first unanswered call to that computer. It starts afresh when the owner restarts, and when it parks a block after every one that it parked before has been settled.
+- Once none of its blocks are parked, an owner calls a silent computer less and less often, so settled blocks can stay there long after an outage. It calls at once when it needs room itself, or when that computer reminds it, which takes a round trip.
 - A lost block that's still in some memory is reported as stranded there. Any other is reported with the last mishap to one of its copies.
 - In the table of waits, every stay ends when its block is settled, even if a spare copy stays on.
 - Peak memory is measured at the end of each tick.

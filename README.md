@@ -54,7 +54,7 @@ examples/recall.txt, and its report:
 
     Lost blocks: none
 
-    Messages: 286 sent, 0 dropped, 0 repeated.
+    Messages: 292 sent, 0 dropped, 0 repeated.
 
 A stay is one visit of a block to a memory. Peak memory includes promised room. Lost blocks are
 listed by number under their owner, kind and cause: discarded, wiped by a crash, recorded while the
@@ -83,6 +83,7 @@ Quiet ticks are skipped, so a run's cost depends on its blocks and busy ticks. T
   neighbors for room. It sends its newest blocks, and keeps each until it has a receipt.
 - **Lend** (src/lending.stet). It promises only the room that's free beyond its reserve.
 - **Recall.** A crowded lender moves its guests before its own blocks, to any neighbor with room.
+  When it's short of room it also reminds their owners, whose calls free any that are settled.
 - **Fetch** (src/fetching.stet). Shortly before the disk needs a parked block, the owner calls every
   computer for it. One that has answered never accepts that block afterward, so a block that's on
   the move can't be missed. It's lost once each has said no, or has been silent for too long.

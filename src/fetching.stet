@@ -54,6 +54,11 @@ fn Node.take_answer(edit self, from: NodeId, answer: Answer) {
   peer.holding = Set.of(answer.blocks.map(block => block.id.number))
 }
 
+// While it has blocks parked, the node doesn't pause between calls, and its patience runs on.
+fn Node.take_reminder(edit self, from: NodeId) {
+  if @journal.parked.is_empty() { @peers[from].silent_since = none }
+}
+
 // Extends the call to the last block that the disk will soon need and that isn't here.
 fn Node.extend_call(edit self) {
   if @journal.parked.is_empty() { return }
@@ -84,8 +89,10 @@ fn Node.next_call(self, peer: Peer) -> Tick? {
   if peer.below >= @journal.called_below(@settings.id) and peer.holding.is_empty() { return none }
   since = peer.silent_since else return @now
 
-  // When no block depends on the answer, a silent peer is called less and less often.
-  pause = if @journal.parked.is_empty() { (peer.called_at - since) / 4 } else { 0 }
+  // A silent peer is called less and less often, unless a block depends on its answer, or this node
+  // needs the room that the call may free.
+  is_urgent = not @journal.parked.is_empty() or @excess() > 0
+  pause = if is_urgent { 0 } else { (peer.called_at - since) / 4 }
   peer.called_at + 1 + pause
 }
 

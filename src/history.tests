@@ -315,6 +315,7 @@ test "once an outage is over, any computer has room for the bursts that it had b
   var ticks = 10
   while lost_total("{network}{source} at=0 for={ticks + 20}") == 0 { ticks += 10 }
 
-  later = "{source} at={start + length + rng.between(0, 200)} for={ticks}"
+  // An owner that was down first has to write the blocks that it parked, which are at most 240.
+  later = "{source} at={start + length + rng.between(250, 450)} for={ticks}"
   expect lost_total("{night}{later}") == lost_total(night)
 }

@@ -59,6 +59,21 @@ fn Node.refuses(self, id: BlockId) -> Bool {
   id.number < @journal.called_below(id.owner)
 }
 
+// Whether the node needs room itself, or has been asked for some and has none left to lend.
+fn Node.is_short_of_room(self, mail: [Envelope]) -> Bool {
+  @excess() > 0
+    or (@memory.free_slots() <= @headroom and mail.any(envelope => envelope.message is :ask(_)))
+}
+
+// A guest may have been settled while this node was out of reach. Only a call will free it, and
+// its owner may not try again for a long time.
+fn Node.remind_owners(edit self) {
+  claim drops_nothing(old self, self)
+  claim promises_nothing(old self, self)
+
+  for owner in @guest_owners() { @send(owner, :remind) }
+}
+
 // The node keeps what it sends, until a later call no longer wants it.
 fn Node.answer(edit self, owner: NodeId, call: Call) {
   claim only_releases(old self, self)

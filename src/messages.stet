@@ -2,6 +2,7 @@
 //
 // To move blocks, a node sends `ask`, gets `promise`, sends `park` and gets `parked`.
 // To fetch its blocks from wherever they've gone, an owner sends `call` and gets `answer`.
+// A lender that's short of room sends `remind` to the owners of its guests, in case a call is due.
 import ./blocks { Block, BlockId, NodeId, Tick }
 
 pub data Envelope { from: NodeId, to: NodeId, message: Message }
@@ -13,6 +14,7 @@ pub type Message =
   | parked(Receipt)
   | call(Call)
   | answer(Answer)
+  | remind
 
 // Uses up a promise. It may have fewer blocks than were promised, or none.
 pub data Park { promised_at: Tick, sent_at: Tick, blocks: List<Block> }

@@ -175,6 +175,7 @@ fn Node.collect_returns(edit self, mail: [Envelope]) -> List<Arrival> {
         @take_answer(envelope.from, answer)
         returned.append(answer.blocks.map(block => Arrival { block, from: envelope.from }))
       }
+      :remind => @take_reminder(envelope.from)
       :ask(_) | :promise(_, _) | :park(_) => {}
     }
   }
@@ -234,11 +235,12 @@ fn Node.arrange_loans(edit self, mail: [Envelope]) {
       :ask(slots) => @lend(envelope.from, slots)
       :promise(made_at, slots) => @hand_off(envelope.from, made_at, slots)
       :park(park) => @accept(envelope.from, park)
-      :parked(_) | :call(_) | :answer(_) => {}
+      :parked(_) | :call(_) | :answer(_) | :remind => {}
     }
   }
 
   @ask_for_room()
+  if @is_short_of_room(mail) { @remind_owners() }
 }
 
 // Writes what the disk can take in a tick, from memory or from the blocks that have just arrived.

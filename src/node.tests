@@ -165,7 +165,7 @@ test "a lender with its own burst moves its guests first" {
   _ = node.record(3, List.filled(7, Kind.event))
   moved: List<Block> = [block(0, 8), block(0, 7), block(1, 6)]
   expect node.hear(4, 2, :promise(3, 3))
-    == [:park(Park { promised_at: 3, sent_at: 4, blocks: moved })]
+    == [:park(Park { promised_at: 3, sent_at: 4, blocks: moved }), :remind]
 }
 
 test "a full lender discards calibration first, then guests, and its own events last" {
@@ -293,4 +293,26 @@ test "once a burst is over, a node parks only what's in its reserve" {
   _ = node.record(0, List.filled(14, Kind.event))
   node.run_until(3)
   expect node.hear(3, 0, :promise(2, 5)) == [park(2, 1, [13, 12])]
+}
+
+test "a lender reminds the owners of its guests only when it's short of room" {
+  var node = lender()
+  _ = node.hear(0, 0, :ask(2))
+  _ = node.hear(2, 0, park(0, 0, [7, 8]))
+  expect node.hear(3, 2, :ask(3)) == [:promise(3, 3)]
+  expect node.hear(4, 2, :ask(3)) == [:promise(4, 1), :remind]
+  expect node.record(5, []).is_empty()
+  expect node.record(6, List.filled(3, Kind.event))
+    .has(:sent(Envelope { from: 1, to: 0, message: :remind }))
+}
+
+test "a reminder ends the pause between calls, but doesn't renew the owner's patience" {
+  var node = waiting_borrower()
+  _ = node.hear(10, 1, :remind)
+  node.run_until(104)
+  expect node.journal.ledger.next == 9
+
+  node.run_until(1000)
+  expect node.hear(1000, 1, :ask(0)).is_empty()
+  expect node.hear(1001, 1, :remind) == [:call(Call { below: 9, wanted: [] })]
 }

@@ -36,6 +36,7 @@ fn message_text(message: Message) -> Text {
     :parked(receipt) => "has accepted {block_count(receipt.accepted.size)}"
     :call(call) => "calls for {block_count(call.wanted.size)} below {call.below}"
     :answer(answer) => "answers with {block_count(answer.blocks.size)} below {answer.below}"
+    :remind => "still has some of its blocks"
   }
 }
 

@@ -316,3 +316,17 @@ test "a reminder ends the pause between calls, but doesn't renew the owner's pat
   expect node.hear(1000, 1, :ask(0)).is_empty()
   expect node.hear(1001, 1, :remind) == [:call(Call { below: 9, wanted: [] })]
 }
+
+test "a recall moves every owner's guests, apart from those that have been called" {
+  var node = lender()
+  _ = node.hear(0, 0, :ask(2))
+  _ = node.hear(1, 2, :ask(1))
+  _ = node.hear(2, 0, park(0, 0, [7, 8]))
+  _ = node.hear(3, 2, park(1, 2, [5]))
+  _ = node.hear(4, 0, :call(Call { below: 8, wanted: [7] }))
+  _ = node.record(5, List.filled(6, Kind.event))
+
+  moved: List<Block> = [block(0, 8), block(2, 5)]
+  expect node.hear(6, 3, :promise(5, 3)).first()
+    == :park(Park { promised_at: 5, sent_at: 6, blocks: moved })
+}

@@ -2,9 +2,10 @@
 
 ## Open questions
 - **Can a computer stay down for good?** Here every crash ends, however long it lasts, because only a block's owner writes its loss record.
-- **May a lender take back room that it has promised?** Here it may, while the room is still empty, rather than discard a block. The borrower keeps each block until it hears that the block was stored, so that loses nothing.
+- **May a lender take back room that it has promised?** Here it may, while the room is still empty, rather than discard a block. It doesn't tell the borrower, whose blocks it then turns away. A borrower that overflows in the meantime loses those, even events, while the lender may have used the room for calibration blocks. The alternative is to discard the lender's calibration blocks to keep a promise, which breaks rule 4, often for room that's never used.
 - **Does "calibration goes first" cover other computers' blocks?** Here it covers every block on the node, so a lender discards its own calibration block before a neighbor's event block.
-- **How long should an owner wait for a computer that doesn't answer?** It can't tell a crash from a cut cable, and its disk is idle while it waits. Here it waits for `patience` ticks and then records the loss, even though the block may still exist.
+- **How long should an owner wait for a computer that doesn't answer?** It can't tell a crash from a cut cable, and its disk is idle while it waits. Here it waits for `patience` ticks and then records the loss, even though the block may still exist. A longer wait saves parked blocks, but new ones overflow in the meantime.
+- **Should an owner wait for a computer that can't have its block?** Here it calls every computer, so the crash of one that's nobody's neighbor can idle its disk for `patience` ticks, and cost it new blocks. The alternative is to tell each node which computers its blocks can reach, which helps only if the neighbors form separate groups.
 
 ## Rules that must always hold
 1. Every block is written once, in sequence, or is named in a loss record. It's never both.

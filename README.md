@@ -9,8 +9,8 @@ blocks waited and exactly which were lost.
     tmp/main examples/bad-night.txt --seed 7    # other messages are hit by the faults
     tmp/main --trace < examples/recall.txt      # every step, and then the report
 
-It exits with 0 even if blocks were lost, and with 2 if it can't use the scenario. This is
-examples/recall.txt, and its report:
+It exits with 0 even if blocks were lost, with 2 if it can't use the scenario, and with 3 if it can't
+print all of its output. This is examples/recall.txt, and its report:
 
     # A's burst spills into B. Then B gets a burst of its own, and pushes A's blocks onward to C.
     node A memory=60 disk=1
@@ -76,7 +76,13 @@ it's named. Numbers go up to 1,000,000,000. What's in brackets is optional.
 | `timing [latency=T] [round_trip=T] [patience=T]` | A message takes `latency` ticks (1). A promise or a wait for a receipt lasts for `round_trip` (twice the latency plus twice the longest delay). An owner waits `patience` (50 round trips) for a silent computer. |
 
 Quiet ticks are skipped, so a run's cost depends on its blocks and busy ticks. Two million blocks on
-150 computers take about 15 seconds, and each unsettled block takes about 500 bytes.
+150 computers take about 15 seconds, and each unsettled block takes about 500 bytes. Three things
+can make a small scenario costly:
+- An owner that's waiting for a block is busy in every tick. Ten million ticks of `patience` take
+  about 2 seconds.
+- A busy tick costs more the further ahead an owner fetches, which is two round trips. One long
+  `delay` raises the default `round_trip`, and so `patience`, for the whole run.
+- Each computer keeps a record of every other, so 3,000 of them take about 1.7 GB.
 
 ## The rules that a node follows
 - **Park** (src/parking.stet). When its blocks eat into its reserve, or soon will, a node asks its
@@ -101,7 +107,8 @@ src/node.stet joins these, and knows nothing of the simulation in src/world.stet
 ## What's proved, and what's tested
 Proved, of a memory and a disk:
 - A computer's blocks, its guests and its outstanding promises never exceed the memory that its
-  settings give it.
+  settings give it. That counts the promises that it still holds. It takes one back rather than
+  discard a block, and the borrower isn't told.
 - Taking in a new block discards one only if every slot holds a block, and then only one. It's never
   an event block if that memory has a calibration block, or the new one is such a block.
 - A disk's records run in sequence from block 0 with no gap, and name each block up to there exactly
@@ -144,6 +151,12 @@ Only tested, by examples and by an audit of every tick in two thousand made-up s
 - The report is right about each block's number and its route or cause of loss, and about the
   counts, peak memory and waits. Of dropped and repeated messages, the audit checks only that they
   explain how many arrived.
+
+Only tested, on a few thousand made-up bursts:
+- With no faults and a neighbor with room, one burst of any pace or length loses nothing, if the
+  memory holds all that's recorded in two round trips and all that the disk writes in as long.
+  Bursts that overlap can still overflow a small `reserve`.
+- Once an outage is over, the blocks that it left behind give way to a new burst.
 
 Reading a scenario, the network's faults, the choice among event blocks to discard and `--trace` are
 tested by examples alone.

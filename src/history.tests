@@ -320,7 +320,6 @@ test "once an outage is over, any computer has room for the bursts that it had b
   expect lost_total("{night}{later}") == lost_total(night)
 }
 
-// These two show what the answers to two open questions in NOTES.md cost.
 test "a lender that takes back a promise keeps calibration blocks while the borrower loses events" {
   // B promises 15 slots at tick 1, and fills them at tick 2, while A's blocks are on their way.
   history = history_of("""
@@ -332,9 +331,4 @@ test "a lender that takes back a promise keeps calibration blocks while the borr
     calibration B rate=21 at=2 for=1
     """)
   expect history.accounts[0].lost_count(:event) == 10 and history.accounts[1].lost.is_empty()
-}
-
-test "an owner waits even for a silent computer that can't have its block" {
-  night = "{pair}\nnode Z memory=1 disk=1\ncrash B at=22 for=3\nburst A rate=1 at=20 for=300"
-  expect lost_total(night) == 30 and lost_total("{night}\ncrash Z at=0 for=1000") == 102
 }

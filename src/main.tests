@@ -99,3 +99,293 @@ test "--trace names each block that's lost, and how" with scenarios {
     """
   with_tool(() => expect run_command("--trace", input: input).stdout.contains(expected))
 }
+
+// B's crash loses 30 of A's blocks. Z is nobody's neighbor.
+const lender_crash = """
+  node A memory=40 disk=1
+  node B memory=40 disk=1
+  node Z memory=1 disk=1
+  neighbors A B
+  burst A rate=4 at=0 for=20
+  burst A rate=1 at=20 for=300
+  crash B at=22 for=3
+  """
+
+test "an outage outside an owner's group costs it nothing" with scenarios {
+  input = "{lender_crash}\n{each("crash", "cut")} Z at=0 for=1000"
+  expected = """
+    380 blocks recorded, 350 written and 30 lost, by tick 361.
+
+    Node  Recorded  Written  Lost events  Lost calibration  Peak memory
+    A          380      350           30                 0        40/40
+    B            0        0            0                 0        30/40
+    Z            0        0            0                 0          0/1
+
+    Where blocks waited:
+    Owner  Waited in  Stays  Mean ticks  Longest
+    A      A            463        22.7       42
+    A      B            114        30.4       40
+
+    Written blocks, by route:
+    A, 1 block straight to disk
+        0
+    A, 265 blocks via A
+        1-42 60-62 64-67 80-102 109-110 112-116 122-142 149-152 154-156 162-182 189-194 196 202-222
+        229-236 243-262 269-276 283-302 309-316 323-342 349-356 363-379
+    A, 84 blocks via A > B > A
+        103-108 111 117-121 143-148 153 157-161 183-188 195 197-201 223-228 237-242 263-268 277-282
+        303-308 317-322 343-348 357-362
+
+    Lost blocks:
+    A, 30 event blocks in B's memory when it crashed
+        43-59 63 68-79
+
+    Messages: 601 sent, 0 dropped, 0 repeated.
+
+    """
+  with_tool(() => expect run_command("", input: input) == CommandResult { stdout: expected })
+}
+
+test "an owner waits for a silent computer that a later line joins to its group" with scenarios {
+  input = "{lender_crash}\ncrash Z at=0 for=1000\nneighbors Z B"
+  expected = """
+    380 blocks recorded, 278 written and 102 lost, by tick 386.
+
+    Node  Recorded  Written  Lost events  Lost calibration  Peak memory
+    A          380      278          102                 0        40/40
+    B            0        0            0                 0        30/40
+    Z            0        0            0                 0          0/1
+
+    Where blocks waited:
+    Owner  Waited in  Stays  Mean ticks  Longest
+    A      A            424        31.1      139
+    A      B            129        67.7      138
+
+    Written blocks, by route:
+    A, 1 block straight to disk
+        0
+    A, 178 blocks via A
+        1-42 60-62 64-67 80-102 133-141 206-212 218-240 274-310 314 318 343-370
+    A, 99 blocks via A > B > A
+        103-132 244-273 311-313 315-317 319-342 371-379
+
+    Lost blocks:
+    A, 30 event blocks in B's memory when it crashed
+        43-59 63 68-79
+    A, 72 event blocks discarded by A
+        142-205 213-217 241-243
+
+    Messages: 1,475 sent, 0 dropped, 0 repeated.
+
+    """
+  with_tool(() => expect run_command("", input: input) == CommandResult { stdout: expected })
+}
+
+test "two groups share one report, and each loses only to its own crash" with scenarios {
+  input = """
+    node A memory=40 disk=1
+    node Y memory=30 disk=1
+    node B memory=40 disk=1
+    node Z memory=60 disk=1
+    neighbors Y Z
+    neighbors A B
+    burst A rate=4 at=0 for=20
+    burst A rate=1 at=20 for=300
+    crash B at=22 for=3
+    burst Y rate=3 at=0 for=20
+    calibration Z rate=1 every=50 at=0 for=300
+    crash Z at=21 for=400
+    """
+  expected = """
+    446 blocks recorded, 397 written and 49 lost, by tick 421.
+
+    Node  Recorded  Written  Lost events  Lost calibration  Peak memory
+    A          380      350           30                 0        40/40
+    Y           60       46           14                 0        30/30
+    B            0        0            0                 0        30/40
+    Z            6        1            0                 5        22/60
+
+    Where blocks waited:
+    Owner  Waited in  Stays  Mean ticks  Longest
+    A      A            463        22.7       42
+    A      B            114        30.4       40
+    Y      Y             59        25.0      122
+    Y      Z             14         4.9        7
+
+    Written blocks, by route:
+    A, 1 block straight to disk
+        0
+    A, 265 blocks via A
+        1-42 60-62 64-67 80-102 109-110 112-116 122-142 149-152 154-156 162-182 189-194 196 202-222
+        229-236 243-262 269-276 283-302 309-316 323-342 349-356 363-379
+    A, 84 blocks via A > B > A
+        103-108 111 117-121 143-148 153 157-161 183-188 195 197-201 223-228 237-242 263-268 277-282
+        303-308 317-322 343-348 357-362
+    Y, 1 block straight to disk
+        0
+    Y, 45 blocks via Y
+        1-37 48 51-57
+    Z, 1 block straight to disk
+        0
+
+    Lost blocks:
+    A, 30 event blocks in B's memory when it crashed
+        43-59 63 68-79
+    Y, 14 event blocks in Z's memory when it crashed
+        38-47 49-50 58-59
+    Z, 5 calibration blocks recorded while it was down
+        1-5
+
+    Messages: 741 sent, 0 dropped, 0 repeated.
+
+    """
+  with_tool(() => expect run_command("", input: input) == CommandResult { stdout: expected })
+}
+
+test "an owner waits for its blocks two hops away, and not for another group" with scenarios {
+  input = """
+    node A memory=60 disk=1
+    node B memory=80 disk=1
+    node C memory=80 disk=1
+    node Z memory=1 disk=1
+    neighbors A B
+    neighbors B C
+    burst A rate=4 at=100 for=30
+    burst B rate=4 at=132 for=15
+    crash B at=160 for=40
+    cut C at=170 for=45
+    crash Z at=0 for=1000
+    """
+  expected = """
+    180 blocks recorded, 133 written and 47 lost, by tick 261.
+
+    Node  Recorded  Written  Lost events  Lost calibration  Peak memory
+    A          120      105           15                 0        57/60
+    B           60       28           32                 0        72/80
+    C            0        0            0                 0        16/80
+    Z            0        0            0                 0          0/1
+
+    Where blocks waited:
+    Owner  Waited in  Stays  Mean ticks  Longest
+    A      A            147        30.9      126
+    A      B             44        25.8       42
+    A      C             14        93.2      118
+    B      B             59        14.5       21
+
+    Written blocks, by route:
+    A, 1 block straight to disk
+        0
+    A, 75 blocks via A
+        1-64 80 84-88 104 108-111
+    A, 14 blocks via A > B > C > A
+        81-82 89-93 95-97 105-106 116-117
+    A, 15 blocks via A > B > A
+        83 94 98-103 107 112-115 118-119
+    B, 1 block straight to disk
+        0
+    B, 27 blocks via B
+        1-27
+
+    Lost blocks:
+    A, 15 event blocks in B's memory when it crashed
+        65-79
+    B, 32 event blocks in B's memory when it crashed
+        28-59
+
+    Messages: 314 sent, 14 dropped, 0 repeated.
+
+    """
+  with_tool(() => expect run_command("", input: input) == CommandResult { stdout: expected })
+}
+
+test "--trace shows no message to another group" with scenarios {
+  input = """
+    node A memory=8 disk=1 reserve=6
+    node Z memory=8 disk=1
+    node B memory=20 disk=1
+    neighbors A B
+    burst A rate=9 at=0 for=1
+    """
+  expected = """
+    0 A records event block A:0
+    0 A records event block A:1
+    0 A records event block A:2
+    0 A records event block A:3
+    0 A records event block A:4
+    0 A records event block A:5
+    0 A records event block A:6
+    0 A records event block A:7
+    0 A records event block A:8
+    0 A writes A:0
+    0 A stores A:1
+    0 A stores A:2
+    0 A stores A:3
+    0 A stores A:4
+    0 A stores A:5
+    0 A stores A:6
+    0 A stores A:7
+    0 A stores A:8
+    0 A to B: asks for room for 8 blocks
+    1 A writes A:1
+    1 A to B: asks for room for 7 blocks
+    1 B to A: promises room for 8 blocks
+    2 A writes A:2
+    2 A to B: parks 2 blocks
+    2 A to B: asks for room for 4 blocks
+    2 B to A: promises room for 7 blocks
+    3 A writes A:3
+    3 A to B: parks 0 blocks
+    3 A to B: asks for room for 1 block
+    3 B stores A:8
+    3 B stores A:7
+    3 B to A: has accepted 2 blocks
+    3 B to A: promises room for 4 blocks
+    4 A releases A:8
+    4 A releases A:7
+    4 A writes A:4
+    4 A to B: parks 0 blocks
+    4 A to B: calls for 2 blocks below 9
+    4 B to A: promises room for 1 block
+    5 A writes A:5
+    5 A to B: parks 0 blocks
+    5 A to B: calls for 2 blocks below 9
+    5 B to A: answers with 2 blocks below 9
+    6 A writes A:6
+    6 A stores A:7
+    6 A stores A:8
+    6 A to B: calls for 0 blocks below 9
+    6 B to A: answers with 2 blocks below 9
+    7 A writes A:7
+    7 A to B: calls for 0 blocks below 9
+    7 B releases A:7
+    7 B releases A:8
+    7 B to A: answers with 0 blocks below 9
+    8 A writes A:8
+    8 B to A: answers with 0 blocks below 9
+    9 blocks recorded, 9 written and 0 lost, by tick 8.
+
+    Node  Recorded  Written  Lost events  Lost calibration  Peak memory
+    A            9        9            0                 0          8/8
+    Z            0        0            0                 0          0/8
+    B            0        0            0                 0        15/20
+
+    Where blocks waited:
+    Owner  Waited in  Stays  Mean ticks  Longest
+    A      A             10         3.2        6
+    A      B              2         4.0        4
+
+    Written blocks, by route:
+    A, 1 block straight to disk
+        0
+    A, 6 blocks via A
+        1-6
+    A, 2 blocks via A > B > A
+        7-8
+
+    Lost blocks: none
+
+    Messages: 21 sent, 0 dropped, 0 repeated.
+
+    """
+  with_tool(() => expect run_command("--trace", input: input) == CommandResult { stdout: expected })
+}

@@ -3,6 +3,7 @@ import ./blocks { Block, BlockId, NodeId, Tick }
 import ./copies { Copies, Mishap, Routes }
 import ./ledger { LossReason }
 import ./messages { Envelope }
+import ./plain_groups
 import ./world { Happening, World }
 
 // An owner called a peer in every tick from `first` to `last`, and has had no answer.
@@ -228,5 +229,18 @@ pub fn Audit.check_end(self, world: World) {
     }
 
     expect on_disk == @was_written[id]
+    @check_contacts(id, plain_groups.group_of(world.scenario, id))
   }
+}
+
+// No message leaves a group, and an owner that calls at all calls every other computer in it.
+fn Audit.check_contacts(self, node: NodeId, group: [NodeId]) {
+  var called = Set<NodeId>()
+  for envelope, _ in @sent_at {
+    if envelope.from != node { continue }
+    expect group.has(envelope.to)
+    if envelope.message is :call(_) { called.add(envelope.to) }
+  }
+
+  expect called.is_empty() or called == Set.of(group.filter(other => other != node))
 }

@@ -84,3 +84,54 @@ pub fn long_night_text(seed: Int) -> Text {
   text.add("timing round_trip={rng.between(2, 3)} patience={rng.between(3, 40)}\n")
   text
 }
+
+// Up to three racks, whose computers are declared in a mixed order. Each rack is joined up by lines
+// in any order, often as one long chain. A cut may cross several racks, and there are no `faults`.
+pub fn racks_text(seed: Int) -> Text {
+  var rng = random.new(seed), text = "", racks = List.filled(3, List<Text>())
+  count = rng.between(3, 12)
+  for id in 0..count {
+    text.add("node n{id} memory={rng.between(30, 80)} disk={rng.between(1, 2)}\n")
+    racks[rng.below(3)].push("n{id}")
+  }
+
+  var lines = List<Text>()
+  for edit rack in racks {
+    rng.shuffle(edit rack)
+    for at in 1..rack.size {
+      earlier = match rng.below(6) {
+        0 => rack[rng.below(at)]
+        1 => rack[..at].last_items(2).join(" ")
+        else => rack[at - 1]
+      }
+
+      lines.push("neighbors {rack[at]} {earlier}")
+    }
+
+    // A wave of bursts down the rack pushes the first one's blocks ahead of it.
+    if rng.below(2) == 0 {
+      for at, name in rack { lines.push("burst {name} rate=4 at={at * 10} for=20") }
+    }
+  }
+
+  for _ in 0..rng.between(1, count) {
+    kind = if rng.below(4) == 0 { "calibration" } else { "burst" }
+    lines.push("{kind} n{rng.below(count)} rate={rng.between(2, 5)} {period(edit rng, 30)}")
+  }
+
+  for _ in 0..rng.between(1, 4) {
+    lines.push("crash n{rng.below(count)} {period(edit rng, 200)}")
+  }
+
+  for _ in 0..rng.below(3) {
+    side = Set.of(List.filled_by(3, _ => "n{rng.below(count)}")).keys()
+    lines.push("cut {side.join(" ")} {period(edit rng, 200)}")
+  }
+
+  if rng.below(2) == 0 {
+    lines.push("timing latency={rng.between(1, 2)} patience={rng.between(1, 60)}")
+  }
+
+  rng.shuffle(edit lines)
+  "{text}{lines.join("\n")}\n"
+}

@@ -2,9 +2,11 @@ import ./audit { Audit }
 import ./history { History }
 import ./ledger { Record }
 import ./made_up
+import ./plain_groups
 import ./report
 import ./report_audit
 import ./schedule_audit
+import ./tracing
 
 fn play(text: Str) -> World {
   var world = World(scenario.parse(text))
@@ -140,6 +142,17 @@ test "every rule holds in a thousand long nights, with one loan after another" {
   expect reports.count(printed => printed.contains("stranded on")) >= 100
 }
 
+test "every rule holds in several racks, with or without faults" {
+  set_time_limit(120s)
+  reports = List.filled_by(500, shape => {
+    faults = if shape % 2 == 0 { "" } else { "faults drop=15 repeat=15 delay=1 at=0 for=150" }
+    audited_report("{made_up.racks_text(shape)}{faults}", u64(shape))
+  })
+
+  // Some blocks come home after three hops or more.
+  expect reports.count(printed => printed.lines().any(line => line.count(">") >= 4)) >= 10
+}
+
 test "the examples keep the rules, and show what their comments say" {
   recall = audited_report(recall_example.utf8_lossy(), 1)
   expect recall.starts_with("180 blocks recorded, 180 written and 0 lost, by tick 219.")
@@ -148,4 +161,64 @@ test "the examples keep the rules, and show what their comments say" {
   bad_night = audited_report(bad_night_example.utf8_lossy(), 1)
   expect bad_night.contains("via east > north > west > east")
   expect bad_night.contains("event blocks in south's memory when it crashed")
+}
+
+// A scenario's lines, with only these computers in them.
+fn alone(text: Str, names: [Text]) -> Text {
+  text.lines()
+    .filter_map(line => {
+      words = line.words().list()
+      kept = words[1..].filter(word => word.has('=') or names.has(word))
+      if words[0] == "timing" or names.has(kept.first() else "") {
+        "{words[0]} {kept.join(" ")}"
+      } else {
+        none
+      }
+    })
+    .join("\n")
+}
+
+// What the trace and the report say about these computers, without the tables' padding.
+fn said_of(text: Str, names: [Text]) -> List<Text> {
+  var world = World(scenario.parse(text)), history = History(world.machines.size)
+  var said = List<Text>()
+  while world.step() is some(happenings) {
+    for happening in happenings {
+      history.add(happening)
+      if names.has(world.scenario.computers[happening.node].name) {
+        said.push(tracing.line(world.scenario, happening))
+      }
+    }
+  }
+
+  for line in report.describe(world, history).replace("\n    ", " ").lines() {
+    words = line.words().list()
+    if words.first() is some(first) and names.has(first.trim_suffix(",")) {
+      said.push(words.join(" "))
+    }
+  }
+
+  said
+}
+
+test "with no faults line, each group has the same trace and report as when it's run alone" {
+  text = made_up.racks_text(each(0..500))
+  whole = scenario.parse(text)
+  for id in 0..whole.computers.size {
+    group = plain_groups.group_of(whole, id)
+    if id != group[0] { continue }
+    names = group.map(member => whole.computers[member].name)
+    expect said_of(text, names) == said_of(alone(text, names), names)
+  }
+}
+
+// The faults are drawn in the order that messages are sent, so a change in that order shows here.
+test "a seed hits the same messages in one group as it did before there were groups" {
+  (seed, counts) = each(
+    (1, "1,662 sent, 173 dropped, 68 repeated"),
+    (2, "1,639 sent, 162 dropped, 72 repeated"),
+    (7, "1,613 sent, 170 dropped, 61 repeated"),
+  )
+  expect audited_report(bad_night_example.utf8_lossy(), u64(seed))
+    .ends_with("Messages: {counts}.\n")
 }

@@ -5,21 +5,22 @@
 - **May a lender take back room that it has promised?** Here it may, while the room is still empty, rather than discard a block. It doesn't tell the borrower, whose blocks it then turns away. A borrower that overflows in the meantime loses those, even events, while the lender may have used the room for calibration blocks. The alternative is to discard the lender's calibration blocks to keep a promise, which breaks rule 4, often for room that's never used.
 - **Does "calibration goes first" cover other computers' blocks?** Here it covers every block on the node, so a lender discards its own calibration block before a neighbor's event block.
 - **How long should an owner wait for a computer that doesn't answer?** It can't tell a crash from a cut cable, and its disk is idle while it waits. Here it waits for `patience` ticks and then records the loss, even though the block may still exist. A longer wait saves parked blocks, but new ones overflow in the meantime.
-- **Should an owner wait for a computer that can't have its block?** Here it calls every computer, so the crash of one that's nobody's neighbor can idle its disk for `patience` ticks, and cost it new blocks. The alternative is to tell each node which computers its blocks can reach, which helps only if the neighbors form separate groups.
 
 ## Rules that must always hold
 1. Every block is written once, in sequence, or is named in a loss record. It's never both.
 2. A computer's own blocks, the blocks that it holds for others and its outstanding promises never exceed its memory.
 3. An event block is never discarded while that computer has a calibration block.
 4. Nothing is discarded while that computer's memory has an empty slot.
-5. Lost, late and repeated messages never make the computers drop every copy of a block between them, and a block is never given up while a computer that answers has a copy. This rule stops at `patience`: if an owner calls for that many ticks and no answer gets through, it gives up the blocks on that computer as stranded, even if the only fault was in the messages. Nor does it cover a block that's discarded because faults held up a loan.
+5. Lost, late and repeated messages never make the computers drop every copy of a block between them, and a block is never given up while a computer that answers has a copy, however many hops away that is. This rule stops at `patience`: if an owner calls for that many ticks and no answer gets through, it gives up the blocks on that computer as stranded, even if the only fault was in the messages. Nor does it cover a block that's discarded because faults held up a loan.
 6. Every loan ends: once the bursts and faults are over, all memory is free again.
 7. The report names exactly the blocks that were lost, and the same scenario always gives the same report.
+8. No message is sent from one group to another, and an owner never waits for a computer outside its group. So with no `faults` line, a group's blocks have the same fates, routes and waits, and its computers the same peak memory, as when that group is run alone.
+9. In a scenario that's all one group, grouping changes nothing in the report or the trace, for any seed: an owner calls every other computer, in the order that they were declared.
 
 ## Other rules
 - Each computer's blocks are numbered from 0 by the detector, which goes on numbering while the computer is down. Sources that fire in the same tick are numbered in the order of their lines.
 - A small journal on the disk survives a crash: the ledger, the numbers of the blocks that were sent off, and how far each owner has called. Writing it, or a loss record, takes none of the disk's time.
-- Any two computers can exchange messages, of any size. `neighbors` only says who may be asked for room.
+- Any two computers of a group can exchange messages directly, of any size, even if those between them are down. Only neighbors are asked for room.
 - A block that the disk takes in the tick when it arrives needs no memory.
 - Turning away a block that another computer sent isn't a discard, since the sender is still responsible for it.
 - A lost receipt leaves two copies of a block. Both take up memory until the owner's call covers it, and the block is lost only if both are.

@@ -75,6 +75,12 @@ it's named. Numbers go up to 1,000,000,000. What's in brackets is optional.
 | `faults at=T for=T [drop=%] [repeat=%] [delay=T]` | Those percentages of messages are dropped or repeated, and each is up to `delay` ticks late. |
 | `timing [latency=T] [round_trip=T] [patience=T]` | A message takes `latency` ticks (1). A promise or a wait for a receipt lasts for `round_trip` (twice the latency plus twice the longest delay). An owner waits `patience` (50 round trips) for a silent computer. |
 
+A **group** is a computer and all those that a chain of `neighbors` lines joins to it, however long
+the chain, and in whatever order the lines come. A computer with no neighbors is a group by itself.
+Groups are fixed for the whole run, so a crash or a cut never splits one. No message passes between
+groups, and an outage in one costs another nothing. But `faults` and `timing` lines apply to the
+whole scenario, and which messages a seed's faults hit may depend on the other groups' traffic.
+
 Quiet ticks are skipped, so a run's cost depends on its blocks and busy ticks. Two million blocks on
 150 computers take about 15 seconds, and each unsettled block takes about 500 bytes. Three things
 can make a small scenario costly:
@@ -82,7 +88,8 @@ can make a small scenario costly:
   about 2 seconds.
 - A busy tick costs more the further ahead an owner fetches, which is two round trips. One long
   `delay` raises the default `round_trip`, and so `patience`, for the whole run.
-- Each computer keeps a record of every other, so 3,000 of them take about 1.7 GB.
+- Each computer keeps a record of every other in its group, so one group of 3,000 takes about
+  1.8 GB. In racks of four, they take about 20 MB.
 
 ## The rules that a node follows
 - **Park** (src/parking.stet). When its blocks eat into its reserve, or soon will, a node asks its
@@ -91,8 +98,9 @@ can make a small scenario costly:
 - **Recall.** A crowded lender moves its guests before its own blocks, to any neighbor with room.
   When it's short of room it also reminds their owners, whose calls free any that are settled.
 - **Fetch** (src/fetching.stet). Shortly before the disk needs a parked block, the owner calls every
-  computer for it. One that has answered never accepts that block afterward, so a block that's on
-  the move can't be missed. It's lost once each has said no, or has been silent for too long.
+  computer of its group for it, since it may have been pushed any number of hops. One that has
+  answered never accepts that block afterward, so a block that's on the move can't be missed. It's
+  lost once each has said no, or has been silent for too long.
 - **Discard** (src/memory.stet). If a new block finds every slot full, a calibration block goes. If
   there's none, an event block does: one that's been sent off, or else a guest, or else the node's
   own newest.
@@ -140,12 +148,13 @@ ticks that finish without a panic, and nothing in the network, the crashes or th
 Checked on every call: a block is settled only in its turn, a new block isn't already in memory, and
 a lost block has a known cause.
 
-Only tested, by examples and by an audit of every tick in two thousand made-up scenarios:
+Only tested, by examples and by an audit of every tick in 2,500 made-up scenarios:
 - Every block does get written or named in a loss record, and what's written is what was recorded.
 - A block's last copy is released only if the block is settled, or if the copy that the release
   relied on has been discarded or wiped.
 - A block that still exists is given up only after each computer that has it was called in vain for
   `patience` ticks in a row. Message faults that last so long do lose blocks, as described above.
+- No message leaves its group, and an owner that calls at all calls every other computer in it.
 - Blocks are recorded, and computers are down, just when the scenario says.
 - All memory is free at the end, and a run can be repeated.
 - The report is right about each block's number and its route or cause of loss, and about the
@@ -157,6 +166,9 @@ Only tested, on a few thousand made-up bursts:
   memory holds all that's recorded in two round trips and all that the disk writes in as long.
   Bursts that overlap can still overflow a small `reserve`.
 - Once an outage is over, the blocks that it left behind give way to a new burst.
+
+Only tested, on 500 made-up nights with several groups and no `faults` line:
+- Each group's part of the trace and of the report is the same as when that group is run alone.
 
 Reading a scenario, the network's faults, the choice among event blocks to discard and `--trace` are
 tested by examples alone.

@@ -1,8 +1,8 @@
 // The owner's rules: calling its blocks home in time for the disk, and deciding that one is lost.
 //
 // An owner doesn't track where its blocks are, since a lender may move them or crash. It calls
-// every other node, and a block is lost when each has either said that it has no copy, or been
-// silent for too long.
+// every other node of its group, and a block is lost when each has either said that it has no copy,
+// or been silent for too long.
 part of node
 
 // What an owner knows about another node, from that node's latest answer.

@@ -332,3 +332,17 @@ test "a lender that takes back a promise keeps calibration blocks while the borr
     """)
   expect history.accounts[0].lost_count(:event) == 10 and history.accounts[1].lost.is_empty()
 }
+
+test "an owner waits for the far end of a chain, unless a link is missing from its lines" {
+  var night = "{pair}\ncrash B at=22 for=3\nburst A rate=1 at=20 for=300\n", links = List<Text>()
+  for id in 0..100 {
+    night.add("node n{id} memory=1 disk=1\n")
+    links.push("neighbors n{id} {if id == 0 { "B" } else { "n{id - 1}" }}")
+  }
+
+  var rng = random.new(each(0..3))
+  rng.shuffle(edit links)
+  night.add("{each("crash n99", "cut n50", "crash n50")} at=0 for=1000\n")
+  expect lost_total(night + links.join("\n")) == 102
+  expect lost_total(night + links.filter(link => link != "neighbors n20 n19").join("\n")) == 30
+}

@@ -16,7 +16,7 @@ pub data Settings {
   round_trip: Int = 2,           // the most ticks that it expects to wait for a reply
   patience: Int = 100,           // how long it calls a silent node before it gives up on a block
   neighbors: List<NodeId> = [],  // the nodes that it may ask for room
-  node_count: Int = 1,
+  group: List<NodeId> = [],      // all the nodes that its blocks can reach, in the order to call
 }
 
 pub data Input {
@@ -70,7 +70,7 @@ pub type Node {
 // Starts a node with an empty memory. After a crash, pass the journal that it had.
 pub fn Node.new(take settings: Settings, take journal: Journal = Journal {}) -> Node {
   var peers = Map<NodeId, Peer>()
-  for id in 0..settings.node_count {
+  for id in settings.group {
     if id != settings.id { peers[id] = Peer {} }
   }
 

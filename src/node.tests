@@ -110,7 +110,8 @@ test "a block that a node said it lacks is refused from then on, even after a cr
 
 // Node 0 of three, at tick 1. It has written blocks 0 and 1, and has sent 7 and 8 to node 1.
 fn borrower() -> Node {
-  var node = Node(Settings { id: 0, memory: 8, disk: 1, reserve: 3, neighbors: [1], node_count: 3 })
+  var node =
+    Node(Settings { id: 0, memory: 8, disk: 1, reserve: 3, neighbors: [1], group: [0, 1, 2] })
   expect messages_in(node.record(0, List.filled(9, Kind.event))) == [:ask(8)]
   expect node.hear(1, 1, :promise(0, 2)) == [park(0, 0, [8, 7]), :ask(5)]
   node
@@ -148,7 +149,7 @@ test "parked blocks are written in sequence, whichever comes home first" {
   expect node.journal.ledger.records == [Record { first: 0, end: 9, outcome: :written }]
 }
 
-test "a parked block is given up only when every other node lacks it" {
+test "a parked block is given up only when every other node of the group lacks it" {
   var node = waiting_borrower()
   _ = node.hear(10, 1, answer(9, 0, []))
   expect node.journal.ledger.next == 7

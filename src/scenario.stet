@@ -1,4 +1,5 @@
 // What to simulate, and how it's read from text. README.md describes the format.
+import graph { UnionFind }
 import ./blocks { Kind, NodeId, Tick }
 import ./lines { Line, Mistake }
 import ./memory { Capacity }
@@ -19,6 +20,7 @@ pub data Computer {
   disk: Int,
   reserve: Int,
   neighbors: List<NodeId> = [],
+  group: Int = 0,  // the same for all the computers that a chain of neighbors joins
 }
 
 // The ticks from `start` up to, but not including, `end`.
@@ -53,8 +55,18 @@ pub fn Scenario.settings(self, id: NodeId) -> Settings {
     round_trip,
     patience: @timing.patience else (50 * round_trip),
     neighbors: computer.neighbors,
-    node_count: @computers.size,
+    group: @group_of(id),
   }
+}
+
+// The computers in this one's group, in the order that they were declared.
+fn Scenario.group_of(self, id: NodeId) -> List<NodeId> {
+  var members = List<NodeId>()
+  for other, computer in @computers {
+    if computer.group == @computers[id].group { members.push(other) }
+  }
+
+  members
 }
 
 pub fn parse(text: Str) -> Scenario {
@@ -69,7 +81,19 @@ pub fn parse(text: Str) -> Scenario {
     fail Invalid { line_number: none, message: "a scenario needs at least one node" }
   }
 
+  groups = find_groups(scenario.computers)
+  for id, edit computer in scenario.computers { computer.group = groups[id] }
   scenario
+}
+
+// A number for each computer, which it shares with just the others in its group.
+fn find_groups(computers: [Computer]) -> List<Size> {
+  var groups = UnionFind()
+  for id, computer in computers {
+    for neighbor in computer.neighbors { _ = groups.union(id, neighbor) }
+  }
+
+  groups.labels(computers.size)
 }
 
 fn Scenario.add_line(edit self, text: Str) {
@@ -106,9 +130,9 @@ fn Scenario.add_computer(edit self, edit line: Line) {
 }
 
 fn Scenario.add_neighbors(edit self, line: Line) {
-  group = @find_all(line, 2)
-  for id in group {
-    for other in group {
+  named = @find_all(line, 2)
+  for id in named {
+    for other in named {
       if other != id { @computers[id].neighbors.push_unique(other) }
     }
   }

@@ -1,3 +1,6 @@
+import ./made_up
+import ./plain_groups
+
 // What's wrong with a line that follows two nodes, A and B.
 fn mistake_in(line: Str) -> Text {
   _ = parse("node A memory=8 disk=1\nnode B memory=8 disk=1\n{line}") catch invalid {
@@ -85,4 +88,26 @@ test "a later timing line replaces only the values that it gives" {
     """)
   expect scenario.timing == Timing { latency: 2, round_trip: 7, patience: 40 }
   expect scenario.settings(0).round_trip == 7 and scenario.settings(0).patience == 40
+}
+
+test "a line can join two groups that earlier lines made, and a lone computer is a group" {
+  scenario = parse("""
+    node A memory=9 disk=1
+    node B memory=9 disk=1
+    node Z memory=9 disk=1
+    node C memory=9 disk=1
+    node D memory=9 disk=1
+    neighbors D A
+    neighbors B C
+    neighbors C D
+    """)
+  expect scenario.settings(each(0, 1, 3, 4)).group == [0, 1, 3, 4]
+  expect scenario.settings(2).group == [2]
+}
+
+test "each computer is given the group that a plain search finds" {
+  scenario = parse(made_up.racks_text(each(0..1000)))
+  for id in 0..scenario.computers.size {
+    expect scenario.settings(id).group == plain_groups.group_of(scenario, id)
+  }
 }

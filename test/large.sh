@@ -1,6 +1,6 @@
 #!/bin/sh
-# Runs the built program on 150 computers in a storm of faults, and on the largest numbers that a
-# scenario may have.
+# Runs the built program on 150 computers in a storm of faults, on the largest numbers that a
+# scenario may have, and on 10,000 computers in racks.
 set -eu
 
 {
@@ -30,3 +30,17 @@ burst A rate=1000 at=$most for=$most every=$most
 crash B at=$most for=$most
 END
 grep -q '^1,000 blocks recorded, 1,000 written and 0 lost' out
+
+# Each of 2,500 racks of four has a burst and a short crash, which alone lose 30 blocks. A computer
+# that's in no rack is down throughout, and costs them nothing.
+awk 'BEGIN {
+  print "node Z memory=1 disk=1\ncrash Z at=0 for=1000"
+  for (r = 0; r < 2500; r++) {
+    for (i = 0; i < 4; i++) print "node r" r "-" i " memory=40 disk=1"
+    for (i = 1; i < 4; i++) print "neighbors r" r "-" (i - 1) " r" r "-" i
+    print "burst r" r "-0 rate=4 at=0 for=20\ncrash r" r "-1 at=22 for=3"
+    print "burst r" r "-0 rate=1 at=20 for=100"
+  }
+}' > racks
+"$PROGRAM" racks > out
+grep -q '^450,000 blocks recorded, 375,000 written and 75,000 lost' out

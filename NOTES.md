@@ -1,15 +1,12 @@
 # Notes
 
 ## Open questions
-- **Can a computer stay down for good?** Here every crash ends, however long it lasts, because only a block's owner writes its loss record.
-- **May a lender take back room that it has promised?** Here it may, while the room is still empty, rather than discard a block. It doesn't tell the borrower, whose blocks it then turns away. A borrower that overflows in the meantime loses those, even events, while the lender may have used the room for calibration blocks. The alternative is to discard the lender's calibration blocks to keep a promise, which breaks rule 4, often for room that's never used.
-- **Does "calibration goes first" cover other computers' blocks?** Here it covers every block on the node, so a lender discards its own calibration block before a neighbor's event block.
-- **How long should an owner wait for a computer that doesn't answer?** It can't tell a crash from a cut cable, and its disk is idle while it waits. Here it waits for `patience` ticks and then records the loss, even though the block may still exist. A longer wait saves parked blocks, but new ones overflow in the meantime.
+None.
 
 ## Rules that must always hold
 1. Every block is written once, in sequence, or is named in a loss record. It's never both.
 2. A computer's own blocks, the blocks that it holds for others and its outstanding promises never exceed its memory.
-3. An event block is never discarded while that computer has a calibration block.
+3. An event block is never discarded while that computer has a calibration block. That covers every block on the computer, whoever owns it.
 4. Nothing is discarded while that computer's memory has an empty slot.
 5. Lost, late and repeated messages never make the computers drop every copy of a block between them, and a block is never given up while a computer that answers has a copy, however many hops away that is. This rule stops at `patience`: if an owner calls for that many ticks and no answer gets through, it gives up the blocks on that computer as stranded, even if the only fault was in the messages. Nor does it cover a block that's discarded because faults held up a loan.
 6. Every loan ends: once the bursts and faults are over, all memory is free again.
@@ -24,6 +21,7 @@
 - A block that the disk takes in the tick when it arrives needs no memory.
 - Turning away a block that another computer sent isn't a discard, since the sender is still responsible for it.
 - A lost receipt leaves two copies of a block. Both take up memory until the owner's call covers it, and the block is lost only if both are.
+- An owner gives up on a silent computer of its group after `patience` ticks, and records the loss even though the block may still exist. It can't tell a crash from a cut, and its disk is idle while it waits.
 - An owner's patience runs from its first unanswered call to that computer. It starts afresh when the owner restarts, and when it parks a block after every one that it parked before has been settled.
 - Once none of its blocks are parked, an owner calls a silent computer less and less often, so settled blocks can stay there long after an outage. It calls at once when it needs room itself, or when that computer reminds it, which takes a round trip.
 - A lost block that's still in some memory is reported as stranded there. Any other is reported with the last mishap to one of its copies.
@@ -31,6 +29,8 @@
 - Peak memory is measured at the end of each tick.
 - In a burst, a computer tries to keep free what would pile up in two round trips at that pace, if that's more than its reserve. It goes by the fastest tick of the last round trip. It can't foresee a rise in the pace, so its reserve has to absorb that.
 - A lender doesn't lend the room that it's trying to keep free, so a borrower may have to discard while a neighbor has empty slots.
+- A lender may take back promised room that's still empty, rather than discard a block. It doesn't tell the borrower, which may then lose blocks, even events, while the lender uses that room for calibration blocks.
+- Every crash ends. A long one stands for a computer that's gone for good. Only an owner writes its loss records, so until it's back, none are written and its parked blocks keep their lenders' room.
 - A crash takes effect at the start of its tick. A computer is down until the last of its overlapping crashes ends.
 - Faults and cuts apply to a message at the tick when it's sent. Where periods of faults overlap, each gets its chance to drop or repeat it, and the longest delay applies. The report's count of dropped messages includes cuts, but not messages that reach a computer while it's down.
 - A later `timing` line replaces just the values that it gives, for the whole run.

@@ -113,6 +113,12 @@ spell of faults, raise `patience`.
 src/node.stet joins these, and knows nothing of the simulation in src/world.stet.
 
 ## What's proved, and what's tested
+Proved, of the groups (src/groups.stet):
+- In a scenario that's been read, two computers are in one group just when a chain of neighbors joins
+  them, and each computer's settings list exactly its own group.
+- The computers that a node keeps track of, to call and wait for, are always exactly the others in
+  that list. That it does call them, and sends nothing to any others, is only tested.
+
 Proved, of a memory and a disk:
 - A computer's blocks, its guests and its outstanding promises never exceed the memory that its
   settings give it. That counts the promises that it still holds. It takes one back rather than

@@ -67,6 +67,11 @@ pub type Node {
   claim @memory.capacity == @settings.memory
   claim every method { identical(@settings, old @settings) }
 
+  // The nodes that it calls and waits for are always the others in its group.
+  claim every id: NodeId {
+    @peers.has(id) == (@settings.group.has(id) and id != @settings.id)
+  }
+
 // Starts a node with an empty memory. After a crash, pass the journal that it had.
 pub fn Node.new(take settings: Settings, take journal: Journal = Journal {}) -> Node {
   var peers = Map<NodeId, Peer>()

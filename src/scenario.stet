@@ -1,4 +1,6 @@
 // What to simulate, and how it's read from text. README.md describes the format.
+part groups
+
 import graph { UnionFind }
 import ./blocks { Kind, NodeId, Tick }
 import ./lines { Line, Mistake }
@@ -44,6 +46,12 @@ pub data Timing { latency: Int = 1, round_trip: Int? = none, patience: Int? = no
 pub data Invalid { line_number: Int?, message: Text }
 
 pub fn Scenario.settings(self, id: NodeId) -> Settings {
+  // A node is told of all the computers in its group, and of no others.
+  claim every other: NodeId {
+    result.group.has(other)
+      == (0 <= other < @computers.size and @computers[other].group == @computers[id].group)
+  }
+
   computer = @computers[id]
   longest_delay = @faults.map(faults => faults.delay).max() else 0
   round_trip = @timing.round_trip else (2 * (@timing.latency + longest_delay))
@@ -59,17 +67,11 @@ pub fn Scenario.settings(self, id: NodeId) -> Settings {
   }
 }
 
-// The computers in this one's group, in the order that they were declared.
-fn Scenario.group_of(self, id: NodeId) -> List<NodeId> {
-  var members = List<NodeId>()
-  for other, computer in @computers {
-    if computer.group == @computers[id].group { members.push(other) }
+pub fn parse(text: Str) -> Scenario {
+  claim if succeeds {
+    are_groups(result.computers, result.computers.map(each => each.group))
   }
 
-  members
-}
-
-pub fn parse(text: Str) -> Scenario {
   var scenario = Scenario {}
   for index, line in text.lines() {
     scenario.add_line(line) catch mistake {
@@ -84,16 +86,6 @@ pub fn parse(text: Str) -> Scenario {
   groups = find_groups(scenario.computers)
   for id, edit computer in scenario.computers { computer.group = groups[id] }
   scenario
-}
-
-// A number for each computer, which it shares with just the others in its group.
-fn find_groups(computers: [Computer]) -> List<Size> {
-  var groups = UnionFind()
-  for id, computer in computers {
-    for neighbor in computer.neighbors { _ = groups.union(id, neighbor) }
-  }
-
-  groups.labels(computers.size)
 }
 
 fn Scenario.add_line(edit self, text: Str) {

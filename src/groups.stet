@@ -17,34 +17,15 @@ fn find_groups(computers: [Computer]) -> List<Int> {
 
   var groups = UnionFind()
   for id, computer in computers {
-    invariant every side: Set<NodeId> {
-      if parts_no_neighbors(computers, side) {
-        every k: Int { side.has(groups.smallest_in_set(k)) == side.has(k) }
-      }
-    }
-
+    invariant has_merged_no_strangers(computers, groups)
     invariant every earlier in 0..id {
       every other in computers[earlier].neighbors {
         groups.smallest_in_set(other) == groups.smallest_in_set(earlier)
       }
     }
 
-    for done, neighbor in computer.neighbors {
-      invariant every side: Set<NodeId> {
-        if parts_no_neighbors(computers, side) {
-          every k: Int { side.has(groups.smallest_in_set(k)) == side.has(k) }
-        }
-      }
-
-      invariant every earlier in 0..id {
-        every other in computers[earlier].neighbors {
-          groups.smallest_in_set(other) == groups.smallest_in_set(earlier)
-        }
-      }
-
-      invariant every other in computer.neighbors[..done] {
-        groups.smallest_in_set(other) == groups.smallest_in_set(id)
-      }
+    for neighbor in computer.neighbors {
+      invariant has_merged_no_strangers(computers, groups)
 
       _ = groups.union(id, neighbor)
     }
@@ -69,7 +50,7 @@ spec fn joins_neighbors(computers: [Computer], numbers: [Int]) -> Bool {
   }
 }
 
-// Any line that can be drawn around some computers without parting two neighbors parts no group.
+// However the computers are split into two sides, if that parts no neighbors, it parts no group.
 spec fn joins_no_strangers(computers: [Computer], numbers: [Int]) -> Bool {
   every side: Set<NodeId> {
     if parts_no_neighbors(computers, side) {
@@ -85,5 +66,14 @@ spec fn joins_no_strangers(computers: [Computer], numbers: [Int]) -> Bool {
 spec fn parts_no_neighbors(computers: [Computer], side: Set<NodeId>) -> Bool {
   every id, computer in computers {
     every neighbor in computer.neighbors { side.has(neighbor) == side.has(id) }
+  }
+}
+
+// The same as joins_no_strangers, partway through the search.
+spec fn has_merged_no_strangers(computers: [Computer], groups: UnionFind) -> Bool {
+  every side: Set<NodeId> {
+    if parts_no_neighbors(computers, side) {
+      every id: NodeId { side.has(groups.smallest_in_set(id)) == side.has(id) }
+    }
   }
 }

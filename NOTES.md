@@ -13,6 +13,9 @@ None.
 7. The report names exactly the blocks that were lost, and the same scenario always gives the same report.
 8. No message is sent from one group to another, and an owner never waits for a computer outside its group. So with no `faults` line, a group's blocks have the same fates, routes and waits, and its computers the same peak memory, as when that group is run alone.
 9. In a scenario that's all one group, grouping changes nothing in the report or the trace, for any seed: an owner calls every other computer, in the order that they were declared.
+10. With no cuts or faults, a single crash of any computer costs a `copies=2` computer no event that was recorded more than four round trips before it. This supposes that replies come within `round_trip`, that its reserve holds all that it records in four round trips, and that it has two or more neighbors, which always have room to lend.
+11. Two computers never both give up their copies of a block, each relying on the other, whatever happens to their messages.
+12. In a scenario without `copies=2`, second copies change nothing in the report or the trace, for any seed.
 
 ## Other rules
 - Each computer's blocks are numbered from 0 by the detector, which goes on numbering while the computer is down. Sources that fire in the same tick are numbered in the order of their lines.
@@ -20,7 +23,7 @@ None.
 - Any two computers of a group can exchange messages directly, of any size, even if those between them are down. Only neighbors are asked for room.
 - A block that the disk takes in the tick when it arrives needs no memory.
 - Turning away a block that another computer sent isn't a discard, since the sender is still responsible for it.
-- A lost receipt leaves two copies of a block. Both take up memory until the owner's call covers it, and the block is lost only if both are.
+- A lost receipt leaves an extra copy of a block. It takes up memory until the owner's call covers it, or with `copies=2` until the block is settled. A block is lost only if every copy is.
 - An owner gives up on a silent computer of its group after `patience` ticks, and records the loss even though the block may still exist. It can't tell a crash from a cut, and its disk is idle while it waits.
 - An owner's patience runs from its first unanswered call to that computer. It starts afresh when the owner restarts, and when it parks a block after every one that it parked before has been settled.
 - Once none of its blocks are parked, an owner calls a silent computer less and less often, so settled blocks can stay there long after an outage. It calls at once when it needs room itself, or when that computer reminds it, which takes a round trip.
@@ -34,3 +37,13 @@ None.
 - A crash takes effect at the start of its tick. A computer is down until the last of its overlapping crashes ends.
 - Faults and cuts apply to a message at the tick when it's sent. Where periods of faults overlap, each gets its chance to drop or repeat it, and the longest delay applies. The report's count of dropped messages includes cuts, but not messages that reach a computer while it's down.
 - A later `timing` line replaces just the values that it gives, for the whole run.
+
+## Other rules, with `copies=2`
+- Whenever room allows, each of that computer's waiting event blocks is kept on two computers until it's settled, even after it's been fetched. Calibration blocks get no second copy, and one that's written within four round trips needs none. Copying never holds up the disk.
+- The owner keeps its own copy unless it needs the room. A lender copies a guest onward, to its own neighbors, if the owner can't.
+- A computer that needs its room back moves its copy to a neighbor that has room and lacks the block, if there's time. Otherwise the block goes down to one copy, which isn't a discard.
+- Second copies yield to a computer's own burst, and to blocks that need parking.
+- If a copy can't safely be given up in time, calibration is still discarded first. Then an event that's thought to have another copy goes before one that isn't.
+- A block that has one copy for lack of room gets its second once a neighbor of its holder has room. A copy that a crash wiped needn't be replaced.
+- The owner writes whichever copy it gets first, and doesn't wait for a silent computer when another has the block. After its own crash, it fetches the copies of what it held.
+- The report counts a block once, and gives the route of the copy that was written. Each copy counts in peak memory and in the table of waits.

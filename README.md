@@ -8,6 +8,7 @@ blocks waited and exactly which were lost.
     tmp/main examples/recall.txt
     tmp/main examples/bad-night.txt --seed 7    # other messages are hit by the faults
     tmp/main --trace < examples/recall.txt      # every step, and then the report
+    tmp/main examples/bad-night.txt --losses    # just the report's "Lost blocks" section
 
 It exits with 0 even if blocks were lost, with 2 if it can't use the scenario, and with 3 if it can't
 print all of its output. This is examples/recall.txt, and its report:

@@ -14,6 +14,7 @@ data Options {
   file: cli.File?,
   seed: u64 = 1,  // chooses which messages the faults hit
   trace: Bool,    // print each step before the report
+  losses: Bool,   // print just the report's lost blocks
 }
 
 Options is cli.Cli { file as "SCENARIO" }
@@ -38,7 +39,9 @@ fn simulate<E>(scenario: Scenario, options: Options, print: fn([u8]) fails E) {
     }
   }
 
-  print(report.describe(world, history))
+  print(
+    if options.losses { report.losses(world, history) } else { report.describe(world, history) }
+  )
 }
 
 fn run(options: Options) {

@@ -389,3 +389,16 @@ test "--trace shows no message to another group" with scenarios {
     """
   with_tool(() => expect run_command("--trace", input: input) == CommandResult { stdout: expected })
 }
+
+test "--losses prints the report's lost blocks alone, after any trace" with scenarios {
+  input = each(alone, lending, lender_crash)
+  with_tool(() => {
+    whole = run_command("", input: input).stdout
+    section = "{whole.split_text("\n\n").list()[4]}\n"
+    expect section.starts_with("Lost blocks:")
+    expect run_command("--losses", input: input) == CommandResult { stdout: section }
+
+    traced = run_command("--trace", input: input).stdout.trim_suffix(whole)
+    expect run_command("--losses --trace", input: input).stdout == traced + section
+  })
+}

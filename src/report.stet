@@ -14,9 +14,13 @@ pub fn describe(world: World, history: History) -> Text {
     node_table(world, history),
     section("Where blocks waited", wait_table(world, history)),
     section("Written blocks, by route", written_list(world, history)),
-    section("Lost blocks", lost_list(world, history)),
+    losses(world, history),
     message_counts(world.network),
   ].join("\n")
+}
+
+pub fn losses(world: World, history: History) -> Text {
+  section("Lost blocks", lost_list(world, history))
 }
 
 fn section(title: Str, body: Str) -> Text {

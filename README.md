@@ -67,7 +67,7 @@ it's named. Numbers go up to 1,000,000,000. What's in brackets is optional.
 
 | Line | Meaning |
 |-|-|
-| `node NAME memory=N disk=N [reserve=N]` | A computer that writes `disk` blocks a tick. It tries to keep `reserve` slots free, by default a quarter of its memory. |
+| `node NAME memory=N disk=N [reserve=N] [copies=N]` | A computer that writes `disk` blocks a tick. It tries to keep `reserve` slots free, by default a quarter of its memory. With `copies=2`, in place of 1, its event blocks get second copies. |
 | `neighbors NAME NAME…` | Each of these lends to the others. |
 | `burst NAME rate=N at=T for=T [every=T]` | `rate` event blocks arrive in each tick of that period, or once in `every` ticks. |
 | `calibration NAME rate=N at=T for=T [every=T]` | The same, for calibration blocks. |

@@ -173,7 +173,7 @@ fn Audit.check_loss(self, id: BlockId, reason: LossReason, now: Tick, patience: 
 // copy, the one that it relied on has to have been destroyed since.
 fn Audit.check_release(edit self, node: NodeId, id: BlockId, now: Tick, mail: [Envelope]) {
   expect @held[node].swap_remove(id)
-  grounds = mail.filter(envelope => envelope.to == node and frees(envelope, id))
+  grounds = mail.filter(envelope => envelope.to == node and frees(envelope, @recorded[id].block))
   expect not grounds.is_empty()
 
   // Messages that are alike can't be told apart, so any of them may be the one that has arrived.
@@ -186,11 +186,14 @@ fn Audit.check_release(edit self, node: NodeId, id: BlockId, now: Tick, mail: [E
   expect not @recorded[id].holders().is_empty() or @recorded[id].relied_on_destroyed(index)
 }
 
-fn frees(envelope: Envelope, id: BlockId) -> Bool {
+fn frees(envelope: Envelope, block: Block) -> Bool {
+  id = block.id
   match envelope.message {
     :parked(receipt) => receipt.accepted.has(id)
-    :call(call) =>
-      envelope.from == id.owner and id.number < call.below and not call.wanted.has(id.number)
+    :call(call) => envelope.from == id.owner
+      and id.number < call.below
+      and not call.wanted.has(id.number)
+      and (not block.is_insured or id.number < call.settled)
     else => false
   }
 }

@@ -10,4 +10,5 @@ pub data BlockId { owner: NodeId, number: Int }
 
 pub BlockId is Ordered
 
-pub data Block { id: BlockId, kind: Kind, recorded_at: Tick }
+// An insured block is kept on two computers, whenever there's room, until it's settled.
+pub data Block { id: BlockId, kind: Kind, recorded_at: Tick, is_insured: Bool = false }

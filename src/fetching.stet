@@ -51,7 +51,7 @@ fn Node.take_answer(edit self, from: NodeId, answer: Answer) {
   peer.silent_since = none
   if answer.below < peer.below { return }
   peer.below = answer.below
-  peer.holding = Set.of(answer.blocks.map(block => block.id.number))
+  peer.holding = Set.of(answer.blocks.map(block => block.id.number) + answer.kept)
 }
 
 // While it has blocks parked, the node doesn't pause between calls, and its patience runs on.
@@ -120,6 +120,6 @@ fn Node.call_peers(edit self) {
     edit peer = @peers[id]
     peer.called_at = @now
     peer.silent_since = peer.silent_since else @now
-    @send(id, :call(Call { below, wanted }))
+    @send(id, :call(Call { below, wanted, settled: @journal.ledger.next }))
   }
 }

@@ -74,7 +74,8 @@ fn Node.remind_owners(edit self) {
   for owner in @guest_owners() { @send(owner, :remind) }
 }
 
-// The node keeps what it sends, until a later call no longer wants it.
+// The node keeps what it sends, until a later call no longer wants it. It keeps an insured block
+// until that's settled, as the second copy of the one that its owner has.
 fn Node.answer(edit self, owner: NodeId, call: Call) {
   claim only_releases(old self, self)
   claim every id: BlockId {
@@ -86,14 +87,20 @@ fn Node.answer(edit self, owner: NodeId, call: Call) {
 
   @journal.note_call(owner, call.below)
   wanted = Set.of(call.wanted)
-  var blocks = List<Block>()
+  var blocks = List<Block>(), kept = List<Int>()
   for block in @called_blocks(owner, call.below) {
     invariant only_releases(old self, self)  // The proof is slow without this.
 
-    if wanted.has(block.id.number) { blocks.push(block) } else { @release(block.id) }
+    if wanted.has(block.id.number) {
+      blocks.push(block)
+    } else if block.is_insured and block.id.number >= call.settled {
+      kept.push(block.id.number)
+    } else {
+      @release(block.id)
+    }
   }
 
-  @send(owner, :answer(Answer { below: call.below, blocks }))
+  @send(owner, :answer(Answer { below: call.below, blocks, kept }))
 }
 
 // The blocks here that a call covers.

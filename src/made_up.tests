@@ -5,6 +5,18 @@ fn period(edit rng: Rng, longest: Int) -> Text {
   "at={rng.below(60)} for={rng.between(1, longest)}"
 }
 
+// Gives `copies=2` to about two thirds of a scenario's computers.
+pub fn with_copies(text: Str, seed: Int) -> Text {
+  var rng = random.new(seed + 1), changed = ""
+  for line in text.lines() {
+    changed.add(
+      if line.starts_with("node ") and rng.below(3) > 0 { "{line} copies=2\n" } else { "{line}\n" }
+    )
+  }
+
+  changed
+}
+
 // Everything happens at once, in a hundred ticks or so.
 pub fn scenario_text(seed: Int) -> Text {
   var rng = random.new(seed), text = ""

@@ -23,7 +23,9 @@ pub data Park { promised_at: Tick, sent_at: Tick, blocks: List<Block> }
 pub data Receipt { sent_at: Tick, accepted: List<BlockId> }
 
 // "Of my blocks numbered under `below`, send me these, drop the rest, and accept no more."
-pub data Call { below: Int, wanted: List<Int> }
+// But an insured block is dropped only if its number is under `settled` too.
+pub data Call { below: Int, wanted: List<Int>, settled: Int = 0 }
 
 // "These are all that I have of your blocks under `below`, and I'll never have another."
-pub data Answer { below: Int, blocks: List<Block> }
+// `kept` has the numbers of the insured blocks that weren't wanted, and are still here.
+pub data Answer { below: Int, blocks: List<Block>, kept: List<Int> = [] }

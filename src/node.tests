@@ -136,7 +136,7 @@ test "a late receipt is ignored once a call has told the lender to drop that blo
   var node = borrower()
   _ = node.hear(2, 1, receipt(1, 0, [8]))
   for now in 3..=4 { _ = node.record(now, []) }
-  expect node.hear(5, 1, receipt(1, 0, [7])).has(:call(Call { below: 9, wanted: [8] }))
+  expect node.hear(5, 1, receipt(1, 0, [7])).has(:call(Call { below: 9, wanted: [8], settled: 6 }))
   expect node.numbers() == [6, 7]
 }
 
@@ -315,7 +315,7 @@ test "a reminder ends the pause between calls, but doesn't renew the owner's pat
 
   node.run_until(1000)
   expect node.hear(1000, 1, :ask(0)).is_empty()
-  expect node.hear(1001, 1, :remind) == [:call(Call { below: 9, wanted: [] })]
+  expect node.hear(1001, 1, :remind) == [:call(Call { below: 9, wanted: [], settled: 9 })]
 }
 
 test "a recall moves every owner's guests, apart from those that have been called" {
@@ -330,4 +330,25 @@ test "a recall moves every owner's guests, apart from those that have been calle
   moved: List<Block> = [block(0, 8), block(2, 5)]
   expect node.hear(6, 3, :promise(5, 3)).first()
     == :park(Park { promised_at: 5, sent_at: 6, blocks: moved })
+}
+
+fn insured(owner: NodeId, number: Int) -> Block {
+  Block { ..block(owner, number), is_insured: true }
+}
+
+test "a lender keeps an insured block that has been fetched, until it's settled" {
+  var node = lender()
+  _ = node.hear(0, 0, :ask(3))
+  blocks: List<Block> = [insured(0, 6), insured(0, 7), block(0, 8)]
+  _ = node.hear(2, 0, :park(Park { promised_at: 0, sent_at: 1, blocks }))
+  expect node.hear(3, 0, :call(Call { below: 9, wanted: [], settled: 7 }))
+    == [:answer(Answer { below: 9, blocks: [], kept: [7] })]
+  expect node.numbers() == [7]
+}
+
+test "an owner waits for a block that a lender has said it's keeping" {
+  var node = waiting_borrower()
+  _ = node.hear(10, 1, :answer(Answer { below: 9, blocks: [], kept: [7] }))
+  _ = node.hear(11, 2, answer(9, 0, []))
+  expect node.journal.ledger.next == 7
 }

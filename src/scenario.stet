@@ -21,6 +21,7 @@ pub data Computer {
   memory: Capacity,
   disk: Int,
   reserve: Int,
+  copies: Int,  // of each of its event blocks
   neighbors: List<NodeId> = [],
   group: Int = 0,  // the same for all the computers that a chain of neighbors joins
 }
@@ -118,7 +119,14 @@ fn Scenario.add_computer(edit self, edit line: Line) {
 
   memory = line.required("memory", 1)
   reserve = line.optional("reserve", 0, memory) else (memory / 4)
-  @computers.push(Computer { name, memory, reserve, disk: line.required("disk", 1) })
+  disk = line.required("disk", 1)
+  @computers.push(Computer {
+    name,
+    memory,
+    reserve,
+    disk,
+    copies: line.optional("copies", 1, 2) else 1,
+  })
 }
 
 fn Scenario.add_neighbors(edit self, line: Line) {

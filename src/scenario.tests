@@ -111,3 +111,14 @@ test "each computer is given the group that a plain search finds" {
     expect scenario.settings(id).group == plain_groups.group_of(scenario, id)
   }
 }
+
+test "a node keeps one copy or two" {
+  scenario = parse("""
+    node A memory=9 disk=1
+    node B memory=9 disk=1 copies=1
+    node C memory=9 disk=1 copies=2
+    """)
+  expect scenario.computers.map(computer => computer.copies) == [1, 1, 2]
+  expect mistake_in("node C memory=9 disk=1 copies={each("0", "3", "-1", "", "two")}")
+    == "copies= must be a whole number from 1 to 2"
+}

@@ -153,6 +153,18 @@ test "every rule holds in several racks, with or without faults" {
   expect reports.count(printed => printed.lines().any(line => line.count(">") >= 4)) >= 10
 }
 
+test "every rule holds with second copies" {
+  set_time_limit(120s)
+  shape = each(0..400)
+  text = match each(0..3) {
+    0 => made_up.scenario_text(shape)
+    1 => made_up.long_night_text(shape)
+    else => made_up.racks_text(shape)
+  }
+
+  _ = audited_report(made_up.with_copies(text, shape), u64(shape))
+}
+
 test "the examples keep the rules, and show what their comments say" {
   recall = audited_report(recall_example.utf8_lossy(), 1)
   expect recall.starts_with("180 blocks recorded, 180 written and 0 lost, by tick 219.")

@@ -1,16 +1,29 @@
 // The lender's rules: promising room, accepting blocks and handing them back.
 part of node
 
+// One promise covers the room that a borrower needs, and then any spare room that it has wished
+// for.
 fn Node.lend(edit self, borrower: NodeId, asked_for: Size) {
   claim drops_nothing(old self, self)
   claim if backs_promises(old @memory, old @actions, @now) {
     backs_promises(@memory, @actions, @now)
   }
 
-  slots = min(asked_for, @memory.free_slots() - @headroom)
+  slots = min(asked_for, @lendable()) + @grant_wish(borrower, @lendable() - asked_for)
   if slots <= 0 { return }
   @memory.promise(Promise { borrower, made_at: @now, slots })
   @send(borrower, :promise(@now, slots))
+}
+
+fn Node.lendable(self) -> Int { @memory.free_slots() - @headroom }
+
+// Returns how much of this room the borrower gets for second copies. It goes on wishing for the
+// rest, so that it needn't keep asking.
+fn Node.grant_wish(edit self, borrower: NodeId, room: Int) -> Int {
+  if room <= 0 { return 0 }
+  wished = @wishes.swap_remove(borrower) else return 0
+  if wished > room { @wishes[borrower] = wished - room }
+  min(wished, room)
 }
 
 fn Node.accept(edit self, sender: NodeId, park: Park) {
@@ -28,6 +41,7 @@ fn Node.accept(edit self, sender: NodeId, park: Park) {
       or @memory.promises.count_of(promise) == (old @memory.promises).count_of(promise)
   }
 
+  copies = Set.of(park.twins.filter(twin => twin.host == sender).map(twin => twin.id))
   var room = @memory.redeem(sender, park.promised_at), accepted = List<BlockId>()
   for done, block in park.blocks {
     invariant drops_nothing(old self, self)
@@ -42,7 +56,7 @@ fn Node.accept(edit self, sender: NodeId, park: Park) {
     if @refuses(block.id) or room == 0 { continue }
     if @store(block, sender, park.sent_at) {
       room -= 1
-      accepted.push(block.id)
+      if not copies.has(block.id) { accepted.push(block.id) }
     }
   }
 
@@ -62,7 +76,8 @@ fn Node.refuses(self, id: BlockId) -> Bool {
 // Whether the node needs room itself, or has been asked for some and has none left to lend.
 fn Node.is_short_of_room(self, mail: [Envelope]) -> Bool {
   @excess() > 0
-    or (@memory.free_slots() <= @headroom and mail.any(envelope => envelope.message is :ask(_)))
+    or (@memory.free_slots() <= @headroom
+      and mail.any(envelope => envelope.message is :ask(_) | :ask_spare(_)))
 }
 
 // A guest may have been settled while this node was out of reach. Only a call will free it, and

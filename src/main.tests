@@ -402,3 +402,75 @@ test "--losses prints the report's lost blocks alone, after any trace" with scen
     expect run_command("--losses --trace", input: input).stdout == traced + section
   })
 }
+
+// Runs one of the cases that came with the ticket for second copies.
+fn expect_losses(input: Str, expected: Str) {
+  scenarios.run(main, autostart: false, files: [("night.txt", input)], () => {
+    expect run_command("--losses", input: input) == CommandResult { stdout: expected }
+    expect run_command("night.txt --losses") == CommandResult { stdout: expected }
+  })
+}
+
+const two_lenders = """
+  node A memory=80 disk=1 reserve=32 copies=2
+  node B memory=400 disk=1
+  node C memory=400 disk=1
+  neighbors A B
+  neighbors A C
+  burst A rate=4 at=0 for=50
+  """
+
+test "with one copy, a lender's crash loses what it held" with scenarios {
+  expect_losses(
+    "{two_lenders.replace("copies=2", "copies=1")}\ncrash B at=70 for=5",
+    """
+      Lost blocks:
+      A, 79 event blocks in B's memory when it crashed
+          73-79 81-83 88-89 93-99 101-103 108-109 113-119 121-123 128-129 133-139 141-143 148-149
+          153-159 161-163 168-169 173-179 181-183 188-189 193-199
+
+      """,
+  )
+}
+
+test "after its own crash, an owner fetches the copies of its events" with scenarios {
+  input = """
+    node A memory=200 disk=1 copies=2
+    node B memory=200 disk=1
+    neighbors A B
+    burst A rate=3 at=0 for=20
+    calibration A rate=1 at=0 for=20
+    crash A at=40 for=10
+    burst A rate=1 at=48 for=5
+    """
+  expect_losses(input, """
+    Lost blocks:
+    A, 10 calibration blocks in A's memory when it crashed
+        43 47 51 55 59 63 67 71 75 79
+    A, 2 event blocks recorded while it was down
+        80-81
+
+    """)
+}
+
+test "a block whose copies are both wiped is lost once, to the later crash" with scenarios {
+  input = """
+    node A memory=200 disk=1 copies=2
+    node B memory=200 disk=1
+    neighbors A B
+    burst A rate=4 at=0 for=20
+    crash A at=40 for=30
+    crash B at=50 for=5
+    """
+  expect_losses(
+    input,
+    "Lost blocks:\nA, 40 event blocks in B's memory when it crashed\n    40-79\n",
+  )
+}
+
+test "a third copy is refused" with scenarios {
+  with_tool(() => {
+    expect run_command("", input: "node A memory=40 disk=1\nnode B memory=40 disk=1 copies=3\n")
+      == refusal("line 2: copies= must be a whole number from 1 to 2")
+  })
+}

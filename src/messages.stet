@@ -1,6 +1,7 @@
 // What the nodes say to each other. Any message may be lost, late or repeated.
 //
 // To move blocks, a node sends `ask`, gets `promise`, sends `park` and gets `parked`.
+// To make second copies, it sends `ask_spare` in place of `ask`, and needs no `parked`.
 // To fetch its blocks from wherever they've gone, an owner sends `call` and gets `answer`.
 // A lender that's short of room sends `remind` to the owners of its guests, in case a call is due.
 import ./blocks { Block, BlockId, NodeId, Tick }
@@ -9,6 +10,7 @@ pub data Envelope { from: NodeId, to: NodeId, message: Message }
 
 pub type Message =
   | ask(slots: Size)
+  | ask_spare(slots: Size)
   | promise(made_at: Tick, slots: Size)
   | park(Park)
   | parked(Receipt)
@@ -17,7 +19,11 @@ pub type Message =
   | remind
 
 // Uses up a promise. It may have fewer blocks than were promised, or none.
-pub data Park { promised_at: Tick, sent_at: Tick, blocks: List<Block> }
+// `twins` gives the other copy of each insured block. If that's the sender's, it's keeping it.
+pub data Park { promised_at: Tick, sent_at: Tick, blocks: List<Block>, twins: List<Location> = [] }
+
+// Where a copy of a block is, or none if there's no such copy.
+pub data Location { id: BlockId, host: NodeId? }
 
 // The blocks that were accepted, from the Park that was sent at that tick.
 pub data Receipt { sent_at: Tick, accepted: List<BlockId> }

@@ -1,12 +1,13 @@
 // The rules that each computer follows. A node knows nothing of the simulation: it's given the
 // time and its input, and returns what it did.
-part fetching, guarantees, lending, parking, step_proof
+part copying, fetching, guarantees, lending, parking, step_proof
 
 import sorted { SortedSet }
 import ./blocks { Block, BlockId, NodeId, Tick }
 import ./ledger { Ledger, LossReason, Outcome, says }
 import ./memory { Capacity, Memory, Promise, Slot, is_calibration }
-import ./messages { Answer, Call, Envelope, Message, Park, Receipt }
+import ./messages { Answer, Call, Envelope, Location, Message, Park, Receipt }
+import ./twins { Twin, Twins, owned_by }
 
 pub data Settings {
   id: NodeId,
@@ -57,6 +58,8 @@ pub type Node {
   pub readonly memory: Memory,
   peers: Map<NodeId, Peer>,
   handoffs: Map<BlockId, Tick> = Map(),  // blocks in memory that await a receipt, and since when
+  twins: Twins = Twins(),
+  wishes: Map<NodeId, Size> = Map(),  // the spare room that each neighbor has asked for and not had
   headroom: Int = 0,
   needs: List<Need> = [],  // the recent ones that could still set the headroom, largest first
   now: Tick = 0,
@@ -181,6 +184,7 @@ fn Node.collect_returns(edit self, mail: [Envelope]) -> List<Arrival> {
         returned.append(answer.blocks.map(block => Arrival { block, from: envelope.from }))
       }
       :remind => @take_reminder(envelope.from)
+      :ask_spare(slots) => @wishes[envelope.from] = slots
       :ask(_) | :promise(_, _) | :park(_) => {}
     }
   }
@@ -225,7 +229,7 @@ fn Node.write_and_keep(edit self, recorded: [Block], returned: [Arrival]) {
 
   // If there's no room, the lender still has the block, and the next call asks for it again.
   for arrival in returned {
-    if not @is_settled(arrival.block.id) { _ = @store(arrival.block, arrival.from, none) }
+    if not @is_settled(arrival.block.id) { @take_back(arrival) }
   }
 }
 
@@ -239,11 +243,15 @@ fn Node.arrange_loans(edit self, mail: [Envelope]) {
     match envelope.message {
       :ask(slots) => @lend(envelope.from, slots)
       :promise(made_at, slots) => @hand_off(envelope.from, made_at, slots)
-      :park(park) => @accept(envelope.from, park)
-      :parked(_) | :call(_) | :answer(_) | :remind => {}
+      :park(park) => {
+        @accept(envelope.from, park)
+        @meet_twins(envelope.from, park)
+      }
+      :ask_spare(_) | :parked(_) | :call(_) | :answer(_) | :remind => {}
     }
   }
 
+  for borrower in @wishes.keys() { @lend(borrower, 0) }
   @ask_for_room()
   if @is_short_of_room(mail) { @remind_owners() }
 }
@@ -293,7 +301,7 @@ fn Node.write_in_sequence(edit self, in_hand: Map<BlockId, Arrival>) {
 fn Node.settle(edit self, id: BlockId, outcome: Outcome) {
   @journal.ledger.settle(id.number, outcome)
   _ = @memory.remove(id)
-  @handoffs.swap_remove(id)
+  @forget(id)
 
   // Other nodes may still have copies, and only a call will free those.
   if @journal.parked.remove(id.number) { @journal.note_call(id.owner, id.number + 1) }
@@ -314,10 +322,22 @@ fn Node.admit(edit self, block: Block) {
 
   // allow(slow-guard): checking that the block is new is one binary search
   discarded = @memory.admit(block, @now, @least_needed())
-  if @memory.has(block.id) { @actions.push(:stored(block, @settings.id, none)) }
+  if @memory.has(block.id) {
+    @actions.push(:stored(block, @settings.id, none))
+    if block.is_insured { @twins.put(block.id, none) }
+  }
+
   if discarded is some(gone) {
-    @handoffs.swap_remove(gone.id)
+    @forget(gone.id)
     @actions.push(:discarded(gone))
+  }
+}
+
+// Stores a block that came in an answer. If it's insured, the lender is keeping its copy.
+fn Node.take_back(edit self, arrival: Arrival) {
+  Arrival { block, from } = arrival
+  if @store(block, from, none) and block.is_insured and not @twins.has(block.id) {
+    @twins.put(block.id, Twin { host: from, is_confirmed: true })
   }
 }
 
@@ -341,8 +361,14 @@ fn Node.store(edit self, block: Block, from: NodeId, sent_at: Tick?) -> Bool {
 
 fn Node.release(edit self, id: BlockId) {
   _ = @memory.remove(id)
-  @handoffs.swap_remove(id)
+  @forget(id)
   @actions.push(:released(id))
+}
+
+// Call this for each block that leaves the memory.
+fn Node.forget(edit self, id: BlockId) {
+  @handoffs.swap_remove(id)
+  @twins.remove(id)
 }
 
 fn Node.send(edit self, to: NodeId, take message: Message) {

@@ -34,36 +34,63 @@ fn Node.ask_for_room(edit self) {
   claim drops_nothing(old self, self)
   claim promises_nothing(old self, self)
 
-  excess = @excess()
-  if excess <= 0 { return }
-  for neighbor in copy @settings.neighbors { @send(neighbor, :ask(excess)) }
+  (needed, spare) = (@excess(), @lone_count())
+  if needed <= 0 and spare <= 0 { return }
+  for neighbor in copy @settings.neighbors {
+    if needed > 0 { @send(neighbor, :ask(needed)) }
+    if spare > 0 { @send(neighbor, :ask_spare(spare)) }
+  }
 }
 
-// The node keeps each block until it has a receipt for it.
+// The node keeps each block that it moves until it has a receipt for it. Any room that's left over
+// is used for second copies.
 fn Node.hand_off(edit self, lender: NodeId, promised_at: Tick, slots: Size) {
   claim drops_nothing(old self, self)
   claim promises_nothing(old self, self)
 
-  blocks = @blocks_to_move(min(slots, @excess()))
-  for block in blocks {
-    @handoffs[block.id] = @now
-    if block.id.owner == @settings.id { @note_parked(block.id.number) }
-  }
+  var park = Park { promised_at, sent_at: @now, blocks: [] }
+  for block in @blocks_to_move(min(slots, @excess())) { @add_move(edit park, block.id) }
+  for id in @blocks_to_copy(slots - park.blocks.size) { @add_copy(edit park, id, lender) }
+  @send(lender, :park(park))
+}
 
-  @send(lender, :park(Park { promised_at, sent_at: @now, blocks }))
+fn Node.add_move(edit self, edit park: Park, id: BlockId) {
+  @add_block(edit park, id, @twins.host_of(id))
+  @handoffs[id] = @now
+}
+
+fn Node.add_copy(edit self, edit park: Park, id: BlockId, lender: NodeId) {
+  @add_block(edit park, id, @settings.id)
+  @expect_twin(id, lender)
+}
+
+fn Node.add_block(edit self, edit park: Park, id: BlockId, twin_host: NodeId?) {
+  block = @held(id)
+  park.blocks.push(block)
+  if block.is_insured { park.twins.push(Location { id, host: twin_host }) }
+  if id.owner == @settings.id { @note_parked(id.number) }
+}
+
+fn Node.held(self, id: BlockId) -> Block {
+  (@memory.slots.get(id) else panic("a block that's sent is in memory")).block
 }
 
 // A crowded lender recalls its loans before it parks any blocks of its own. A guest goes to
 // whichever neighbor has room, which may be its owner.
 fn Node.blocks_to_move(self, count: Int) -> List<Block> {
   var blocks = List<Block>()
-  for owner in @guest_owners() {
-    @pick_newest(owner, @journal.called_below(owner), count, edit blocks)
+  for owner in @guest_owners() + [@settings.id] {
+    @pick_newest(owner, @first_movable(owner), count, edit blocks)
   }
 
-  first_movable = max(@journal.called_below(@settings.id), @journal.ledger.next + @fetch_window())
-  @pick_newest(@settings.id, first_movable, count, edit blocks)
   blocks
+}
+
+// No other node will accept a block that has been called, and an owner keeps those that its disk
+// will soon need.
+fn Node.first_movable(self, owner: NodeId) -> Int {
+  called = @journal.called_below(owner)
+  if owner == @settings.id { max(called, @journal.ledger.next + @fetch_window()) } else { called }
 }
 
 // Fills `blocks` up to `count` with an owner's newest blocks, since its disk needs those last.

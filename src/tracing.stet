@@ -31,6 +31,7 @@ fn action_text(scenario: Scenario, action: Action) -> Text {
 fn message_text(message: Message) -> Text {
   match message {
     :ask(slots) => "asks for room for {block_count(slots)}"
+    :ask_spare(slots) => "asks for room for {block_count(slots)}, if it's spare"
     :promise(_, slots) => "promises room for {block_count(slots)}"
     :park(park) => "parks {block_count(park.blocks.size)}"
     :parked(receipt) => "has accepted {block_count(receipt.accepted.size)}"

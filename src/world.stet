@@ -35,7 +35,7 @@ pub type World {
   pub readonly machines: List<Machine>,
   pub readonly network: Network,
   agenda: SortedMap<Tick, Due> = SortedMap.new(),
-  now: Tick = 0,
+  pub readonly now: Tick = 0,
   happenings: List<Happening> = [],  // so far in this tick
 }
 

@@ -1,0 +1,49 @@
+// The rules for making second copies. Whoever holds the only copy of an insured block, its owner or
+// a lender, asks its own neighbors for spare room, and sends the block there without letting it go.
+part of node
+
+// The disk takes the blocks in the fetch window within two round trips, unless it's waiting for
+// one. No other node will accept a block that a call has covered.
+fn Node.first_to_copy(self, owner: NodeId) -> Int {
+  if @is_away(@journal.ledger.next) { @journal.called_below(owner) } else { @first_movable(owner) }
+}
+
+// How many blocks need a second copy.
+fn Node.lone_count(self) -> Int {
+  if @twins.lone.is_empty() { return 0 }
+  owners = [@settings.id] + @guest_owners()
+  @twins.lone.size()
+    - owners.sum(owner => owned_by(@twins.lone, owner, 0, @first_to_copy(owner)).count())
+}
+
+// Up to `count` of those, each owner's oldest first, since those have been at risk for longest.
+fn Node.blocks_to_copy(self, count: Int) -> List<BlockId> {
+  var ids = List<BlockId>()
+  if @twins.lone.is_empty() { return ids }
+  for owner in [@settings.id] + @guest_owners() {
+    for id in owned_by(@twins.lone, owner, @first_to_copy(owner)) {
+      if ids.size >= count { return ids }
+      if not @handoffs.has(id) { ids.push(id) }
+    }
+  }
+
+  ids
+}
+
+// Notes where the other copy is, of each insured block that has just come in this Park.
+fn Node.meet_twins(edit self, sender: NodeId, park: Park) {
+  for Location { id, host } in park.twins {
+    is_new = @memory.has(id) and not @twins.has(id)
+    has_twin_left = @twins.host_of(id) == sender and host != sender
+    if is_new or has_twin_left { @expect_twin(id, host) }
+  }
+}
+
+// Supposes that the block's other copy is on that host, if that's another node.
+fn Node.expect_twin(edit self, id: BlockId, host: NodeId?) {
+  if host is some(other) and other != @settings.id {
+    @twins.put(id, Twin { host: other })
+  } else {
+    @twins.put(id, none)
+  }
+}

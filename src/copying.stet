@@ -35,14 +35,20 @@ fn Node.meet_twins(edit self, sender: NodeId, park: Park) {
   for Location { id, host } in park.twins {
     is_new = @memory.has(id) and not @twins.has(id)
     has_twin_left = @twins.host_of(id) == sender and host != sender
-    if is_new or has_twin_left { @expect_twin(id, host) }
+    if is_new or has_twin_left {
+      @stirred_at = @now
+      @expect_twin(id, host)
+      @owe_news(sender, id, @now)
+    }
   }
 }
 
-// Supposes that the block's other copy is on that host, if that's another node.
+// Supposes that the block's other copy is on that host, if that's another node. It checks
+// after a round trip, by when a copy that's on its way there has arrived.
 fn Node.expect_twin(edit self, id: BlockId, host: NodeId?) {
   if host is some(other) and other != @settings.id {
     @twins.put(id, Twin { host: other })
+    @owe_news(other, id, @now + @settings.round_trip)
   } else {
     @twins.put(id, none)
   }

@@ -101,6 +101,8 @@ fn Node.answer(edit self, owner: NodeId, call: Call) {
   }
 
   @journal.note_call(owner, call.below)
+  @stirred_at = @now
+  @moved_to.remove_range(BlockId { owner, number: 0 }, BlockId { owner, number: call.settled })
   wanted = Set.of(call.wanted)
   var blocks = List<Block>(), kept = List<Int>()
   for block in @called_blocks(owner, call.below) {
@@ -110,6 +112,7 @@ fn Node.answer(edit self, owner: NodeId, call: Call) {
       blocks.push(block)
     } else if block.is_insured and block.id.number >= call.settled {
       kept.push(block.id.number)
+      @learn(owner, Location { id: block.id, host: owner })
     } else {
       @release(block.id)
     }

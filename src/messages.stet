@@ -2,6 +2,7 @@
 //
 // To move blocks, a node sends `ask`, gets `promise`, sends `park` and gets `parked`.
 // To make second copies, it sends `ask_spare` in place of `ask`, and needs no `parked`.
+// The two holders of a block send each other `news` of their copies.
 // To fetch its blocks from wherever they've gone, an owner sends `call` and gets `answer`.
 // A lender that's short of room sends `remind` to the owners of its guests, in case a call is due.
 import ./blocks { Block, BlockId, NodeId, Tick }
@@ -14,6 +15,7 @@ pub type Message =
   | promise(made_at: Tick, slots: Size)
   | park(Park)
   | parked(Receipt)
+  | news(News)
   | call(Call)
   | answer(Answer)
   | remind
@@ -24,6 +26,9 @@ pub data Park { promised_at: Tick, sent_at: Tick, blocks: List<Block>, twins: Li
 
 // Where a copy of a block is, or none if there's no such copy.
 pub data Location { id: BlockId, host: NodeId? }
+
+// "This is where my copies of these blocks are." The reply says the same of the receiver's copies.
+pub data News { sent_at: Tick, copies: List<Location>, replies_to: Tick? = none }
 
 // The blocks that were accepted, from the Park that was sent at that tick.
 pub data Receipt { sent_at: Tick, accepted: List<BlockId> }

@@ -1,12 +1,12 @@
 // The rules that each computer follows. A node knows nothing of the simulation: it's given the
 // time and its input, and returns what it did.
-part copying, fetching, guarantees, lending, parking, step_proof
+part copying, fetching, guarantees, lending, news, parking, step_proof
 
-import sorted { SortedSet }
+import sorted { SortedMap, SortedSet }
 import ./blocks { Block, BlockId, NodeId, Tick }
 import ./ledger { Ledger, LossReason, Outcome, says }
 import ./memory { Capacity, Memory, Promise, Slot, is_calibration }
-import ./messages { Answer, Call, Envelope, Location, Message, Park, Receipt }
+import ./messages { Answer, Call, Envelope, Location, Message, News, Park, Receipt }
 import ./twins { Twin, Twins, owned_by }
 
 pub data Settings {
@@ -60,6 +60,10 @@ pub type Node {
   handoffs: Map<BlockId, Tick> = Map(),  // blocks in memory that await a receipt, and since when
   twins: Twins = Twins(),
   wishes: Map<NodeId, Size> = Map(),  // the spare room that each neighbor has asked for and not had
+  partners: Map<NodeId, Partner> = Map(),
+  moved_to: SortedMap<BlockId, NodeId> = SortedMap.new(),  // where it has moved insured blocks
+  stirred_at: Tick = 0,  // when it last had work of its own, a call, or a change to its copies
+  reviewed_at: Tick = 0,
   headroom: Int = 0,
   needs: List<Need> = [],  // the recent ones that could still set the headroom, largest first
   now: Tick = 0,
@@ -130,6 +134,7 @@ pub fn Node.step(edit self, input: Input) -> List<Action> {
   @now = input.now
   @numbered = input.numbered
   @plan_headroom(input.recorded.size)
+  if @journal.ledger.next < @numbered { @stirred_at = @now }
 
   expired_before = @now - @settings.round_trip
   @memory.expire_promises(expired_before)
@@ -150,6 +155,7 @@ pub fn Node.wake_time(self) -> Tick? {
     times.push(oldest.made_at + @settings.round_trip + 1)
   }
 
+  if @needs_review() { times.push(@next_review()) }
   times.min()
 }
 
@@ -176,8 +182,10 @@ fn Node.collect_returns(edit self, mail: [Envelope]) -> List<Arrival> {
       }
     }
 
+    if edit @partners.get(envelope.from) is some(partner) { partner.silent_since = none }
     match envelope.message {
-      :parked(receipt) => @take_receipt(receipt)
+      :parked(receipt) => @take_receipt(envelope.from, receipt)
+      :news(news) => @take_news(envelope.from, news)
       :call(call) => @answer(envelope.from, call)
       :answer(answer) => {
         @take_answer(envelope.from, answer)
@@ -247,12 +255,13 @@ fn Node.arrange_loans(edit self, mail: [Envelope]) {
         @accept(envelope.from, park)
         @meet_twins(envelope.from, park)
       }
-      :ask_spare(_) | :parked(_) | :call(_) | :answer(_) | :remind => {}
+      :ask_spare(_) | :parked(_) | :news(_) | :call(_) | :answer(_) | :remind => {}
     }
   }
 
   for borrower in @wishes.keys() { @lend(borrower, 0) }
-  @ask_for_room()
+  @review()
+  @reply_to_news(mail)
   if @is_short_of_room(mail) { @remind_owners() }
 }
 
@@ -328,6 +337,7 @@ fn Node.admit(edit self, block: Block) {
   }
 
   if discarded is some(gone) {
+    @tell_twin(gone.id)
     @forget(gone.id)
     @actions.push(:discarded(gone))
   }
@@ -369,6 +379,7 @@ fn Node.release(edit self, id: BlockId) {
 fn Node.forget(edit self, id: BlockId) {
   @handoffs.swap_remove(id)
   @twins.remove(id)
+  _ = @moved_to.remove(id)
 }
 
 fn Node.send(edit self, to: NodeId, take message: Message) {

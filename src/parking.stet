@@ -113,7 +113,7 @@ fn Node.guest_owners(self) -> List<NodeId> {
   owners
 }
 
-fn Node.take_receipt(edit self, receipt: Receipt) {
+fn Node.take_receipt(edit self, lender: NodeId, receipt: Receipt) {
   claim only_releases(old self, self)
   claim every id: BlockId {
     if @actions.has(:released(id)) {
@@ -122,7 +122,11 @@ fn Node.take_receipt(edit self, receipt: Receipt) {
   }
 
   for id in receipt.accepted {
-    if @may_let_go(id, receipt.sent_at) { @release(id) }
+    if not @may_let_go(id, receipt.sent_at) { continue }
+    is_move = @twins.has(id) and @twins.host_of(id) != lender
+    @tell_twin(id)
+    @release(id)
+    if is_move { _ = @moved_to.put(id, lender) }
   }
 }
 

@@ -61,3 +61,55 @@ test "calibration blocks get no second copy" {
 test "blocks that the disk will soon take aren't copied" {
   expect history_of(roomy.replace("for=20", "for=1")).accounts[0].waits.keys() == [0]
 }
+
+test "a copy that's lost on its way is made again" {
+  // B's promise gets through, and nothing after it.
+  expect places_at("{roomy}\ncut B at={each(2..12)} for=999", 30, 31, 79)
+    .all(place => place == "A B" or place == "A C" or place == "A B C")
+}
+
+// B has to take A's blocks, since they don't fit in A, and C is the only place for second copies.
+const chain = """
+  node A memory=40 disk=1 copies=2
+  node B memory=2000 disk=1
+  node C memory=2000 disk=1
+  neighbors A B
+  neighbors B C
+  burst A rate=4 at=0 for=200
+  """
+
+fn has_two_copies(text: Str, end: Tick, first: Int, last: Int) -> Bool {
+  places_at(text, end, first, last).all(place => place.has(' '))
+}
+
+test "a lender copies a guest onward if its owner can't" {
+  expect has_two_copies(chain, 210, 220, 799)
+}
+
+test "a block gets its second copy once its holder's neighbor is back" {
+  night = "{chain}\n{each("crash", "cut")} C at=0 for=400"
+  expect not has_two_copies(night, 399, 500, 799) and has_two_copies(night, 406, 500, 799)
+}
+
+test "a block gets its second copy once there's room, even while its owner is gone for good" {
+  // C is down at first, and then its own backlog leaves it nothing to lend until tick 2,500.
+  night = """
+    {chain}
+    crash A at=210 for=1000000000
+    crash C at=0 for=300
+    burst C rate=1501 at=300 for=1
+    burst C rate=1 at=301 for=2200
+    """
+
+  // This leaves out the blocks that A had called, and those whose second copy its crash wiped.
+  lone = holders_at(night, 209).filter((id, place) => id.number >= 220 and place == "B").keys()
+  (before, after) = (holders_at(night, 2490), holders_at(night, 3100))
+  expect lone.size > 500 and lone.all(id => before[id] == "B" and after[id] == "B C")
+}
+
+test "a long outage costs few messages, whatever is left without a second copy" {
+  outage = each("crash A", "crash B", "crash C", "cut A", "cut B", "cut C")
+  var world = World(scenario.parse("{chain}\n{outage} at=100 for=1000000000"))
+  while world.step() is not none {}
+  expect world.network.sent < 10_000
+}

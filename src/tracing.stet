@@ -35,6 +35,7 @@ fn message_text(message: Message) -> Text {
     :promise(_, slots) => "promises room for {block_count(slots)}"
     :park(park) => "parks {block_count(park.blocks.size)}"
     :parked(receipt) => "has accepted {block_count(receipt.accepted.size)}"
+    :news(news) => "{if news.replies_to is none { "has" } else { "replies with" }} news of {block_count(news.copies.size)}"
     :call(call) => "calls for {block_count(call.wanted.size)} below {call.below}"
     :answer(answer) => "answers with {block_count(answer.blocks.size)} below {answer.below}"
     :remind => "still has some of its blocks"

@@ -20,6 +20,8 @@ pub fn Twins.is_empty(self) -> Bool { @by_block.is_empty() and @lone.is_empty() 
 
 pub fn Twins.has(self, id: BlockId) -> Bool { @by_block.has(id) or @lone.has(id) }
 
+pub fn Twins.get(self, id: BlockId) -> Twin? { @by_block.get(id) }
+
 pub fn Twins.host_of(self, id: BlockId) -> NodeId? { @by_block.get(id)?.host }
 
 pub fn Twins.put(edit self, id: BlockId, twin: Twin?) {

@@ -135,13 +135,19 @@ fn Audit.routes_by_mail(self, block: Block, from: NodeId, to: NodeId, mail: [Env
 fn carries(envelope: Envelope, block: Block) -> Bool {
   match envelope.message {
     :park(park) => park.blocks.has(block)
+    :give_way(handover) => handover.blocks.has(block)
     :answer(answer) => answer.blocks.has(block)
     else => false
   }
 }
 
 fn hands_over(envelope: Envelope, block: Block, from: NodeId, to: NodeId, sent_at: Tick?) -> Bool {
-  parked_at: Tick? = if envelope.message is :park(park) { park.sent_at } else { none }
+  parked_at: Tick? = match envelope.message {
+    :park(park) => park.sent_at
+    :give_way(handover) => handover.sent_at
+    else => none
+  }
+
   envelope.from == from and envelope.to == to and carries(envelope, block) and parked_at == sent_at
 }
 

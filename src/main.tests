@@ -474,3 +474,38 @@ test "a third copy is refused" with scenarios {
       == refusal("line 2: copies= must be a whole number from 1 to 2")
   })
 }
+
+test "with two copies, a lender's crash loses nothing" with scenarios {
+  links = each("neighbors A C", "neighbors B C")
+  expect_losses(
+    "{two_lenders.replace("neighbors A C", links)}\ncrash B at=70 for=5",
+    "Lost blocks: none\n",
+  )
+}
+
+test "an owner doesn't wait for a silent computer when another has the block" with scenarios {
+  input = """
+    {two_lenders}
+    burst A rate=1 at=50 for=3000
+    cut B at=70 for=5000
+    timing patience=1000
+    """
+  expect_losses(input, "Lost blocks: none\n")
+}
+
+test "second copies give way to parked blocks, and to a lender's own burst" with scenarios {
+  input = """
+    # There's room for one copy of A's burst, but not for two.
+    node A memory=60 disk=1 copies=2
+    node B memory=80 disk=1
+    neighbors A B
+    burst A rate=4 at=0 for=30
+    # D needs its memory back for a burst of its own.
+    node C memory=100 disk=1 copies=2
+    node D memory=100 disk=1
+    neighbors C D
+    burst C rate=4 at=0 for=20
+    burst D rate=8 at=24 for=12
+    """
+  expect_losses(input, "Lost blocks: none\n")
+}

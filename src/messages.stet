@@ -2,6 +2,7 @@
 //
 // To move blocks, a node sends `ask`, gets `promise`, sends `park` and gets `parked`.
 // To make second copies, it sends `ask_spare` in place of `ask`, and needs no `parked`.
+// To go down to one copy, it sends `give_way` to the other holder, and gets `parked`.
 // The two holders of a block send each other `news` of their copies.
 // To fetch its blocks from wherever they've gone, an owner sends `call` and gets `answer`.
 // A lender that's short of room sends `remind` to the owners of its guests, in case a call is due.
@@ -14,6 +15,7 @@ pub type Message =
   | ask_spare(slots: Size)
   | promise(made_at: Tick, slots: Size)
   | park(Park)
+  | give_way(Handover)
   | parked(Receipt)
   | news(News)
   | call(Call)
@@ -24,13 +26,16 @@ pub type Message =
 // `twins` gives the other copy of each insured block. If that's the sender's, it's keeping it.
 pub data Park { promised_at: Tick, sent_at: Tick, blocks: List<Block>, twins: List<Location> = [] }
 
+// "I think that you have these too. Keep them, so that I can let mine go."
+pub data Handover { sent_at: Tick, blocks: List<Block> }
+
 // Where a copy of a block is, or none if there's no such copy.
 pub data Location { id: BlockId, host: NodeId? }
 
 // "This is where my copies of these blocks are." The reply says the same of the receiver's copies.
 pub data News { sent_at: Tick, copies: List<Location>, replies_to: Tick? = none }
 
-// The blocks that were accepted, from the Park that was sent at that tick.
+// The blocks that were accepted, from the Park or Handover that was sent at that tick.
 pub data Receipt { sent_at: Tick, accepted: List<BlockId> }
 
 // "Of my blocks numbered under `below`, send me these, drop the rest, and accept no more."

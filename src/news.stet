@@ -23,8 +23,12 @@ fn Node.tell_twin(edit self, id: BlockId) {
   if @twins.host_of(id) is some(host) { @owe_news(host, id, @now) }
 }
 
+// A copy that's giving way counts as gone, so that nobody comes to rely on it.
 fn Node.own_copy(self, id: BlockId) -> Location {
-  Location { id, host: if @twins.has(id) { @settings.id } else { @moved_to.get(id) } }
+  Location {
+    id,
+    host: if @twins.has(id) and not @yielding.has(id) { @settings.id } else { @moved_to.get(id) },
+  }
 }
 
 fn Node.take_news(edit self, from: NodeId, news: News) {
@@ -52,7 +56,10 @@ fn Node.learn(edit self, from: NodeId, location: Location) {
       @twins.put(id, Twin { host: from, is_confirmed: true })
     }
   } else if twin is some(known) and known.host == from {
+    // Until its own check is answered, this news may be older than a copy that's on its way there.
+    if not known.is_confirmed and @partners[from].untold.has(id) { return }
     if known.is_confirmed { @stirred_at = @now }
+    if @yielding.has(id) { @end_handoff(id) }
     @expect_twin(id, host)
   }
 }
@@ -105,7 +112,10 @@ fn Node.doubt_silent_partners(edit self) {
 fn Node.next_review(self) -> Tick { @reviewed_at + 1 + (@reviewed_at - @stirred_at) / 4 }
 
 fn Node.needs_review(self) -> Bool {
+  if @partners.is_empty() { return false }
   @lone_count() > 0
+    or @excess() > 0
+    or not @handoffs.is_empty()
     or @partners.any(
       (_, partner) => not partner.untold.is_empty() or partner.silent_since is not none
     )

@@ -1,12 +1,12 @@
 // The rules that each computer follows. A node knows nothing of the simulation: it's given the
 // time and its input, and returns what it did.
-part copying, fetching, guarantees, lending, news, parking, step_proof
+part copying, fetching, giving_way, guarantees, lending, news, parking, step_proof
 
 import sorted { SortedMap, SortedSet }
 import ./blocks { Block, BlockId, NodeId, Tick }
 import ./ledger { Ledger, LossReason, Outcome, says }
 import ./memory { Capacity, Memory, Promise, Slot, is_calibration }
-import ./messages { Answer, Call, Envelope, Location, Message, News, Park, Receipt }
+import ./messages { Answer, Call, Envelope, Handover, Location, Message, News, Park, Receipt }
 import ./twins { Twin, Twins, owned_by }
 
 pub data Settings {
@@ -28,7 +28,7 @@ pub data Input {
 }
 
 // `from` is the node that handed the block over, which is this one for a block that was already
-// here. If it came in a Park, `sent_at` is that Park's.
+// here. If it came in a Park or a Handover, `sent_at` is that message's.
 pub type Action =
   | stored(block: Block, from: NodeId, sent_at: Tick?)
   | released(BlockId)  // dropped because it's no longer needed here
@@ -58,6 +58,8 @@ pub type Node {
   pub readonly memory: Memory,
   peers: Map<NodeId, Peer>,
   handoffs: Map<BlockId, Tick> = Map(),  // blocks in memory that await a receipt, and since when
+  yielding: Set<BlockId> = Set(),  // those of them that are giving way, and not moving
+  backlog: List<Need> = [],  // how much of each recent tick's excess is still here, oldest first
   twins: Twins = Twins(),
   wishes: Map<NodeId, Size> = Map(),  // the spare room that each neighbor has asked for and not had
   partners: Map<NodeId, Partner> = Map(),
@@ -139,6 +141,7 @@ pub fn Node.step(edit self, input: Input) -> List<Action> {
   expired_before = @now - @settings.round_trip
   @memory.expire_promises(expired_before)
   @handoffs.retain((_, sent_at) => sent_at >= expired_before)
+  @yielding.retain(id => @handoffs.has(id))
 
   returned = @collect_returns(input.mail)
   @write_and_keep(input.recorded, returned)
@@ -193,7 +196,7 @@ fn Node.collect_returns(edit self, mail: [Envelope]) -> List<Arrival> {
       }
       :remind => @take_reminder(envelope.from)
       :ask_spare(slots) => @wishes[envelope.from] = slots
-      :ask(_) | :promise(_, _) | :park(_) => {}
+      :ask(_) | :promise(_, _) | :park(_) | :give_way(_) => {}
     }
   }
 
@@ -255,10 +258,12 @@ fn Node.arrange_loans(edit self, mail: [Envelope]) {
         @accept(envelope.from, park)
         @meet_twins(envelope.from, park)
       }
+      :give_way(handover) => @take_over(envelope.from, handover)
       :ask_spare(_) | :parked(_) | :news(_) | :call(_) | :answer(_) | :remind => {}
     }
   }
 
+  @relieve_crowding()
   for borrower in @wishes.keys() { @lend(borrower, 0) }
   @review()
   @reply_to_news(mail)
@@ -377,9 +382,14 @@ fn Node.release(edit self, id: BlockId) {
 
 // Call this for each block that leaves the memory.
 fn Node.forget(edit self, id: BlockId) {
-  @handoffs.swap_remove(id)
+  @end_handoff(id)
   @twins.remove(id)
   _ = @moved_to.remove(id)
+}
+
+fn Node.end_handoff(edit self, id: BlockId) {
+  @handoffs.swap_remove(id)
+  @yielding.swap_remove(id)
 }
 
 fn Node.send(edit self, to: NodeId, take message: Message) {

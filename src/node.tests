@@ -352,3 +352,31 @@ test "an owner waits for a block that a lender has said it's keeping" {
   _ = node.hear(11, 2, answer(9, 0, []))
   expect node.journal.ledger.next == 7
 }
+
+// Node 1 or 2, which has block 7 of node 0, and has just asked the other to take it over.
+fn giving_way(id: NodeId) -> Node {
+  var node = Node(Settings { id, memory: 4, disk: 1, reserve: 3 })
+  _ = node.hear(0, 0, :ask(1))
+  twins: List<Location> = [Location { id: insured(0, 7).id, host: 3 - id }]
+  _ = node.hear(2, 0, :park(Park { promised_at: 0, sent_at: 1, blocks: [insured(0, 7)], twins }))
+  expect messages_in(node.record(3, List.filled(4, Kind.event))).has(handover(3))
+  node
+}
+
+fn handover(sent_at: Tick) -> Message { :give_way(Handover { sent_at, blocks: [insured(0, 7)] }) }
+
+test "of two nodes that give way to each other, just one lets go" {
+  var first = giving_way(1), second = giving_way(2)
+  expect not first.hear(4, 2, handover(3)).has(receipt(3, 0, [7]))
+  expect second.hear(4, 1, handover(3)).has(receipt(3, 0, [7]))
+
+  _ = first.hear(5, 2, receipt(3, 0, [7]))
+  _ = second.hear(5, 1, receipt(3, 0, [7]))  // Even if there had been one, it would be void.
+  expect not first.numbers().has(7) and second.numbers().has(7)
+}
+
+test "a copy stays if the receipt for giving way is overdue" {
+  var node = giving_way(1)
+  _ = node.hear(6, 2, receipt(3, 0, [7]))
+  expect node.numbers().has(7)
+}

@@ -34,7 +34,10 @@ fn Node.ask_for_room(edit self) {
   claim drops_nothing(old self, self)
   claim promises_nothing(old self, self)
 
-  (needed, spare) = (@excess(), @lone_count())
+  // Room for a copy that could give way isn't needed, though it's wanted.
+  excess = @excess()
+  yieldable = if @twins.is_empty() { 0 } else { @blocks_to_yield(@owners_in_turn(), excess).size }
+  (needed, spare) = (excess - yieldable, @lone_count() + yieldable)
   if needed <= 0 and spare <= 0 { return }
   for neighbor in copy @settings.neighbors {
     if needed > 0 { @send(neighbor, :ask(needed)) }
@@ -42,14 +45,28 @@ fn Node.ask_for_room(edit self) {
   }
 }
 
-// The node keeps each block that it moves until it has a receipt for it. Any room that's left over
-// is used for second copies.
+// The node keeps each block that it moves until it has a receipt for it. A lone block is copied
+// first, and can then move to the next lender or give way, even in the same tick.
 fn Node.hand_off(edit self, lender: NodeId, promised_at: Tick, slots: Size) {
   claim drops_nothing(old self, self)
   claim promises_nothing(old self, self)
 
   var park = Park { promised_at, sent_at: @now, blocks: [] }
-  for block in @blocks_to_move(min(slots, @excess())) { @add_move(edit park, block.id) }
+  for id in @blocks_to_move(lender, slots) {
+    if @twins.lone.has(id) { @add_copy(edit park, id, lender) } else { @add_move(edit park, id) }
+  }
+
+  // The lender may have those already, while it lacks others that could make room instead.
+  if not @twins.is_empty() {
+    for owner in @owners_in_turn() {
+      count = min(slots - park.blocks.size, @excess())
+      if count <= 0 { break }
+      for id in @pick_twinned(owner, @first_movable(owner), count, twin => twin.host != lender) {
+        @add_move(edit park, id)
+      }
+    }
+  }
+
   for id in @blocks_to_copy(slots - park.blocks.size) { @add_copy(edit park, id, lender) }
   @send(lender, :park(park))
 }
@@ -75,15 +92,23 @@ fn Node.held(self, id: BlockId) -> Block {
   (@memory.slots.get(id) else panic("a block that's sent is in memory")).block
 }
 
-// A crowded lender recalls its loans before it parks any blocks of its own. A guest goes to
-// whichever neighbor has room, which may be its owner.
-fn Node.blocks_to_move(self, count: Int) -> List<Block> {
-  var blocks = List<Block>()
-  for owner in @guest_owners() + [@settings.id] {
-    @pick_newest(owner, @first_movable(owner), count, edit blocks)
+// A crowded lender recalls its loans before it parks any blocks of its own.
+fn Node.owners_in_turn(self) -> List<NodeId> { @guest_owners() + [@settings.id] }
+
+// Of the blocks that have to leave, up to `slots` that this lender lacks. Each owner's newest go
+// first, since its disk needs those last. The lender may be a guest's owner.
+fn Node.blocks_to_move(self, lender: NodeId, slots: Size) -> List<BlockId> {
+  var ids = List<BlockId>(), leaving = @excess()
+  for owner in @owners_in_turn() {
+    for entry in @blocks_of(owner, @first_movable(owner)).descending() {
+      if ids.size == slots or leaving <= 0 { return ids }
+      if @handoffs.has(entry.key) { continue }
+      leaving -= 1
+      if @twins.host_of(entry.key) != lender { ids.push(entry.key) }
+    }
   }
 
-  blocks
+  ids
 }
 
 // No other node will accept a block that has been called, and an owner keeps those that its disk
@@ -91,14 +116,6 @@ fn Node.blocks_to_move(self, count: Int) -> List<Block> {
 fn Node.first_movable(self, owner: NodeId) -> Int {
   called = @journal.called_below(owner)
   if owner == @settings.id { max(called, @journal.ledger.next + @fetch_window()) } else { called }
-}
-
-// Fills `blocks` up to `count` with an owner's newest blocks, since its disk needs those last.
-fn Node.pick_newest(self, owner: NodeId, first_movable: Int, count: Int, edit blocks: List<Block>) {
-  for entry in @blocks_of(owner, first_movable).descending() {
-    if blocks.size >= count { return }
-    if not @handoffs.has(entry.key) { blocks.push(entry.value.block) }
-  }
 }
 
 // The other nodes that have blocks here.
@@ -136,6 +153,9 @@ fn Node.may_let_go(self, id: BlockId, sent_at: Tick) -> Bool {
 
   // If the block has come back since, whoever sent it is relying on this copy.
   if slot.stored_at > sent_at { return false }
+
+  // Once a receipt is overdue, the node tells the block's other holder that this copy is staying.
+  if slot.block.is_insured and @handoffs.get(id) != sent_at { return false }
 
   // If a call has covered it, the lender has been told that it can drop its copy.
   not (id.owner == @settings.id and id.number < @journal.called_below(id.owner))

@@ -2,6 +2,7 @@
 import ./blocks { BlockId, Tick }
 import ./history { History }
 import ./scenario
+import ./tracing
 import ./world { World }
 
 // The names of the computers that have each block when that tick ends, such as "A B".
@@ -112,4 +113,41 @@ test "a long outage costs few messages, whatever is left without a second copy" 
   var world = World(scenario.parse("{chain}\n{outage} at=100 for=1000000000"))
   while world.step() is not none {}
   expect world.network.sent < 10_000
+}
+
+// B has the second copy of each of A's blocks when its own burst comes.
+const recall = """
+  node A memory=200 disk=1 copies=2
+  node B memory=200 disk=1
+  neighbors A B
+  burst A rate=100 at=0 for=1
+  burst B rate=6 at=10 for=30
+  """
+
+fn count_of(text: Str, phrase: Str) -> Int {
+  var world = World(scenario.parse(text)), count = 0
+  while world.step() is some(happenings) {
+    count += happenings.count(happening => tracing.line(world.scenario, happening).contains(phrase))
+  }
+
+  count
+}
+
+test "a recall moves a second copy to a neighbor that lacks the block" {
+  night = "{recall}\nnode C memory=200 disk=1\nneighbors B C"
+  expect has_two_copies(night, each(8..60), 60, 99)
+  expect places_at(night, 50, 60, 99) == ["A C"]
+}
+
+test "with no such neighbor, a block goes down to one copy, and nothing is discarded" {
+  // B's own backlog peaks at 150 blocks, which is all that it will hold, and then shrinks.
+  expect places_at(recall, 42, 60, 94) == ["A"] and count_of(recall, "discards") == 0
+  expect history_of(recall).accounts[1].written.keys() == [[], [1]]
+  expect has_two_copies(recall, 80, 85, 99)
+}
+
+test "a lender never gives way to an owner that is down" {
+  night = "{recall.replace("for=30", "for=20")}\ncrash A at=8 for=100"
+  expect places_at(night, 100, 8, 99) == ["B"]
+  expect history_of(night).accounts[0].written_count() == 100
 }

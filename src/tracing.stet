@@ -34,6 +34,7 @@ fn message_text(message: Message) -> Text {
     :ask_spare(slots) => "asks for room for {block_count(slots)}, if it's spare"
     :promise(_, slots) => "promises room for {block_count(slots)}"
     :park(park) => "parks {block_count(park.blocks.size)}"
+    :give_way(handover) => "wants to give way on {block_count(handover.blocks.size)}"
     :parked(receipt) => "has accepted {block_count(receipt.accepted.size)}"
     :news(news) => "{if news.replies_to is none { "has" } else { "replies with" }} news of {block_count(news.copies.size)}"
     :call(call) => "calls for {block_count(call.wanted.size)} below {call.below}"

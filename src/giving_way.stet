@@ -1,0 +1,125 @@
+// The rules for going down to one copy. A node sends the block to the host of its twin, and lets go
+// on a receipt, just as if it had parked it there. The host then knows that its copy is the only
+// one.
+part of node
+
+// Of a block's two holders, the one that gives way if both want to: the owner, or else the first.
+fn Node.goes_first(self, owner: NodeId, host: NodeId) -> Bool {
+  owner == @settings.id or (owner != host and @settings.id < host)
+}
+
+// Up to `count` of an owner's blocks, from `first` on, that have a suitable twin. Two holders start
+// from opposite ends, so that they seldom pick the same block.
+fn Node.pick_twinned(
+  self,
+  owner: NodeId,
+  first: Int,
+  count: Int,
+  suits: fn(Twin) -> Bool,
+) -> List<BlockId> {
+  var ids = List<BlockId>()
+  for twin, shared in @twins.by_twin {
+    if not suits(twin) { continue }
+    end = ids.size + count
+    rising = owned_by(shared, owner, first)
+    for id in if @goes_first(owner, twin.host) { rising.descending() } else { rising } {
+      if ids.size >= end { break }
+      if not @handoffs.has(id) { ids.push(id) }
+    }
+  }
+
+  ids.sort_by(id => -id.number)
+  ids.truncate(count)
+  ids
+}
+
+// Up to `count` of these owners' blocks that another node could be asked to take over.
+fn Node.blocks_to_yield(self, owners: [NodeId], count: Int) -> List<BlockId> {
+  var ids = List<BlockId>()
+  for owner in owners {
+    if ids.size >= count { break }
+    first = if owner == @settings.id { @first_movable(owner) } else { 0 }
+    ids.append(@pick_twinned(owner, first, count - ids.size, twin => not @is_silent(twin.host)))
+  }
+
+  ids
+}
+
+// A crowded node would rather move its copies, so it gives its neighbors a round trip to promise
+// room. But there's no time for that once guests have taken half of the room that it wants free.
+fn Node.relieve_crowding(edit self) {
+  if @twins.is_empty() {
+    @backlog.clear()
+    return
+  }
+
+  @give_way(@blocks_to_yield(@guest_owners(), @excess() - @headroom / 2))
+  @reduce_backlog(@handoffs.count((_, sent_at) => sent_at == @now))
+
+  due = @backlog.last_where(need => need.at <= @now - @settings.round_trip)
+  if due is some(Need { at, slots }) {
+    @backlog.retain(need => need.at >= at)
+    overdue = @blocks_to_yield(@owners_in_turn(), slots)
+    @give_way(overdue)
+    @reduce_backlog(overdue.size)
+  }
+
+  if @excess() > 0 { @backlog.push(Need { at: @now, slots: @excess() }) }
+}
+
+fn Node.reduce_backlog(edit self, sent_off: Int) {
+  excess = @excess()
+  for edit need in @backlog { need.slots = min(need.slots - sent_off, excess) }
+  @backlog.retain(need => need.slots > 0)
+}
+
+fn Node.give_way(edit self, ids: [BlockId]) {
+  var by_host = Map<NodeId, List<Block>>()
+  for id in ids {
+    host = @twins.host_of(id) else panic("only a block with a twin gives way")
+    by_host.get_or_insert(host, []).push(@held(id))
+    @handoffs[id] = @now
+    @yielding.add(id)
+
+    // If no receipt comes, the host has to be told that this copy is staying after all.
+    @owe_news(host, id, @now + @settings.round_trip + 1)
+  }
+
+  for host, blocks in by_host {
+    @await_reply(host)
+    @send(host, :give_way(Handover { sent_at: @now, blocks }))
+  }
+}
+
+// Storing a block again renews its time, which voids any receipt that this node is waiting for
+// itself. So of two nodes that give way to each other, at most one lets go.
+fn Node.take_over(edit self, sender: NodeId, handover: Handover) {
+  edit partner = @partners.get_or_insert(sender, Partner {})
+  partner.latest_news = max(partner.latest_news, handover.sent_at)
+
+  var accepted = List<BlockId>()
+  for block in handover.blocks {
+    if @will_take_over(sender, block.id) and @store(block, sender, handover.sent_at) {
+      accepted.push(block.id)
+      @stirred_at = @now
+      @end_handoff(block.id)
+      host = @twins.host_of(block.id)
+      @expect_twin(block.id, if host == sender { none } else { host })
+    } else {
+      @owe_news(sender, block.id, @now)
+    }
+  }
+
+  if not accepted.is_empty() {
+    @send(sender, :parked(Receipt { sent_at: handover.sent_at, accepted }))
+  }
+}
+
+// If its copy has been wiped, or never came, it takes the block like any that a neighbor parks.
+fn Node.will_take_over(self, sender: NodeId, id: BlockId) -> Bool {
+  if @memory.has(id) {
+    return not (@handoffs.has(id) and @goes_first(id.owner, sender))
+  }
+
+  @settings.neighbors.has(sender) and @lendable() > 0 and not @refuses(id)
+}

@@ -35,6 +35,7 @@ fn Node.meet_twins(edit self, sender: NodeId, park: Park) {
   for Location { id, host } in park.twins {
     is_new = @memory.has(id) and not @twins.has(id)
     has_twin_left = @twins.host_of(id) == sender and host != sender
+    if is_new and id.owner == @settings.id and host == sender { _ = @sent_back.add(id) }
     if is_new or has_twin_left {
       @stirred_at = @now
       @expect_twin(id, host)

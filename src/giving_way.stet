@@ -73,6 +73,23 @@ fn Node.reduce_backlog(edit self, sent_off: Int) {
   @backlog.retain(need => need.slots > 0)
 }
 
+// Second copies yield to a neighbor that has blocks to park. The owner's copy isn't one of those,
+// unless it had left and was only sent back because there was room.
+fn Node.make_room(edit self, asked_for: Size) {
+  if @twins.is_empty() or asked_for <= max(@lendable(), 0) { return }
+  @short_at = @now
+  shortfall = asked_for - @lendable() - @yielding.size
+  var ids = @blocks_to_yield(@guest_owners(), shortfall)
+  for id in owned_by(@sent_back, @settings.id, @first_movable(@settings.id)).descending() {
+    if ids.size >= shortfall { break }
+    if @twins.host_of(id) is some(host) and not @is_silent(host) and not @handoffs.has(id) {
+      ids.push(id)
+    }
+  }
+
+  @give_way(ids)
+}
+
 fn Node.give_way(edit self, ids: [BlockId]) {
   var by_host = Map<NodeId, List<Block>>()
   for id in ids {
@@ -103,6 +120,7 @@ fn Node.take_over(edit self, sender: NodeId, handover: Handover) {
       accepted.push(block.id)
       @stirred_at = @now
       @end_handoff(block.id)
+      _ = @sent_back.remove(block.id)
       host = @twins.host_of(block.id)
       @expect_twin(block.id, if host == sender { none } else { host })
     } else {

@@ -9,13 +9,23 @@ fn Node.lend(edit self, borrower: NodeId, asked_for: Size) {
     backs_promises(@memory, @actions, @now)
   }
 
-  slots = min(asked_for, @lendable()) + @grant_wish(borrower, @lendable() - asked_for)
+  // Copies that are giving way will be gone by the time that the borrower's blocks arrive, so their
+  // slots can stand in for as much of the room that the node is keeping free.
+  room = min(@lendable() + @yielding.size, @memory.free_slots())
+  slots = min(asked_for, room) + @grant_wish(borrower, @spare_room() - asked_for)
   if slots <= 0 { return }
   @memory.promise(Promise { borrower, made_at: @now, slots })
   @send(borrower, :promise(@now, slots))
 }
 
 fn Node.lendable(self) -> Int { @memory.free_slots() - @headroom }
+
+// The room for second copies. It would only have to give way again if a neighbor were still waiting
+// to park blocks, or if the node's own were fetched into it.
+fn Node.spare_room(self) -> Int {
+  if @short_at is some(time) and @now - time <= @settings.round_trip { return 0 }
+  @lendable() - if @journal.parked.is_empty() { 0 } else { @fetch_window() }
+}
 
 // Returns how much of this room the borrower gets for second copies. It goes on wishing for the
 // rest, so that it needn't keep asking.

@@ -62,6 +62,9 @@ pub type Node {
   backlog: List<Need> = [],  // how much of each recent tick's excess is still here, oldest first
   twins: Twins = Twins(),
   wishes: Map<NodeId, Size> = Map(),  // the spare room that each neighbor has asked for and not had
+  short_at: Tick? = none,             // when it last had too little room for a neighbor's parking
+  // its own blocks that came home as second copies
+  sent_back: SortedSet<BlockId> = SortedSet.new(),
   partners: Map<NodeId, Partner> = Map(),
   moved_to: SortedMap<BlockId, NodeId> = SortedMap.new(),  // where it has moved insured blocks
   stirred_at: Tick = 0,  // when it last had work of its own, a call, or a change to its copies
@@ -252,7 +255,10 @@ fn Node.arrange_loans(edit self, mail: [Envelope]) {
 
   for envelope in mail {
     match envelope.message {
-      :ask(slots) => @lend(envelope.from, slots)
+      :ask(slots) => {
+        @make_room(slots)
+        @lend(envelope.from, slots)
+      }
       :promise(made_at, slots) => @hand_off(envelope.from, made_at, slots)
       :park(park) => {
         @accept(envelope.from, park)
@@ -385,6 +391,7 @@ fn Node.forget(edit self, id: BlockId) {
   @end_handoff(id)
   @twins.remove(id)
   _ = @moved_to.remove(id)
+  _ = @sent_back.remove(id)
 }
 
 fn Node.end_handoff(edit self, id: BlockId) {

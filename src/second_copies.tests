@@ -151,3 +151,36 @@ test "a lender never gives way to an owner that is down" {
   expect places_at(night, 100, 8, 99) == ["B"]
   expect history_of(night).accounts[0].written_count() == 100
 }
+
+test "second copies yield to another computer's parking in time for its burst" {
+  // A's second copies fill B, and D's memory holds just two round trips of its own burst.
+  night = """
+    node A memory=1000 disk=1 copies=2
+    node B memory=200 disk=1
+    node D memory=36 disk=1
+    neighbors A B
+    neighbors B D
+    burst A rate=10 at=0 for=60
+    burst D rate=8 at=100 for=20
+    """
+  expect holders_at(night, 99).count((_, place) => place == "A B") >= 140
+  expect history_of(night).accounts.all(account => account.lost.is_empty())
+}
+
+test "an owner's own copy yields to a neighbor's parking only if it came back as a second copy" {
+  // A's backlog fits in its memory, or else goes to B and is sent back as A's memory empties.
+  (length, places) = each((18, ["A B"]), (100, ["A B", "B"]))
+  night = """
+    node A memory=200 disk=1 copies=2
+    node B memory=2000 disk=1
+    node D memory=40 disk=1
+    neighbors A B
+    neighbors A D
+    cut D at=0 for={length * 9 - 140}
+    burst A rate=9 at=0 for={length}
+    burst D rate=8 at={length * 9 - 140} for=12
+    """
+  end = length * 9 - 1
+  expect places_at(night, end - 141, end - 100, end) == ["A B"]
+  expect places_at(night, end - 122, end - 100, end) == places.map(place => copy place)
+}

@@ -8,8 +8,27 @@ fn Node.goes_first(self, owner: NodeId, host: NodeId) -> Bool {
   owner == @settings.id or (owner != host and @settings.id < host)
 }
 
-// Up to `count` of an owner's blocks, from `first` on, that have a suitable twin. Two holders start
-// from opposite ends, so that they seldom pick the same block.
+// An owner's blocks, from `first` on, that have this twin. Two holders start from opposite ends, so
+// that they seldom pick the same block, even if they're cut off and both have to discard.
+fn Node.shared_with(self, twin: Twin, owner: NodeId, first: Int) -> sorted.Members<BlockId> {
+  rising = owned_by(@twins.by_twin[twin], owner, first)
+  if @goes_first(owner, twin.host) { rising.descending() } else { rising }
+}
+
+// The first block to part with, of those that have a suitable twin.
+fn Node.first_twinned(self, suits: fn(Twin) -> Bool) -> BlockId? {
+  suitable = @twins.by_twin.keys().filter(twin => suits(twin))
+  if suitable.is_empty() { return none }
+  for owner in @owners_in_turn() {
+    firsts = suitable.filter_map(twin => @shared_with(twin, owner, 0).first().map(id => copy id))
+    if firsts.max() is some(id) { return id }
+  }
+
+  none
+}
+
+// Up to `count` of an owner's blocks, from `first` on, that have a suitable twin and aren't
+// leaving.
 fn Node.pick_twinned(
   self,
   owner: NodeId,
@@ -18,11 +37,10 @@ fn Node.pick_twinned(
   suits: fn(Twin) -> Bool,
 ) -> List<BlockId> {
   var ids = List<BlockId>()
-  for twin, shared in @twins.by_twin {
+  for twin, _ in @twins.by_twin {
     if not suits(twin) { continue }
     end = ids.size + count
-    rising = owned_by(shared, owner, first)
-    for id in if @goes_first(owner, twin.host) { rising.descending() } else { rising } {
+    for id in @shared_with(twin, owner, first) {
       if ids.size >= end { break }
       if not @handoffs.has(id) { ids.push(id) }
     }

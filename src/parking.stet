@@ -161,10 +161,16 @@ fn Node.may_let_go(self, id: BlockId, sent_at: Tick) -> Bool {
   not (id.owner == @settings.id and id.number < @journal.called_below(id.owner))
 }
 
-// The block to give up if an event block has to be discarded. One that has been sent off will
-// probably survive anyway. After those, the guests go before the node's own blocks.
+// The block to give up if an event block has to be discarded. One that has a twin or has been sent
+// off will probably survive anyway. After those, the guests go before the node's own blocks.
 fn Node.least_needed(self) -> BlockId? {
+  if @memory.slots.size < @settings.memory { return none }
+  if @first_twinned(twin => twin.is_confirmed and not @is_silent(twin.host)) is some(id) {
+    return id
+  }
+
   if not @handoffs.is_empty() { return @handoffs.key_at(0) }
+  if @first_twinned(_ => true) is some(id) { return id }
   owner = try @guest_owners().first()
   @blocks_of(owner, 0).descending().first()?.key
 }

@@ -1,5 +1,5 @@
 // Plays whole nights with `copies=2`, and looks at where the copies are.
-import ./blocks { BlockId, Tick }
+import ./blocks { BlockId, Kind, Tick }
 import ./history { History }
 import ./scenario
 import ./tracing
@@ -183,4 +183,46 @@ test "an owner's own copy yields to a neighbor's parking only if it came back as
   end = length * 9 - 1
   expect places_at(night, end - 141, end - 100, end) == ["A B"]
   expect places_at(night, end - 122, end - 100, end) == places.map(place => copy place)
+}
+
+fn lost_counts(text: Str, kind: Kind) -> List<Int> {
+  history_of(text).accounts.map(account => account.lost_count(kind))
+}
+
+test "a copy that can't give way goes after calibration, but before an event that has no other" {
+  // At tick 40, B has 25 of D's parked blocks, 20 second copies of A's and 5 calibration blocks.
+  night = """
+    node D memory=40 disk=1
+    node A memory=200 disk=1 copies=2
+    node B memory=100 disk=1
+    neighbors A B
+    neighbors B D
+    burst A rate=3 at=0 for=20
+    burst D rate=4 at=20 for=18
+    calibration B rate=7 at=39 for=1
+    cut B at=40 for=30
+    burst B rate=71 at={each(40, 41)} for=1
+    """
+  expect lost_counts(night, :event) == [0, 0, 0] and lost_counts(night, :calibration)[2] >= 4
+  expect count_of(night, "B discards A:") >= 10
+}
+
+test "two holders that are cut off and both overflow discard different blocks" {
+  night = """
+    node A memory=100 disk=1 copies=2
+    node B memory=100 disk=1
+    neighbors A B
+    burst A rate=3 at=0 for=35
+    cut B at=45 for=60
+    burst A rate=66 at=45 for=1
+    burst B rate=66 at=45 for=1
+    """
+  expect count_of(night, "A discards A:") >= 20 and count_of(night, "B discards A:") >= 20
+  expect lost_counts(night, :event) == [0, 0]
+}
+
+test "a copy that was discarded during a cut is made again afterward" {
+  night = "{roomy.replace("A B C", "A B")}\ncut B at=25 for=15\nburst B rate=201 at=26 for=1"
+  later = "{night}\nneighbors A C\ncrash C at=0 for=25"
+  expect places_at(night, 39, 60, 79) == ["A"] and has_two_copies(later, 46, 60, 79)
 }

@@ -179,7 +179,7 @@ fn Audit.check_loss(self, id: BlockId, reason: LossReason, now: Tick, patience: 
 // copy, the one that it relied on has to have been destroyed since.
 fn Audit.check_release(edit self, node: NodeId, id: BlockId, now: Tick, mail: [Envelope]) {
   expect @held[node].swap_remove(id)
-  grounds = mail.filter(envelope => envelope.to == node and frees(envelope, @recorded[id].block))
+  grounds = mail.filter(envelope => envelope.to == node and frees(envelope, id))
   expect not grounds.is_empty()
 
   // Messages that are alike can't be told apart, so any of them may be the one that has arrived.
@@ -192,14 +192,11 @@ fn Audit.check_release(edit self, node: NodeId, id: BlockId, now: Tick, mail: [E
   expect not @recorded[id].holders().is_empty() or @recorded[id].relied_on_destroyed(index)
 }
 
-fn frees(envelope: Envelope, block: Block) -> Bool {
-  id = block.id
+fn frees(envelope: Envelope, id: BlockId) -> Bool {
   match envelope.message {
     :parked(receipt) => receipt.accepted.has(id)
-    :call(call) => envelope.from == id.owner
-      and id.number < call.below
-      and not call.wanted.has(id.number)
-      and (not block.is_insured or id.number < call.settled)
+    :call(call) =>
+      envelope.from == id.owner and id.number < call.below and not call.wanted.has(id.number)
     else => false
   }
 }

@@ -59,7 +59,8 @@ fn Node.take_reminder(edit self, from: NodeId) {
   if @journal.parked.is_empty() { @peers[from].silent_since = none }
 }
 
-// Extends the call to the last block that the disk will soon need and that isn't here.
+// Extends the call to the last block that the disk will soon need and that isn't here. A crowded
+// node also calls those that have a twin, so that its lenders can use that room if they need it.
 fn Node.extend_call(edit self) {
   if @journal.parked.is_empty() { return }
   window = @fetch_window()
@@ -76,12 +77,32 @@ fn Node.extend_call(edit self) {
 
   upcoming.sort()
   upcoming.dedup()
-  if upcoming.first_items(window).last_where(number => @is_away(number)) is some(last) {
-    @journal.note_call(@settings.id, last + 1)
+  is_crowded = @excess() > 0
+  last = upcoming.first_items(window)
+      .last_where(number => @is_away(number) or (is_crowded and @keeps_with_twin(@own_id(number))))
+    else return
+
+  // The call lets a lender rely on these copies, so none of them is on its way out any longer.
+  for number in upcoming {
+    if number <= last and @twins.has(@own_id(number)) { @end_handoff(@own_id(number)) }
   }
+
+  @journal.note_call(@settings.id, last + 1)
+}
+
+fn Node.keeps_with_twin(self, id: BlockId) -> Bool {
+  @twins.host_of(id) is not none and not @handoffs.has(id)
 }
 
 fn Node.is_away(self, number: Int) -> Bool { not @memory.has(@own_id(number)) }
+
+// The blocks that it has called for, and doesn't yet have.
+fn Node.wanted(self) -> List<Int> {
+  @journal.parked.iter()
+    .less_than(@journal.called_below(@settings.id))
+    .filter(number => @is_away(number))
+    .map(number => copy number)
+}
 
 // A peer is called until it says that it has none of the blocks that the call covers. That also
 // clears away the spare copies that lost receipts leave behind.
@@ -111,11 +132,7 @@ fn Node.call_peers(edit self) {
   if due.is_empty() { return }
 
   below = @journal.called_below(@settings.id)
-  var wanted = List<Int>()
-  for number in @journal.parked.iter().less_than(below) {
-    if @is_away(number) { wanted.push(number) }
-  }
-
+  wanted = @wanted()
   for (id, _) in due {
     edit peer = @peers[id]
     peer.called_at = @now

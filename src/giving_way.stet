@@ -15,12 +15,15 @@ fn Node.shared_with(self, twin: Twin, owner: NodeId, first: Int) -> sorted.Membe
   if @goes_first(owner, twin.host) { rising.descending() } else { rising }
 }
 
-// The first block to part with, of those that have a suitable twin.
+// The first block to part with, of those that have a suitable twin. An owner can't count on the
+// twin of a block that it has called, since the call lets that rely on this copy.
 fn Node.first_twinned(self, suits: fn(Twin) -> Bool) -> BlockId? {
   suitable = @twins.by_twin.keys().filter(twin => suits(twin))
   if suitable.is_empty() { return none }
   for owner in @owners_in_turn() {
-    firsts = suitable.filter_map(twin => @shared_with(twin, owner, 0).first().map(id => copy id))
+    first = if owner == @settings.id { @journal.called_below(owner) } else { 0 }
+    firsts =
+      suitable.filter_map(twin => @shared_with(twin, owner, first).first().map(id => copy id))
     if firsts.max() is some(id) { return id }
   }
 
@@ -52,12 +55,24 @@ fn Node.pick_twinned(
 }
 
 // Up to `count` of these owners' blocks that another node could be asked to take over.
-fn Node.blocks_to_yield(self, owners: [NodeId], count: Int) -> List<BlockId> {
+fn Node.blocks_to_yield(
+  self,
+  owners: [NodeId],
+  count: Int,
+  except: NodeId? = none,
+) -> List<BlockId> {
   var ids = List<BlockId>()
   for owner in owners {
     if ids.size >= count { break }
     first = if owner == @settings.id { @first_movable(owner) } else { 0 }
-    ids.append(@pick_twinned(owner, first, count - ids.size, twin => not @is_silent(twin.host)))
+    ids.append(
+      @pick_twinned(
+        owner,
+        first,
+        count - ids.size,
+        twin => twin.host != except and not @is_silent(twin.host),
+      )
+    )
   }
 
   ids
@@ -92,15 +107,19 @@ fn Node.reduce_backlog(edit self, sent_off: Int) {
 }
 
 // Second copies yield to a neighbor that has blocks to park. The owner's copy isn't one of those,
-// unless it had left and was only sent back because there was room.
-fn Node.make_room(edit self, asked_for: Size) {
+// unless it had left and was only sent back because there was room. If the borrower has the other
+// copy, it's quicker for it to give way itself, or to call the block.
+fn Node.make_room(edit self, borrower: NodeId, asked_for: Size) {
   if @twins.is_empty() or asked_for <= max(@lendable(), 0) { return }
   @short_at = @now
   shortfall = asked_for - @lendable() - @yielding.size
-  var ids = @blocks_to_yield(@guest_owners(), shortfall)
+  var ids = @blocks_to_yield(@guest_owners(), shortfall, except: borrower)
   for id in owned_by(@sent_back, @settings.id, @first_movable(@settings.id)).descending() {
     if ids.size >= shortfall { break }
-    if @twins.host_of(id) is some(host) and not @is_silent(host) and not @handoffs.has(id) {
+    if @twins.host_of(id) is some(host)
+        and host != borrower
+        and not @is_silent(host)
+        and not @handoffs.has(id) {
       ids.push(id)
     }
   }

@@ -12,7 +12,7 @@ fn Node.lend(edit self, borrower: NodeId, asked_for: Size) {
   // Copies that are giving way will be gone by the time that the borrower's blocks arrive, so their
   // slots can stand in for as much of the room that the node is keeping free.
   room = min(@lendable() + @yielding.size, @memory.free_slots())
-  slots = min(asked_for, room) + @grant_wish(borrower, @spare_room() - asked_for)
+  slots = min(asked_for, room) + @grant_wish(borrower, asked_for)
   if slots <= 0 { return }
   @memory.promise(Promise { borrower, made_at: @now, slots })
   @send(borrower, :promise(@now, slots))
@@ -24,15 +24,16 @@ fn Node.lendable(self) -> Int { @memory.free_slots() - @headroom }
 // to park blocks, or if the node's own were fetched into it.
 fn Node.spare_room(self) -> Int {
   if @short_at is some(time) and @now - time <= @settings.round_trip { return 0 }
-  @lendable() - if @journal.parked.is_empty() { 0 } else { @fetch_window() }
+  @lendable() - @wanted().size
 }
 
-// Returns how much of this room the borrower gets for second copies. It goes on wishing for the
-// rest, so that it needn't keep asking.
-fn Node.grant_wish(edit self, borrower: NodeId, room: Int) -> Int {
+// Returns how much room the borrower gets for second copies, beyond what it has asked for. It goes
+// on wishing for the rest, so that it needn't keep asking.
+fn Node.grant_wish(edit self, borrower: NodeId, asked_for: Size) -> Int {
+  wished = @wishes.get(borrower) else return 0
+  room = @spare_room() - asked_for
   if room <= 0 { return 0 }
-  wished = @wishes.swap_remove(borrower) else return 0
-  if wished > room { @wishes[borrower] = wished - room }
+  if wished > room { @wishes[borrower] = wished - room } else { _ = @wishes.swap_remove(borrower) }
   min(wished, room)
 }
 
@@ -90,6 +91,11 @@ fn Node.is_short_of_room(self, mail: [Envelope]) -> Bool {
       and mail.any(envelope => envelope.message is :ask(_) | :ask_spare(_)))
 }
 
+// Whether second copies are in the way of its own blocks, or of those that a neighbor has to park.
+fn Node.needs_room(self, mail: [Envelope]) -> Bool {
+  @excess() > 0 or mail.any(envelope => envelope.message is :ask(slots) and slots > @lendable())
+}
+
 // A guest may have been settled while this node was out of reach. Only a call will free it, and
 // its owner may not try again for a long time.
 fn Node.remind_owners(edit self) {
@@ -100,8 +106,8 @@ fn Node.remind_owners(edit self) {
 }
 
 // The node keeps what it sends, until a later call no longer wants it. It keeps an insured block
-// until that's settled, as the second copy of the one that its owner has.
-fn Node.answer(edit self, owner: NodeId, call: Call) {
+// until that's settled, as the second copy of the one that its owner has, unless it needs the room.
+fn Node.answer(edit self, owner: NodeId, call: Call, needs_room: Bool) {
   claim only_releases(old self, self)
   claim every id: BlockId {
     if @actions.has(:released(id)) {
@@ -120,11 +126,14 @@ fn Node.answer(edit self, owner: NodeId, call: Call) {
 
     if wanted.has(block.id.number) {
       blocks.push(block)
-    } else if block.is_insured and block.id.number >= call.settled {
+    } else if not block.is_insured or block.id.number < call.settled {
+      @release(block.id)
+    } else if needs_room {
+      @tell_twin(block.id)
+      @release(block.id)
+    } else {
       kept.push(block.id.number)
       @learn(owner, Location { id: block.id, host: owner })
-    } else {
-      @release(block.id)
     }
   }
 

@@ -39,7 +39,7 @@ pub data News { sent_at: Tick, copies: List<Location>, replies_to: Tick? = none 
 pub data Receipt { sent_at: Tick, accepted: List<BlockId> }
 
 // "Of my blocks numbered under `below`, send me these, drop the rest, and accept no more."
-// But an insured block is dropped only if its number is under `settled` too.
+// But an insured block that isn't under `settled` is dropped only if its room is needed.
 pub data Call { below: Int, wanted: List<Int>, settled: Int = 0 }
 
 // "These are all that I have of your blocks under `below`, and I'll never have another."

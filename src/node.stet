@@ -180,6 +180,7 @@ fn Node.collect_returns(edit self, mail: [Envelope]) -> List<Arrival> {
     }
   }
 
+  needs_room = not @twins.is_empty() and @needs_room(mail)
   var returned = List<Arrival>()
   for done, envelope in mail {
     invariant every id: BlockId {
@@ -192,7 +193,7 @@ fn Node.collect_returns(edit self, mail: [Envelope]) -> List<Arrival> {
     match envelope.message {
       :parked(receipt) => @take_receipt(envelope.from, receipt)
       :news(news) => @take_news(envelope.from, news)
-      :call(call) => @answer(envelope.from, call)
+      :call(call) => @answer(envelope.from, call, needs_room)
       :answer(answer) => {
         @take_answer(envelope.from, answer)
         returned.append(answer.blocks.map(block => Arrival { block, from: envelope.from }))
@@ -256,7 +257,7 @@ fn Node.arrange_loans(edit self, mail: [Envelope]) {
   for envelope in mail {
     match envelope.message {
       :ask(slots) => {
-        @make_room(slots)
+        @make_room(envelope.from, slots)
         @lend(envelope.from, slots)
       }
       :promise(made_at, slots) => @hand_off(envelope.from, made_at, slots)
@@ -354,11 +355,11 @@ fn Node.admit(edit self, block: Block) {
   }
 }
 
-// Stores a block that came in an answer. If it's insured, the lender is keeping its copy.
+// Stores a block that came in an answer. It counts as lone, since the lender may not keep its copy.
 fn Node.take_back(edit self, arrival: Arrival) {
   Arrival { block, from } = arrival
   if @store(block, from, none) and block.is_insured and not @twins.has(block.id) {
-    @twins.put(block.id, Twin { host: from, is_confirmed: true })
+    @twins.put(block.id, none)
   }
 }
 

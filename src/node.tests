@@ -380,3 +380,18 @@ test "a copy stays if the receipt for giving way is overdue" {
   _ = node.hear(6, 2, receipt(3, 0, [7]))
   expect node.numbers().has(7)
 }
+
+test "a lender that needs the room drops a fetched block on its owner's call" {
+  var node = lender()
+  _ = node.hear(0, 0, :ask(6))
+  blocks = List.filled_by(6, i => insured(0, 3 + i))
+  twins = blocks.map(each => Location { id: each.id, host: none })
+  _ = node.hear(2, 0, :park(Park { promised_at: 0, sent_at: 1, blocks, twins }))
+  call = Envelope { from: 0, to: 1, message: :call(Call { below: 6, wanted: [5], settled: 3 }) }
+  _ = node.step(Input { now: 3, numbered: 0, mail: [call] })
+  expect node.numbers() == [3, 4, 5, 6, 7, 8]
+
+  mail: List<Envelope> = [call, Envelope { from: 2, to: 1, message: :ask(1) }]
+  _ = node.step(Input { now: 4, numbered: 0, mail })
+  expect node.numbers() == [5, 6, 7, 8]
+}

@@ -133,10 +133,14 @@ fn Node.call_peers(edit self) {
 
   below = @journal.called_below(@settings.id)
   wanted = @wanted()
+
+  // With second copies, a node calls from the start of a burst just to free those that are settled.
+  // That mustn't use up its patience before it needs a block.
+  is_tidying = @settings.copies > 1 and wanted.is_empty() and not @journal.parked.is_empty()
   for (id, _) in due {
     edit peer = @peers[id]
     peer.called_at = @now
-    peer.silent_since = peer.silent_since else @now
+    if not is_tidying { peer.silent_since = peer.silent_since else @now }
     @send(id, :call(Call { below, wanted, settled: @journal.ledger.next }))
   }
 }

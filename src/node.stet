@@ -14,6 +14,7 @@ pub data Settings {
   memory: Capacity,
   disk: Int,                     // blocks written in a tick
   reserve: Int = 0,              // slots that it tries to keep free for a burst
+  copies: Int = 1,               // of each of its event blocks
   round_trip: Int = 2,           // the most ticks that it expects to wait for a reply
   patience: Int = 100,           // how long it calls a silent node before it gives up on a block
   neighbors: List<NodeId> = [],  // the nodes that it may ask for room

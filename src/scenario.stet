@@ -61,6 +61,7 @@ pub fn Scenario.settings(self, id: NodeId) -> Settings {
     memory: computer.memory,
     disk: computer.disk,
     reserve: computer.reserve,
+    copies: computer.copies,
     round_trip,
     patience: @timing.patience else (50 * round_trip),
     neighbors: computer.neighbors,

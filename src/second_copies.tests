@@ -259,3 +259,15 @@ test "a lone burst loses nothing and is written as soon, with room next door for
   (two, one) = (history_of(night), history_of(night.replace("copies=2", "")))
   expect two.accounts[0].lost.is_empty() and two.last_settled_at <= one.last_settled_at
 }
+
+test "calls that only free settled copies don't use up the owner's patience" {
+  // A first needs a block from B at about tick 370, and B is back at tick 420.
+  night = """
+    node A memory=400 disk=1 copies=2
+    node B memory=1000 disk=1
+    neighbors A B
+    burst A rate=5 at=0 for=100
+    cut B at=110 for=310
+    """
+  expect lost_total(night.replace("copies=2", "")) == 0 and lost_total(night) == 0
+}

@@ -134,14 +134,19 @@ fn Node.give_way(edit self, ids: [BlockId]) {
     by_host.get_or_insert(host, []).push(@held(id))
     @handoffs[id] = @now
     @yielding.add(id)
-
-    // If no receipt comes, the host has to be told that this copy is staying after all.
-    @owe_news(host, id, @now + @settings.round_trip + 1)
   }
 
   for host, blocks in by_host {
     @await_reply(host)
     @send(host, :give_way(Handover { sent_at: @now, blocks }))
+  }
+}
+
+// If no receipt has come, the host has to be told that this copy is staying after all.
+fn Node.expire_yields(edit self) {
+  for id in @yielding.filter(id => not @handoffs.has(id)).keys() {
+    @yielding.swap_remove(id)
+    @tell_twin(id)
   }
 }
 
@@ -158,8 +163,13 @@ fn Node.take_over(edit self, sender: NodeId, handover: Handover) {
       @stirred_at = @now
       @end_handoff(block.id)
       _ = @sent_back.remove(block.id)
-      host = @twins.host_of(block.id)
-      @expect_twin(block.id, if host == sender { none } else { host })
+
+      // Any other twin may be the very copy that has moved to the sender, so it's checked again.
+      twin = @twins.get(block.id)
+      @expect_twin(
+        block.id,
+        if twin?.is_confirmed == true and twin?.host != sender { twin?.host } else { none },
+      )
     } else {
       @owe_news(sender, block.id, @now)
     }

@@ -18,7 +18,7 @@ fn Node.is_silent(self, host: NodeId) -> Bool {
   @partners.get(host)?.silent_since is some(since) and @now - since > @settings.round_trip
 }
 
-// Call this just before the node lets go of a block that isn't settled.
+// Call this when the node lets go of a block that isn't settled, before it forgets the twin.
 fn Node.tell_twin(edit self, id: BlockId) {
   if @twins.host_of(id) is some(host) { @owe_news(host, id, @now) }
 }

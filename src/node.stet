@@ -145,7 +145,7 @@ pub fn Node.step(edit self, input: Input) -> List<Action> {
   expired_before = @now - @settings.round_trip
   @memory.expire_promises(expired_before)
   @handoffs.retain((_, sent_at) => sent_at >= expired_before)
-  @yielding.retain(id => @handoffs.has(id))
+  @expire_yields()
 
   returned = @collect_returns(input.mail)
   @write_and_keep(input.recorded, returned)

@@ -271,3 +271,25 @@ test "calls that only free settled copies don't use up the owner's patience" {
     """
   expect lost_total(night.replace("copies=2", "")) == 0 and lost_total(night) == 0
 }
+
+test "a lender stops giving way to a computer that turns out to have no copy" {
+  // n1 comes to think that n3 has block 103, and is crowded before it has checked that.
+  night = """
+    node n0 memory=166 disk=1 reserve=160 copies=2
+    node n1 memory=4 disk=2 copies=2
+    node n2 memory=175 disk=2 copies=2
+    node n3 memory=5 disk=1 copies=2
+    neighbors n1 n0
+    neighbors n2 n1
+    neighbors n3 n0
+    burst n1 rate=6 at=58 for=14
+    burst n1 rate=5 at=40 for=1
+    burst n2 rate=5 at=6 for=20
+    burst n0 rate=6 at=50 for=18
+    burst n3 rate=2 at=34 for=5
+    calibration n3 rate=3 every=3 at=18 for=35
+    timing latency=2
+    cut n1 at=61 for=30
+    """
+  expect count_of(night, "n2 stores n0:103") == 1
+}

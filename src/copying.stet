@@ -52,5 +52,6 @@ fn Node.expect_twin(edit self, id: BlockId, host: NodeId?) {
     @owe_news(other, id, @now + @settings.round_trip)
   } else {
     @twins.put(id, none)
+    _ = @sent_back.remove(id)
   }
 }

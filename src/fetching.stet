@@ -51,7 +51,8 @@ fn Node.take_answer(edit self, from: NodeId, answer: Answer) {
   peer.silent_since = none
   if answer.below < peer.below { return }
   peer.below = answer.below
-  peer.holding = Set.of(answer.blocks.map(block => block.id.number) + answer.kept)
+  peer.holding = Set.of(answer.blocks.map(block => block.id.number))
+  peer.holding.extend(answer.kept)
 }
 
 // While it has blocks parked, the node doesn't pause between calls, and its patience runs on.

@@ -106,22 +106,21 @@ fn Node.reduce_backlog(edit self, sent_off: Int) {
   @backlog.retain(need => need.slots > 0)
 }
 
-// Second copies yield to a neighbor that has blocks to park. The owner's copy isn't one of those,
-// unless it had left and was only sent back because there was room. If the borrower has the other
-// copy, it's quicker for it to give way itself, or to call the block.
+// Second copies yield to a neighbor that has blocks to park. An owner yields only as many of its
+// own as it took back because there was room. If the borrower has the other copy, it's quicker for
+// it to give way itself, or to call the block.
 fn Node.make_room(edit self, borrower: NodeId, asked_for: Size) {
   if @twins.is_empty() or asked_for <= max(@lendable(), 0) { return }
   @short_at = @now
   shortfall = asked_for - @lendable() - @yielding.size
   var ids = @blocks_to_yield(@guest_owners(), shortfall, except: borrower)
-  for id in owned_by(@sent_back, @settings.id, @first_movable(@settings.id)).descending() {
-    if ids.size >= shortfall { break }
-    if @twins.host_of(id) is some(host)
-        and host != borrower
-        and not @is_silent(host)
-        and not @handoffs.has(id) {
-      ids.push(id)
-    }
+  for id in @blocks_to_yield(
+    [@settings.id],
+    min(shortfall - ids.size, @sent_back.size()),
+    except: borrower,
+  ) {
+    if not @sent_back.remove(id) { _ = @sent_back.pop_last() }
+    ids.push(id)
   }
 
   @give_way(ids)
@@ -144,6 +143,7 @@ fn Node.give_way(edit self, ids: [BlockId]) {
 
 // If no receipt has come, the host has to be told that this copy is staying after all.
 fn Node.expire_yields(edit self) {
+  if @yielding.is_empty() { return }
   for id in @yielding.filter(id => not @handoffs.has(id)).keys() {
     @yielding.swap_remove(id)
     @tell_twin(id)
@@ -162,7 +162,6 @@ fn Node.take_over(edit self, sender: NodeId, handover: Handover) {
       accepted.push(block.id)
       @stirred_at = @now
       @end_handoff(block.id)
-      _ = @sent_back.remove(block.id)
 
       // Any other twin may be the very copy that has moved to the sender, so it's checked again.
       twin = @twins.get(block.id)

@@ -118,7 +118,10 @@ fn Node.answer(edit self, owner: NodeId, call: Call, needs_room: Bool) {
 
   @journal.note_call(owner, call.below)
   @stirred_at = @now
-  @moved_to.remove_range(BlockId { owner, number: 0 }, BlockId { owner, number: call.settled })
+  if not @moved_to.is_empty() {
+    @moved_to.remove_range(BlockId { owner, number: 0 }, BlockId { owner, number: call.settled })
+  }
+
   wanted = Set.of(call.wanted)
   var blocks = List<Block>(), kept = List<Int>()
   for block in @called_blocks(owner, call.below) {

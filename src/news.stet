@@ -121,9 +121,7 @@ fn Node.needs_review(self) -> Bool {
     )
 }
 
-// A node that has never had an insured block has nothing to repeat, and only acts when it's woken.
 fn Node.review(edit self) {
-  if @now < @next_review() and not @partners.is_empty() { return }
   @reviewed_at = @now
   @doubt_silent_partners()
   @ask_for_room()

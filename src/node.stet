@@ -271,11 +271,20 @@ fn Node.arrange_loans(edit self, mail: [Envelope]) {
     }
   }
 
+  if @has_met_insured_blocks() { @tend_copies(mail) } else { @ask_for_room() }
+  if @is_short_of_room(mail) { @remind_owners() }
+}
+
+// A node that has had nothing to do with second copies has none of their work to do.
+fn Node.has_met_insured_blocks(self) -> Bool {
+  not (@twins.is_empty() and @partners.is_empty() and @wishes.is_empty())
+}
+
+fn Node.tend_copies(edit self, mail: [Envelope]) {
   @relieve_crowding()
   for borrower in @wishes.keys() { @lend(borrower, 0) }
-  @review()
+  if @now >= @next_review() { @review() }
   @reply_to_news(mail)
-  if @is_short_of_room(mail) { @remind_owners() }
 }
 
 // Writes what the disk can take in a tick, from memory or from the blocks that have just arrived.

@@ -147,3 +147,25 @@ pub fn racks_text(seed: Int) -> Text {
   rng.shuffle(edit lines)
   "{text}{lines.join("\n")}\n"
 }
+
+// Second copies fill a few neighbors. Then all of them need their room back at about the same time,
+// while many messages are lost, late or repeated.
+pub fn crowded_text(seed: Int) -> Text {
+  var rng = random.new(seed), text = "", names = ""
+  count = rng.between(2, 4)
+  for id in 0..count {
+    memory = rng.between(30, 60)
+    text.add(
+      "node n{id} memory={memory} disk=1 reserve={rng.between(memory / 4, memory / 2)} copies=2\n"
+    )
+    text.add(
+      "burst n{id} rate={rng.between(2, 3)} at={rng.between(16, 20)} for={rng.between(5, 20)}\n"
+    )
+    names.add(" n{id}")
+  }
+
+  text.add("neighbors{names}\nburst n0 rate=4 at=0 for={rng.between(8, 16)}\n")
+  faults = "drop={rng.below(30)} repeat={rng.below(80)} delay={rng.below(6)}"
+  text.add("faults {faults} at=14 for=60\ntiming round_trip={rng.between(2, 5)}\n")
+  text
+}

@@ -1,6 +1,6 @@
 // Plays whole nights with `copies=2`, and looks at where the copies are.
-import random
-import ./blocks { BlockId, Kind, Tick }
+import random { Rng }
+import ./blocks { Block, BlockId, Kind, Tick }
 import ./history { History }
 import ./scenario
 import ./tracing
@@ -292,4 +292,79 @@ test "a lender stops giving way to a computer that turns out to have no copy" {
     cut n1 at=61 for=30
     """
   expect count_of(night, "n2 stores n0:103") == 1
+}
+
+// A night that meets what the rule about a single crash supposes, with no more reserve than that.
+data Night { text: Text, round_trip: Int, recorded_at: List<Tick>, names: List<Text> }
+
+fn insured_night(edit rng: Rng) -> Night {
+  latency = rng.between(1, 3)
+  round_trip = 2 * latency + [0, 0, 1, 4][rng.below(4)]
+  var sources = "", counts = List.filled(80, 0)
+  for index in 0..rng.between(1, 3) {
+    kind = if index > 0 and rng.below(3) == 0 { "calibration" } else { "burst" }
+    (rate, interval) = (rng.between(1, 10), [1, 1, 2, 7][rng.below(4)])
+    (start, length) = (rng.below(30), rng.between(1, 50))
+    sources.add("{kind} A rate={rate} every={interval} at={start} for={length}\n")
+    for now in start..start + length {
+      if (now - start) % interval == 0 { counts[now] += rate }
+    }
+  }
+
+  var reserve = 0, recorded_at = List<Tick>()
+  for now, count in counts {
+    reserve = max(reserve, counts[now..].first_items(4 * round_trip).sum())
+    recorded_at.grow_by(count, now)
+  }
+
+  memory = reserve + [0, 1, 10, 100][rng.below(4)]
+  var text = "node A memory={memory} disk={rng.between(1, 3)} reserve={reserve} copies=2\n"
+  var names: List<Text> = ["A"]
+  for name in ["B", "C", "D"][..rng.between(2, 3)] {
+    text.add("node {name} memory=1000000 disk=1\nneighbors A {name}\n")
+    names.push(name)
+  }
+
+  text.add("node E memory=50 disk=1\nneighbors C E\n{["", "neighbors B C"][rng.below(2)]}\n")
+  text.add("{sources}timing latency={latency} round_trip={round_trip}\n")
+  Night { text, round_trip, recorded_at, names: names + ["E"] }
+}
+
+test "a single crash costs no event that was recorded more than four round trips before it" {
+  set_time_limit(120s)
+  var rng = random.new(each(0..300))
+  night = insured_night(edit rng)
+  for name in night.names {
+    (at, length) = (rng.between(1, 110), [1, 5, 40, 1_000_000_000][rng.below(4)])
+    account = history_of("{night.text}crash {name} at={at} for={length}").accounts[0]
+    for (kind, _), numbers in account.lost {
+      expect kind == :calibration
+        or night.recorded_at[numbers.runs[0].0] >= at - 4 * night.round_trip
+    }
+  }
+}
+
+test "with room, each event is on two computers from four round trips after it's recorded" {
+  set_time_limit(120s)
+  var rng = random.new(each(0..100))
+  night = insured_night(edit rng)
+  var world = World(scenario.parse(night.text)), waiting = Set<Block>()
+  while world.step() is some(happenings) {
+    for happening in happenings {
+      if happening.change is :recorded(block) and block.kind == :event { waiting.add(block) }
+      if happening.change is :acted(:wrote(block, _)) { waiting.swap_remove(block) }
+    }
+
+    called = world.machines[0].node.journal.calls.get(0) else 0
+    for block in waiting {
+      if world.now - block.recorded_at < 4 * night.round_trip { continue }
+
+      // A block that's fetched from two lenders has a third copy until it's written.
+      copies = world.machines.count(machine => machine.node.memory.has(block.id))
+      expect copies >= 2
+        and (copies == 2 or block.id.number < called or world.now < 80 + 4 * night.round_trip)
+    }
+  }
+
+  expect waiting.is_empty()
 }

@@ -1,3 +1,5 @@
+import codec
+import sha256
 import ./audit { Audit }
 import ./history { History }
 import ./ledger { Record }
@@ -165,6 +167,22 @@ test "every rule holds with second copies" {
   _ = audited_report(made_up.with_copies(text, shape), u64(shape))
 }
 
+// The audit checks each release, so this needs only to make holders give way at the same time.
+test "holders that are crowded together never rely on each other, whatever their messages do" {
+  set_time_limit(120s)
+  _ = audited_report(made_up.crowded_text(each(0..300)), 1)
+}
+
+test "with second copies, a run ends soon even if its outages are for good" {
+  set_time_limit(120s)
+  shape = each(0..300)
+  lines = made_up.with_copies(made_up.crowded_text(shape).replace(" copies=2", ""), shape)
+  outages = "crash n0 at={shape % 60} for=1000000000\ncut n1 at={shape % 47} for=1000000000"
+  var world = World(scenario.parse("{lines}{outages}"))
+  while world.step() is not none { expect world.network.sent < 50_000 }
+  expect world.machines.all(machine => machine.node.memory.slots.is_empty())
+}
+
 test "the examples keep the rules, and show what their comments say" {
   recall = audited_report(recall_example.utf8_lossy(), 1)
   expect recall.starts_with("180 blocks recorded, 180 written and 0 lost, by tick 219.")
@@ -173,6 +191,13 @@ test "the examples keep the rules, and show what their comments say" {
   bad_night = audited_report(bad_night_example.utf8_lossy(), 1)
   expect bad_night.contains("via east > north > west > east")
   expect bad_night.contains("event blocks in south's memory when it crashed")
+}
+
+test "with second copies, the bad night loses no event on this seed" {
+  night = bad_night_example.utf8_lossy()
+  printed = audited_report(night.replace("disk=4", "disk=4 copies=2"), 1)
+  expect printed.starts_with("59,440 blocks recorded, 59,429 written and 11 lost,")
+  expect not printed.contains("event block")
 }
 
 // A scenario's lines, with only these computers in them.
@@ -233,4 +258,29 @@ test "a seed hits the same messages in one group as it did before there were gro
   )
   expect audited_report(bad_night_example.utf8_lossy(), u64(seed))
     .ends_with("Messages: {counts}.\n")
+}
+
+// The digest was taken from the program as it was before there were second copies.
+test "without copies=2, the trace and the report are what they were before second copies" {
+  set_time_limit(120s)
+  var said = ""
+  for shape in 0..100 {
+    for text in [
+      made_up.scenario_text(shape),
+      made_up.long_night_text(shape),
+      made_up.racks_text(shape),
+    ] {
+      var world = World(scenario.parse(text), u64(shape)), history = History(world.machines.size)
+      while world.step() is some(happenings) {
+        for happening in happenings {
+          history.add(happening)
+          said.add(tracing.line(world.scenario, happening))
+        }
+      }
+
+      said = codec.hex(sha256.sha256(said + report.describe(world, history)))
+    }
+  }
+
+  expect said == "a7169abc8bbe405877fe78b4975553e12b654b57725519c299278d0db43b9a46"
 }

@@ -81,6 +81,9 @@ fn Node.blocks_to_yield(
 // A crowded node would rather move its copies, so it gives its neighbors a round trip to promise
 // room. But there's no time for that once guests have taken half of the room that it wants free.
 fn Node.relieve_crowding(edit self) {
+  claim drops_nothing(old self, self)
+  claim promises_nothing(old self, self)
+
   if @twins.is_empty() {
     @backlog.clear()
     return
@@ -110,6 +113,9 @@ fn Node.reduce_backlog(edit self, sent_off: Int) {
 // own as it took back because there was room. If the borrower has the other copy, it's quicker for
 // it to give way itself, or to call the block.
 fn Node.make_room(edit self, borrower: NodeId, asked_for: Size) {
+  claim drops_nothing(old self, self)
+  claim promises_nothing(old self, self)
+
   if @twins.is_empty() or asked_for <= max(@lendable(), 0) { return }
   @short_at = @now
   shortfall = asked_for - @lendable() - @yielding.size
@@ -127,6 +133,9 @@ fn Node.make_room(edit self, borrower: NodeId, asked_for: Size) {
 }
 
 fn Node.give_way(edit self, ids: [BlockId]) {
+  claim drops_nothing(old self, self)
+  claim promises_nothing(old self, self)
+
   var by_host = Map<NodeId, List<Block>>()
   for id in ids {
     host = @twins.host_of(id) else panic("only a block with a twin gives way")
@@ -153,11 +162,17 @@ fn Node.expire_yields(edit self) {
 // Storing a block again renews its time, which voids any receipt that this node is waiting for
 // itself. So of two nodes that give way to each other, at most one lets go.
 fn Node.take_over(edit self, sender: NodeId, handover: Handover) {
+  claim drops_nothing(old self, self)
+  claim promises_nothing(old self, self)
+
   edit partner = @partners.get_or_insert(sender, Partner {})
   partner.latest_news = max(partner.latest_news, handover.sent_at)
 
   var accepted = List<BlockId>()
   for block in handover.blocks {
+    invariant drops_nothing(old self, self)
+    invariant every id in accepted { @memory.slots.has(id) }
+
     if @will_take_over(sender, block.id) and @store(block, sender, handover.sent_at) {
       accepted.push(block.id)
       @stirred_at = @now

@@ -66,6 +66,9 @@ fn Node.learn(edit self, from: NodeId, location: Location) {
 
 // Replies come at the end of a tick, so that they allow for all that the node has done in it.
 fn Node.reply_to_news(edit self, mail: [Envelope]) {
+  claim drops_nothing(old self, self)
+  claim promises_nothing(old self, self)
+
   for envelope in mail {
     if envelope.message is :news(news)
         and news.replies_to is none
@@ -78,6 +81,9 @@ fn Node.reply_to_news(edit self, mail: [Envelope]) {
 
 // A silent partner gets only an empty message, until it's heard from again.
 fn Node.send_news(edit self) {
+  claim drops_nothing(old self, self)
+  claim promises_nothing(old self, self)
+
   for host in @partners.keys() {
     is_silent = @is_silent(host)
     var copies = List<Location>()
@@ -122,6 +128,9 @@ fn Node.needs_review(self) -> Bool {
 }
 
 fn Node.review(edit self) {
+  claim drops_nothing(old self, self)
+  claim promises_nothing(old self, self)
+
   @reviewed_at = @now
   @doubt_silent_partners()
   @ask_for_room()

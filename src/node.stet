@@ -281,6 +281,11 @@ fn Node.has_met_insured_blocks(self) -> Bool {
 }
 
 fn Node.tend_copies(edit self, mail: [Envelope]) {
+  claim drops_nothing(old self, self)
+  claim if backs_promises(old @memory, old @actions, @now) {
+    backs_promises(@memory, @actions, @now)
+  }
+
   @relieve_crowding()
   for borrower in @wishes.keys() { @lend(borrower, 0) }
   if @now >= @next_review() { @review() }

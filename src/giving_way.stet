@@ -171,7 +171,7 @@ fn Node.take_over(edit self, sender: NodeId, handover: Handover) {
   var accepted = List<BlockId>()
   for block in handover.blocks {
     invariant drops_nothing(old self, self)
-    invariant every id in accepted { @memory.slots.has(id) }
+    invariant every id in accepted { is_handed_at(@memory, id, @now) }
 
     if @will_take_over(sender, block.id) and @store(block, sender, handover.sent_at) {
       accepted.push(block.id)

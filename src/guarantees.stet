@@ -63,10 +63,19 @@ spec fn accounts_for(memory: Memory, actions: [Action], block: Block) -> Bool {
   holds(memory, block) or actions.any(action => takes_away(action, block))
 }
 
-// Whether this is a receipt for the block, or a call from its owner that says to drop it.
-spec fn permits_release(envelope: Envelope, id: BlockId) -> Bool {
+// Whether this is a receipt for the block, for a message that the node sent no earlier than it was
+// last handed the block. It's no good for a block of its own that it has called.
+spec fn is_good_receipt(node: Node, receipt: Receipt, id: BlockId) -> Bool {
+  receipt.accepted.has(id)
+    and node.memory.slots.get(id) is some(slot)
+    and slot.stored_at <= receipt.sent_at
+    and (id.owner != node.settings.id or id.number >= (node.journal.calls.get(id.owner) else 0))
+}
+
+// Whether this is a good receipt for the block, or a call from its owner that doesn't want it.
+spec fn permits_release(node: Node, envelope: Envelope, id: BlockId) -> Bool {
   match envelope.message {
-    :parked(receipt) => receipt.accepted.has(id)
+    :parked(receipt) => is_good_receipt(node, receipt, id)
     :call(call) =>
       envelope.from == id.owner and id.number < call.below and not call.wanted.has(id.number)
     else => false
@@ -143,9 +152,22 @@ spec fn has_receipt(actions: [Action], id: BlockId) -> Bool {
   )
 }
 
-// Whether the memory has every block that a receipt was sent for.
-spec fn backs_receipts(memory: Memory, actions: [Action]) -> Bool {
+// Whether the memory has every block that a receipt was sent for, as one that was handed to it now.
+spec fn backs_receipts(memory: Memory, actions: [Action], now: Tick) -> Bool {
   every id: BlockId {
-    if has_receipt(actions, id) { memory.slots.has(id) }
+    if has_receipt(actions, id) { is_handed_at(memory, id, now) }
+  }
+}
+
+spec fn is_handed_at(memory: Memory, id: BlockId, time: Tick) -> Bool {
+  memory.slots.get(id) is some(slot) and slot.stored_at == time
+}
+
+// Whether each block in the later memory is as it was, or else was handed to it now.
+spec fn keeps_times(earlier: Memory, later: Memory, now: Tick) -> Bool {
+  every id: BlockId {
+    later.slots.get(id) is none
+      or later.slots.get(id) == earlier.slots.get(id)
+      or is_handed_at(later, id, now)
   }
 }

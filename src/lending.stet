@@ -56,7 +56,7 @@ fn Node.accept(edit self, sender: NodeId, park: Park) {
   var room = @memory.redeem(sender, park.promised_at), accepted = List<BlockId>()
   for done, block in park.blocks {
     invariant drops_nothing(old self, self)
-    invariant every id in accepted { @memory.slots.has(id) }
+    invariant every id in accepted { is_handed_at(@memory, id, @now) }
     invariant 0 <= room <= @memory.free_slots()
     invariant if fits_promise(old @memory, sender, park) {
       room >= park.blocks.size - done and every each in park.blocks[..done] {

@@ -108,7 +108,7 @@ fn Node.await_reply(edit self, host: NodeId) {
 fn Node.doubt_silent_partners(edit self) {
   for host in @partners.keys() {
     if @is_silent(host) and @twins.by_twin.get(Twin { host }) is some(unconfirmed) {
-      for id in unconfirmed.keys() { @twins.put(id, none) }
+      for id in unconfirmed.keys() { @expect_twin(id, none) }
     }
   }
 }

@@ -115,9 +115,11 @@ pub fn Node.step(edit self, input: Input) -> List<Action> {
     if block.id.number >= old @journal.ledger.next { accounts_for(@memory, result, block) }
   }
 
-  // It releases a block only on a receipt for it, or on its owner's call that doesn't want it.
+  // It releases a block only on a good receipt for it, or on its owner's call that doesn't want it.
   claim every id: BlockId {
-    if result.has(:released(id)) { input.mail.any(envelope => permits_release(envelope, id)) }
+    if result.has(:released(id)) {
+      input.mail.any(envelope => permits_release(old self, envelope, id))
+    }
   }
 
   // It discards at most one block for each that's recorded, and only if every slot still holds a
@@ -125,8 +127,11 @@ pub fn Node.step(edit self, input: Input) -> List<Action> {
   claim discard_count(result) <= input.recorded.size
   claim excuses_discards(@memory, result)
 
-  // It sends a receipt only for blocks that are in its memory when the step ends.
-  claim backs_receipts(@memory, result)
+  // It sends a receipt only for blocks that are in its memory when the step ends. Those then count
+  // as handed to it now, and no such time is ever put back. So once another node may rely on this
+  // copy, no receipt is good for a message that this node sent before.
+  claim backs_receipts(@memory, result, input.now)
+  claim keeps_times(old @memory, @memory, input.now)
 
   // It never gives up a block that arrives in this tick, or one in its memory that it hasn't
   // released.
@@ -171,7 +176,8 @@ fn Node.collect_returns(edit self, mail: [Envelope]) -> List<Arrival> {
   claim only_releases(old self, self)
   claim every id: BlockId {
     if @actions.has(:released(id)) {
-      (old @actions).has(:released(id)) or mail.any(envelope => permits_release(envelope, id))
+      (old @actions).has(:released(id))
+        or mail.any(envelope => permits_release(old self, envelope, id))
     }
   }
 
@@ -314,6 +320,7 @@ fn Node.write_in_sequence(edit self, in_hand: Map<BlockId, Arrival>) {
   var disk_left = @settings.disk
   while @journal.ledger.next < @numbered {
     invariant reports_settled(old self, self)  // The proof is slow without this.
+    invariant is_own_work(old self, self)
     invariant every other: BlockId {
       @is_settled(other) or @memory.has(other) == (old @memory).has(other)
     }
@@ -383,10 +390,14 @@ fn Node.take_back(edit self, arrival: Arrival) {
 fn Node.store(edit self, block: Block, from: NodeId, sent_at: Tick?) -> Bool {
   claim drops_nothing(old self, self)
   claim is_own_work(old self, self)
-  claim if result { @memory.has(block.id) } else { old @memory.free_slots() <= 0 }
+  claim if result { is_handed_at(@memory, block.id, @now) } else { old @memory.free_slots() <= 0 }
   claim @memory.free_slots() >= old @memory.free_slots() - 1
   claim every id: BlockId {
     if (old @memory).has(id) { @memory.has(id) }
+  }
+
+  claim every id: BlockId {
+    if is_handed_at(old @memory, id, @now) { is_handed_at(@memory, id, @now) }
   }
 
   had = @memory.slots.get(block.id)?.block

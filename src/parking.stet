@@ -134,7 +134,7 @@ fn Node.take_receipt(edit self, lender: NodeId, receipt: Receipt) {
   claim only_releases(old self, self)
   claim every id: BlockId {
     if @actions.has(:released(id)) {
-      (old @actions).has(:released(id)) or receipt.accepted.has(id)
+      (old @actions).has(:released(id)) or is_good_receipt(old self, receipt, id)
     }
   }
 

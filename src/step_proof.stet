@@ -9,6 +9,7 @@ spec fn only_releases(before: Node, after: Node) -> Bool {
     and hides_no_drop(before, after)
     and discards_nothing(before, after)
     and sends_no_receipt(before, after)
+    and only_forgets(before, after)
     and every id: BlockId {
       if before.memory.slots.has(id) or before.actions.has(:released(id)) {
         after.memory.slots.has(id) or after.actions.has(:released(id))
@@ -22,6 +23,7 @@ spec fn is_own_work(before: Node, after: Node) -> Bool {
     and sends_no_receipt(before, after)
     and releases_nothing(before, after)
     and hides_no_drop(before, after)
+    and keeps_times(before.memory, after.memory, before.now)
 }
 
 // For the parts of a step that only store blocks and send messages.
@@ -31,8 +33,9 @@ spec fn drops_nothing(before: Node, after: Node) -> Bool {
     and hides_no_drop(before, after)
     and discards_nothing(before, after)
     and stays_excused(before, after)
-    and (not backs_receipts(before.memory, before.actions)
-      or backs_receipts(after.memory, after.actions))
+    and keeps_times(before.memory, after.memory, before.now)
+    and (not backs_receipts(before.memory, before.actions, before.now)
+      or backs_receipts(after.memory, after.actions, before.now))
 }
 
 // For a part of a step that begins with nothing settled yet.
@@ -43,6 +46,15 @@ spec fn reports_settled(before: Node, after: Node) -> Bool {
     before.journal.ledger.next,
     after.journal.ledger,
   ) and keeps_records(before.journal.ledger, after.journal.ledger)
+}
+
+// Whether no block was stored or renewed, and no call was forgotten.
+spec fn only_forgets(before: Node, after: Node) -> Bool {
+  after.journal.called_below(after.settings.id) >= before.journal.called_below(before.settings.id)
+    and every id: BlockId {
+      after.memory.slots.get(id) is none
+        or after.memory.slots.get(id) == before.memory.slots.get(id)
+    }
 }
 
 spec fn settles_nothing(before: Node, after: Node) -> Bool {

@@ -16,13 +16,15 @@ fn Node.lone_count(self) -> Int {
     - owners.sum(owner => owned_by(@twins.lone, owner, 0, @first_to_copy(owner)).count())
 }
 
-// Up to `count` of those, each owner's oldest first, since those have been at risk for longest.
-fn Node.blocks_to_copy(self, count: Int) -> List<BlockId> {
+// Up to `count` of those that were stored by that tick. Each owner's oldest go first, since they've
+// been at risk for longest.
+fn Node.blocks_to_copy(self, owners: [NodeId], count: Int, stored_by: Tick) -> List<BlockId> {
   var ids = List<BlockId>()
   if @twins.lone.is_empty() { return ids }
-  for owner in [@settings.id] + @guest_owners() {
+  for owner in owners {
     for id in owned_by(@twins.lone, owner, @first_to_copy(owner)) {
       if ids.size >= count { return ids }
+      if @held(id).stored_at > stored_by { break }
       if not @handoffs.has(id) { ids.push(id) }
     }
   }

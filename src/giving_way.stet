@@ -65,14 +65,13 @@ fn Node.blocks_to_yield(
   for owner in owners {
     if ids.size >= count { break }
     first = if owner == @settings.id { @first_movable(owner) } else { 0 }
-    ids.append(
-      @pick_twinned(
-        owner,
-        first,
-        count - ids.size,
-        twin => twin.host != except and not @is_silent(twin.host),
-      )
+    picked = @pick_twinned(
+      owner,
+      first,
+      count - ids.size,
+      twin => twin.host != except and not @is_silent(twin.host),
     )
+    ids.append(picked)
   }
 
   ids
@@ -90,23 +89,35 @@ fn Node.relieve_crowding(edit self) {
   }
 
   @give_way(@blocks_to_yield(@guest_owners(), @excess() - @headroom / 2))
-  @reduce_backlog(@handoffs.count((_, sent_at) => sent_at == @now))
+  @give_way(@blocks_to_yield(@owners_in_turn(), min(@overdue(), @movable_excess())))
 
-  due = @backlog.last_where(need => need.at <= @now - @settings.round_trip)
-  if due is some(Need { at, slots }) {
-    @backlog.retain(need => need.at >= at)
-    overdue = @blocks_to_yield(@owners_in_turn(), slots)
-    @give_way(overdue)
-    @reduce_backlog(overdue.size)
-  }
-
-  if @excess() > 0 { @backlog.push(Need { at: @now, slots: @excess() }) }
+  // What's left of each tick's excess. Of those that are overdue, only the latest matters.
+  (sent_off, excess) = (@sent_off(), @movable_excess())
+  for edit need in @backlog { need.slots = min(need.slots - sent_off, excess) }
+  @backlog.push(Need { at: @now, slots: excess })
+  oldest = @overdue_need()?.at else 0
+  @backlog.retain(need => need.slots > 0 and need.at >= oldest)
 }
 
-fn Node.reduce_backlog(edit self, sent_off: Int) {
+fn Node.overdue_need(self) -> Need? {
+  @backlog.last_where(need => need.at <= @now - @settings.round_trip)
+}
+
+// How many of the blocks that had to leave a round trip ago have still found nowhere to go.
+fn Node.overdue(self) -> Int {
+  need = @overdue_need() else return 0
+  max(need.slots - @sent_off(), 0)
+}
+
+// How many blocks it has begun to hand off in this tick.
+fn Node.sent_off(self) -> Int { @handoffs.count((_, sent_at) => sent_at == @now) }
+
+// The blocks that the disk will soon need have to stay, however much room the neighbors have.
+fn Node.movable_excess(self) -> Int {
   excess = @excess()
-  for edit need in @backlog { need.slots = min(need.slots - sent_off, excess) }
-  @backlog.retain(need => need.slots > 0)
+  if excess <= 0 { return 0 }
+  staying = @blocks_of(@settings.id, 0, @first_movable(@settings.id)).count()
+  min(excess, @memory.slots.size - @handoffs.size - staying)
 }
 
 // Second copies yield to a neighbor that has blocks to park. An owner yields only as many of its
@@ -120,11 +131,8 @@ fn Node.make_room(edit self, borrower: NodeId, asked_for: Size) {
   @short_at = @now
   shortfall = asked_for - @lendable() - @yielding.size
   var ids = @blocks_to_yield(@guest_owners(), shortfall, except: borrower)
-  for id in @blocks_to_yield(
-    [@settings.id],
-    min(shortfall - ids.size, @sent_back.size()),
-    except: borrower,
-  ) {
+  own_count = min(shortfall - ids.size, @sent_back.size())
+  for id in @blocks_to_yield([@settings.id], own_count, except: borrower) {
     if not @sent_back.remove(id) { _ = @sent_back.pop_last() }
     ids.push(id)
   }
@@ -139,7 +147,7 @@ fn Node.give_way(edit self, ids: [BlockId]) {
   var by_host = Map<NodeId, List<Block>>()
   for id in ids {
     host = @twins.host_of(id) else panic("only a block with a twin gives way")
-    by_host.get_or_insert(host, []).push(@held(id))
+    by_host.get_or_insert(host, []).push(@held(id).block)
     @handoffs[id] = @now
     @yielding.add(id)
   }
@@ -179,11 +187,8 @@ fn Node.take_over(edit self, sender: NodeId, handover: Handover) {
       @end_handoff(block.id)
 
       // Any other twin may be the very copy that has moved to the sender, so it's checked again.
-      twin = @twins.get(block.id)
-      @expect_twin(
-        block.id,
-        if twin?.is_confirmed == true and twin?.host != sender { twin?.host } else { none },
-      )
+      has_other = @twins.get(block.id) is some(twin) and twin.is_confirmed and twin.host != sender
+      @expect_twin(block.id, if has_other { @twins.host_of(block.id) } else { none })
     } else {
       @owe_news(sender, block.id, @now)
     }

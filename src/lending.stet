@@ -9,6 +9,8 @@ fn Node.lend(edit self, borrower: NodeId, asked_for: Size) {
     backs_promises(@memory, @actions, @now)
   }
 
+  @make_room(borrower, asked_for)
+
   // Copies that are giving way will be gone by the time that the borrower's blocks arrive, so their
   // slots can stand in for as much of the room that the node is keeping free.
   room = min(@lendable() + @yielding.size, @memory.free_slots())
@@ -16,6 +18,30 @@ fn Node.lend(edit self, borrower: NodeId, asked_for: Size) {
   if slots <= 0 { return }
   @memory.promise(Promise { borrower, made_at: @now, slots })
   @send(borrower, :promise(@now, slots))
+}
+
+// A borrower repeats its ask in every tick, and with second copies to ask for too, promising it all
+// each time could tie up the whole memory. So its promises stop at half of the room, or at twice
+// what it's asking for if that's more.
+fn Node.take_wish(edit self, borrower: NodeId, needed: Size, spare: Size) {
+  claim drops_nothing(old self, self)
+  claim if backs_promises(old @memory, old @actions, @now) {
+    backs_promises(@memory, @actions, @now)
+  }
+
+  promised = @memory.promises.sum(promise => if promise.borrower == borrower {
+    Int(promise.slots)
+  } else {
+    0
+  })
+
+  limit = max(2 * (needed + spare), (@lendable() + promised) / 2)
+  unmet = max(limit - promised, 0)
+  wished = min(unmet - needed, spare)
+  if wished > 0 { @wishes[borrower] = wished } else { _ = @wishes.swap_remove(borrower) }
+
+  // A wish alone waits until the others' parking has been seen to.
+  if needed > 0 { @lend(borrower, min(needed, unmet)) }
 }
 
 fn Node.lendable(self) -> Int { @memory.free_slots() - @headroom }
@@ -88,12 +114,16 @@ fn Node.refuses(self, id: BlockId) -> Bool {
 fn Node.is_short_of_room(self, mail: [Envelope]) -> Bool {
   @excess() > 0
     or (@memory.free_slots() <= @headroom
-      and mail.any(envelope => envelope.message is :ask(_) | :ask_spare(_)))
+      and mail.any(envelope => envelope.message is :ask(_) | :ask_with_spare(_, _)))
 }
 
 // Whether second copies are in the way of its own blocks, or of those that a neighbor has to park.
 fn Node.needs_room(self, mail: [Envelope]) -> Bool {
-  @excess() > 0 or mail.any(envelope => envelope.message is :ask(slots) and slots > @lendable())
+  @excess() > 0
+    or mail.any(
+      envelope => envelope.message is :ask(slots) | :ask_with_spare(slots, _)
+        and slots > max(@lendable(), 0)
+    )
 }
 
 // A guest may have been settled while this node was out of reach. Only a call will free it, and

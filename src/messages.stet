@@ -1,7 +1,7 @@
 // What the nodes say to each other. Any message may be lost, late or repeated.
 //
 // To move blocks, a node sends `ask`, gets `promise`, sends `park` and gets `parked`.
-// To make second copies, it sends `ask_spare` in place of `ask`, and needs no `parked`.
+// If it also wants room for second copies, it sends `ask_with_spare`. Those need no `parked`.
 // To go down to one copy, it sends `give_way` to the other holder, and gets `parked`.
 // The two holders of a block send each other `news` of their copies.
 // To fetch its blocks from wherever they've gone, an owner sends `call` and gets `answer`.
@@ -12,7 +12,7 @@ pub data Envelope { from: NodeId, to: NodeId, message: Message }
 
 pub type Message =
   | ask(slots: Size)
-  | ask_spare(slots: Size)
+  | ask_with_spare(needed: Size, spare: Size)
   | promise(made_at: Tick, slots: Size)
   | park(Park)
   | give_way(Handover)

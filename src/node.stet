@@ -206,8 +206,7 @@ fn Node.collect_returns(edit self, mail: [Envelope]) -> List<Arrival> {
         returned.append(answer.blocks.map(block => Arrival { block, from: envelope.from }))
       }
       :remind => @take_reminder(envelope.from)
-      :ask_spare(slots) => @wishes[envelope.from] = slots
-      :ask(_) | :promise(_, _) | :park(_) | :give_way(_) => {}
+      :ask(_) | :ask_with_spare(_, _) | :promise(_, _) | :park(_) | :give_way(_) => {}
     }
   }
 
@@ -263,17 +262,15 @@ fn Node.arrange_loans(edit self, mail: [Envelope]) {
 
   for envelope in mail {
     match envelope.message {
-      :ask(slots) => {
-        @make_room(envelope.from, slots)
-        @lend(envelope.from, slots)
-      }
+      :ask(slots) => @lend(envelope.from, slots)
+      :ask_with_spare(needed, spare) => @take_wish(envelope.from, needed, spare)
       :promise(made_at, slots) => @hand_off(envelope.from, made_at, slots)
       :park(park) => {
         @accept(envelope.from, park)
         @meet_twins(envelope.from, park)
       }
       :give_way(handover) => @take_over(envelope.from, handover)
-      :ask_spare(_) | :parked(_) | :news(_) | :call(_) | :answer(_) | :remind => {}
+      :parked(_) | :news(_) | :call(_) | :answer(_) | :remind => {}
     }
   }
 

@@ -395,3 +395,15 @@ test "a lender that needs the room drops a fetched block on its owner's call" {
   _ = node.step(Input { now: 4, numbered: 0, mail })
   expect node.numbers() == [5, 6, 7, 8]
 }
+
+test "a node stops giving way to one that turns out to have no copy" {
+  var node = giving_way(1)
+  copies: List<Location> = [Location { id: insured(0, 7).id, host: none }]
+  _ = node.hear(5, 2, :ask(0))
+
+  // It tries again, and checks at the same time.
+  sent = messages_in(node.record(6, [:event, :event]))
+  expect sent.has(handover(6)) and sent.has(:news(News { sent_at: 6, copies }))
+  _ = node.hear(8, 2, :news(News { sent_at: 7, copies, replies_to: 6 }))
+  expect node.twins.lone.has(insured(0, 7).id) and node.numbers().has(7)
+}

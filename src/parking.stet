@@ -37,12 +37,10 @@ fn Node.ask_for_room(edit self) {
   // Room for a copy that could give way isn't needed, though it's wanted.
   excess = @excess()
   yieldable = if @twins.is_empty() { 0 } else { @blocks_to_yield(@owners_in_turn(), excess).size }
-  (needed, spare) = (excess - yieldable, @lone_count() + yieldable)
-  if needed <= 0 and spare <= 0 { return }
-  for neighbor in copy @settings.neighbors {
-    if needed > 0 { @send(neighbor, :ask(needed)) }
-    if spare > 0 { @send(neighbor, :ask_spare(spare)) }
-  }
+  (needed, spare) = (max(excess - yieldable, 0), @lone_count() + yieldable)
+  if needed == 0 and spare == 0 { return }
+  message: Message = if spare == 0 { :ask(needed) } else { :ask_with_spare(needed, spare) }
+  for neighbor in copy @settings.neighbors { @send(neighbor, message) }
 }
 
 // The node keeps each block that it moves until it has a receipt for it. A lone block is copied
@@ -52,7 +50,13 @@ fn Node.hand_off(edit self, lender: NodeId, promised_at: Tick, slots: Size) {
   claim promises_nothing(old self, self)
 
   var park = Park { promised_at, sent_at: @now, blocks: [] }
-  for id in @blocks_to_move(lender, slots) {
+
+  // Its newest blocks mustn't keep taking the room that it asked for to copy older ones.
+  for id in @blocks_to_copy([@settings.id], slots - @overdue(), @now - @settings.round_trip) {
+    @add_copy(edit park, id, lender)
+  }
+
+  for id in @blocks_to_move(lender, slots - park.blocks.size) {
     if @twins.lone.has(id) { @add_copy(edit park, id, lender) } else { @add_move(edit park, id) }
   }
 
@@ -67,7 +71,10 @@ fn Node.hand_off(edit self, lender: NodeId, promised_at: Tick, slots: Size) {
     }
   }
 
-  for id in @blocks_to_copy(slots - park.blocks.size) { @add_copy(edit park, id, lender) }
+  for id in @blocks_to_copy([@settings.id] + @guest_owners(), slots - park.blocks.size, @now) {
+    @add_copy(edit park, id, lender)
+  }
+
   @send(lender, :park(park))
 }
 
@@ -82,14 +89,14 @@ fn Node.add_copy(edit self, edit park: Park, id: BlockId, lender: NodeId) {
 }
 
 fn Node.add_block(edit self, edit park: Park, id: BlockId, twin_host: NodeId?) {
-  block = @held(id)
+  block = @held(id).block
   park.blocks.push(block)
   if block.is_insured { park.twins.push(Location { id, host: twin_host }) }
   if id.owner == @settings.id { @note_parked(id.number) }
 }
 
-fn Node.held(self, id: BlockId) -> Block {
-  (@memory.slots.get(id) else panic("a block that's sent is in memory")).block
+fn Node.held(self, id: BlockId) -> Slot {
+  @memory.slots.get(id) else panic("a block that's picked is in memory")
 }
 
 // A crowded lender recalls its loans before it parks any blocks of its own.
@@ -97,11 +104,11 @@ fn Node.owners_in_turn(self) -> List<NodeId> { @guest_owners() + [@settings.id] 
 
 // Of the blocks that have to leave, up to `slots` that this lender lacks. Each owner's newest go
 // first, since its disk needs those last. The lender may be a guest's owner.
-fn Node.blocks_to_move(self, lender: NodeId, slots: Size) -> List<BlockId> {
+fn Node.blocks_to_move(self, lender: NodeId, slots: Int) -> List<BlockId> {
   var ids = List<BlockId>(), leaving = @excess()
   for owner in @owners_in_turn() {
     for entry in @blocks_of(owner, @first_movable(owner)).descending() {
-      if ids.size == slots or leaving <= 0 { return ids }
+      if ids.size >= slots or leaving <= 0 { return ids }
       if @handoffs.has(entry.key) { continue }
       leaving -= 1
       if @twins.host_of(entry.key) != lender { ids.push(entry.key) }

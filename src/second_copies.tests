@@ -272,28 +272,6 @@ test "calls that only free settled copies don't use up the owner's patience" {
   expect lost_total(night.replace("copies=2", "")) == 0 and lost_total(night) == 0
 }
 
-test "a lender stops giving way to a computer that turns out to have no copy" {
-  // n1 comes to think that n3 has block 103, and is crowded before it has checked that.
-  night = """
-    node n0 memory=166 disk=1 reserve=160 copies=2
-    node n1 memory=4 disk=2 copies=2
-    node n2 memory=175 disk=2 copies=2
-    node n3 memory=5 disk=1 copies=2
-    neighbors n1 n0
-    neighbors n2 n1
-    neighbors n3 n0
-    burst n1 rate=6 at=58 for=14
-    burst n1 rate=5 at=40 for=1
-    burst n2 rate=5 at=6 for=20
-    burst n0 rate=6 at=50 for=18
-    burst n3 rate=2 at=34 for=5
-    calibration n3 rate=3 every=3 at=18 for=35
-    timing latency=2
-    cut n1 at=61 for=30
-    """
-  expect count_of(night, "n2 stores n0:103") == 1
-}
-
 // A night that meets what the rule about a single crash supposes, with no more reserve than that.
 data Night { text: Text, round_trip: Int, recorded_at: List<Tick>, names: List<Text> }
 
@@ -367,4 +345,32 @@ test "with room, each event is on two computers from four round trips after it's
   }
 
   expect waiting.is_empty()
+}
+
+test "repeated asks don't use up the room of lenders that could each hold the whole burst twice" {
+  night = """
+    node A memory=192 disk=2 reserve=192 copies=2
+    node B memory=532 disk=1
+    node C memory=532 disk=1
+    neighbors A B
+    neighbors A C
+    burst A rate=12 at=0 for=16
+    timing latency=3
+    crash {each("B", "C")} at={each(34, 45)} for=5
+    """
+  expect lost_total(night) == 0
+}
+
+test "a fast burst's newest blocks don't keep its older ones from being copied" {
+  night = """
+    node A memory=288 disk=2 reserve=288 copies=2
+    node B memory=1000000 disk=1
+    node C memory=1000000 disk=1
+    neighbors A B
+    neighbors A C
+    burst A rate=12 at=0 for=100
+    timing latency=3
+    """
+  now = each(4..12) * 8
+  expect has_two_copies(night, now, 2 * now + 2, 12 * (now - 24))
 }

@@ -31,7 +31,8 @@ fn action_text(scenario: Scenario, action: Action) -> Text {
 fn message_text(message: Message) -> Text {
   match message {
     :ask(slots) => "asks for room for {block_count(slots)}"
-    :ask_spare(slots) => "asks for room for {block_count(slots)}, if it's spare"
+    :ask_with_spare(needed, spare) =>
+      "asks for room for {block_count(needed)}, and {spare} more if it's spare"
     :promise(_, slots) => "promises room for {block_count(slots)}"
     :park(park) => "parks {block_count(park.blocks.size)}"
     :give_way(handover) => "wants to give way on {block_count(handover.blocks.size)}"

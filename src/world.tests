@@ -238,7 +238,10 @@ fn said_of(text: Str, names: [Text]) -> List<Text> {
 }
 
 test "with no faults line, each group has the same trace and report as when it's run alone" {
-  text = made_up.racks_text(each(0..500))
+  set_time_limit(120s)
+  shape = each(0..650)
+  racks = made_up.racks_text(shape)
+  text = if shape < 500 { racks } else { made_up.with_copies(racks, shape) }
   whole = scenario.parse(text)
   for id in 0..whole.computers.size {
     group = plain_groups.group_of(whole, id)
@@ -282,4 +285,22 @@ test "without copies=2, the trace and the report are what they were before secon
   }
 
   expect said == "a7169abc8bbe405877fe78b4975553e12b654b57725519c299278d0db43b9a46"
+}
+
+// README.md gives these totals as means.
+test "second copies save most of the events that the bad night loses, over seeds 1 to 20" {
+  set_time_limit(120s)
+  (insured, expected) = each(("east  memory=400", 266), ("memory=400", 854))
+  night = scenario.parse(bad_night_example.utf8_lossy().replace(insured, "{insured} copies=2"))
+  var lost = 0
+  for seed in 1..=20 {
+    var world = World(night, u64(seed)), history = History(world.machines.size)
+    while world.step() is some(happenings) {
+      for happening in happenings { history.add(happening) }
+    }
+
+    lost += history.accounts.sum(account => account.lost_count(:event))
+  }
+
+  expect lost == expected
 }

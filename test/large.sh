@@ -1,6 +1,6 @@
 #!/bin/sh
 # Runs the built program on 150 computers in a storm of faults, on the largest numbers that a
-# scenario may have, and on 10,000 computers in racks.
+# scenario may have, and on 10,000 computers in racks. Then it runs large nights with second copies.
 set -eu
 
 {
@@ -44,3 +44,28 @@ awk 'BEGIN {
 }' > racks
 "$PROGRAM" racks > out
 grep -q '^450,000 blocks recorded, 375,000 written and 75,000 lost' out
+
+sed 's/disk=10$/disk=10 copies=2/' storm | "$PROGRAM" > out
+grep -q '^150,000 blocks recorded, 149,910 written and 90 lost' out
+
+# Two memories that are full of each other's blocks don't make each tick slow.
+"$PROGRAM" > out <<END
+node A memory=300000 disk=1 copies=2
+node B memory=300000 disk=1
+neighbors A B
+burst A rate=200000 at=0 for=1
+burst B rate=300000 at=20 for=1
+burst A rate=200000 at=21 for=1
+END
+grep -q '^700,000 blocks recorded, 600,023 written' out
+
+# A crash for good, with the longest round trip, leaves every copy waiting but loses nothing.
+"$PROGRAM" --losses > out <<END
+node A memory=1000 disk=1 copies=2
+node B memory=$most disk=$most
+neighbors A B
+timing round_trip=$most patience=$most
+burst A rate=900 at=0 for=1
+crash A at=600 for=$most
+END
+grep -qx 'Lost blocks: none' out

@@ -1,7 +1,9 @@
 # Notes
 
 ## Open questions
-None.
+1. Does rule 11 cover discards? Two full holders that can't reach each other may each discard a block that they think the other has, as the ticket's order of discards asks. We read the rule as covering only giving way. The two start from opposite ends of what they share, so they pick the same block only when they have to discard more than that between them.
+2. Should a block that its owner has already called for get a new second copy? It gets none, since a computer that has answered a call must never accept that block afterward, or rule 5 could break. It's at most two round trips of the disk's work, but it stays at risk for as long as the owner is down or waiting.
+3. In rule 10, must every neighbor have room, or just two of them? We read it as every one. Second copies on a full third neighbor yield when the owner asks for parking, even if the other two have room.
 
 ## Rules that must always hold
 1. Every block is written once, in sequence, or is named in a loss record. It's never both.
@@ -25,13 +27,13 @@ None.
 - Turning away a block that another computer sent isn't a discard, since the sender is still responsible for it.
 - A lost receipt leaves an extra copy of a block. It takes up memory until the owner's call covers it, or with `copies=2` until the block is settled. A block is lost only if every copy is.
 - An owner gives up on a silent computer of its group after `patience` ticks, and records the loss even though the block may still exist. It can't tell a crash from a cut, and its disk is idle while it waits.
-- An owner's patience runs from its first unanswered call to that computer. It starts afresh when the owner restarts, and when it parks a block after every one that it parked before has been settled.
+- An owner's patience runs from its first unanswered call to that computer. It starts afresh when the owner restarts, and when it parks a block after every one that it parked before has been settled. With `copies=2`, a call that wants no block doesn't start it while any are parked or copied.
 - Once none of its blocks are parked, an owner calls a silent computer less and less often, so settled blocks can stay there long after an outage. It calls at once when it needs room itself, or when that computer reminds it, which takes a round trip.
 - A lost block that's still in some memory is reported as stranded there. Any other is reported with the last mishap to one of its copies.
 - In the table of waits, every stay ends when its block is settled, even if a spare copy stays on.
 - Peak memory is measured at the end of each tick.
 - In a burst, a computer tries to keep free what would pile up in two round trips at that pace, if that's more than its reserve. It goes by the fastest tick of the last round trip. It can't foresee a rise in the pace, so its reserve has to absorb that.
-- A lender doesn't lend the room that it's trying to keep free, so a borrower may have to discard while a neighbor has empty slots.
+- A lender doesn't lend the room that it's trying to keep free, so a borrower may have to discard while a neighbor has empty slots. But it promises that room for parking in place of second copies that are giving way.
 - A lender may take back promised room that's still empty, rather than discard a block. It doesn't tell the borrower, which may then lose blocks, even events, while the lender uses that room for calibration blocks.
 - Every crash ends. A long one stands for a computer that's gone for good. Only an owner writes its loss records, so until it's back, none are written and its parked blocks keep their lenders' room.
 - A crash takes effect at the start of its tick. A computer is down until the last of its overlapping crashes ends.
@@ -42,8 +44,11 @@ None.
 - Whenever room allows, each of that computer's waiting event blocks is kept on two computers until it's settled, even after it's been fetched. Calibration blocks get no second copy, and one that's written within four round trips needs none. Copying never holds up the disk.
 - The owner keeps its own copy unless it needs the room. A lender copies a guest onward, to its own neighbors, if the owner can't.
 - A computer that needs its room back moves its copy to a neighbor that has room and lacks the block, if there's time. Otherwise the block goes down to one copy, which isn't a discard.
-- Second copies yield to a computer's own burst, and to blocks that need parking.
-- If a copy can't safely be given up in time, calibration is still discarded first. Then an event that's thought to have another copy goes before one that isn't.
+- There's time to move a copy if a neighbor promises room within a round trip. A lender doesn't wait for that once guests have taken half of the room that it's trying to keep free.
+- A copy gives way only on the other holder's receipt, or on its owner's call that doesn't want it. If both holders try at once, the owner lets go, or else the one that was declared first.
+- Second copies yield to a computer's own burst, and to blocks that need parking. An owner's own copies yield to another's parking only as far as it took copies back because it had room.
+- If a copy can't safely be given up in time, calibration is still discarded first. Then an event that's thought to have another copy goes before one that isn't. An owner doesn't count on the other copy of a block that it has called for.
 - A block that has one copy for lack of room gets its second once a neighbor of its holder has room. A copy that a crash wiped needn't be replaced.
+- A lender that hears nothing from a block's owner asks for that room less and less often. A neighbor that heard it offers room as soon as it has any, but one that was down or cut off may not be asked for a while.
 - The owner writes whichever copy it gets first, and doesn't wait for a silent computer when another has the block. After its own crash, it fetches the copies of what it held.
 - The report counts a block once, and gives the route of the copy that was written. Each copy counts in peak memory and in the table of waits.

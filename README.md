@@ -113,6 +113,59 @@ spell of faults, raise `patience`.
 
 src/node.stet joins these, and knows nothing of the simulation in src/world.stet.
 
+## Second copies
+With `copies=2` on its `node` line, each of a computer's waiting event blocks is kept on two computers
+until it's settled, whenever there's room. Lenders need no setting.
+
+- **Copy** (src/copying.stet). Whoever has the only copy, the owner or a lender, asks its own
+  neighbors for spare room, and sends the block there without letting it go.
+- **Keep track** (src/news.stet). The two holders tell each other when a copy moves or goes.
+- **Move, or give way** (src/giving_way.stet). A crowded node gives its neighbors a round trip to
+  promise room, and moves its copy to one that lacks the block. Otherwise it asks the other holder to
+  take the block over, and lets go on its receipt. A lender does that at once for a neighbor that has
+  blocks to park. `--trace` shows this as a release, and not a discard.
+- **Discard.** If there's no time for a receipt, calibration still goes first, and then an event that's
+  thought to have another copy.
+
+With no cuts or faults, a single crash of any computer then costs the owner no event that was recorded
+more than four round trips before it. That supposes that replies come within `round_trip`, that its
+reserve holds all that it records in four round trips, and that it has two or more neighbors, all of
+which always have room to lend. Promised room isn't free to lend, so allow each of them about twice
+the burst.
+
+### Limits
+- There's no second copy of a calibration block, or of one that was only just recorded. Nothing is
+  recorded while the owner is down.
+- Where room is short, blocks go down to one copy. Only a holder's own neighbors are asked, so memory
+  that's further off can stay empty. With one neighbor, a block that the owner has no room for has one
+  copy until that lender passes it on.
+- A copy that a crash wiped usually isn't replaced, so a second crash can lose the block, even much
+  later.
+- A block that its owner has called for gets no new copy. That's at most two round trips of the disk's
+  work, but it lasts for as long as the owner is down or waiting.
+- If a block has a third copy and one of the three is discarded, the last holder may never learn that
+  it's alone.
+- Giving way takes a round trip, and needs the other holder to answer. A burst that's too sudden for
+  that discards calibration blocks that would otherwise have fitted, and so can a cut.
+- Copies can cost events that one copy would have saved. A lone burst may need up to a few ticks'
+  worth more room next door than the very least that it needs today. A lender with no reserve is a
+  round trip late in making room for parking. And a second copy that has become the only one no
+  longer yields.
+
+### On the bad night
+These are means over seeds 1 to 20 of examples/bad-night.txt.
+
+| `copies=2` on | Events lost | In south's crash | Discarded | Calibration lost | Messages | Peak memory: north, east, south, west |
+|-|-:|-:|-:|-:|-:|-|
+| none | 238 | 165 | 73 | 12 | 1,676 | 374, 400, 300, 296 |
+| east | 13 | 10 | 3 | 14 | 6,424 | 398, 400, 396, 331 |
+| all four | 43 | 40 | 3 | 13 | 6,939 | 400, 400, 396, 330 |
+
+So copies save over four fifths of those events, for four times the messages, fuller memories and one
+or two more calibration blocks. What's still lost had one copy for lack of room, and north's copies
+compete with east's. A large run with `copies=2` everywhere takes three or four times as long, and
+about twice the memory.
+
 ## What's proved, and what's tested
 Proved, of the groups (src/groups.stet):
 - In a scenario that's been read, two computers are in one group just when a chain of neighbors joins
@@ -133,14 +186,16 @@ Proved, of one tick on one computer, whatever its mail (`Node.step` in src/node.
 - A block that was in its memory, or that's newly recorded, is in its memory afterward, unless it
   says that it wrote, released or discarded that block.
 - It releases a block only on a receipt for it, or on its owner's call that covers it and doesn't
-  want it.
+  want it. The receipt has to be for a message that it sent no earlier than it was last handed the
+  block, and never frees a block of its own that it had called.
 - It discards at most one block for each that's recorded, and only if every slot holds a block when
   the tick ends. If it discards an event block, none of those is a calibration block.
 - The blocks that it says it wrote or gave up are exactly those that its disk's records gain, in the
   same order and with the same outcomes. Earlier records keep their meaning.
 - It never gives up a block that has just been recorded or has come in an answer, or one in its
   memory that it hasn't released.
-- It sends a receipt only for blocks that are in its memory when the tick ends.
+- It sends a receipt only for blocks that are in its memory when the tick ends, and those count as
+  handed to it in that tick. So it can't then let go on a receipt for anything that it sent earlier.
 - Each promise that it sends has its own room set aside when the tick ends. This supposes that no
   message uses a promise in the tick when it's made, which a latency of at least 1 rules out.
 
@@ -148,14 +203,16 @@ Proved, of the part of a tick that takes in parked blocks (`Node.accept` in src/
 - If it still holds a promise with room for all the blocks that are sent for it, it stores each one,
   unless that's its own and already settled, or is a guest that it has answered a call for.
 
-The proofs stop there. They don't say that a computer ever writes or lends anything, that a receipt
-or a call is still safe to act on when it arrives, or how long a promise is kept. They cover only
-ticks that finish without a panic, and nothing in the network, the crashes or the report.
+The proofs stop there. They don't say that a computer ever writes, lends or copies anything, or how
+long a promise is kept. They give each computer's part in never relying on one that relies on it, but
+that those parts add up to a safe whole is only tested. They cover only ticks that finish without a
+panic, and nothing in the network, the crashes or the report.
 
 Checked on every call: a block is settled only in its turn, a new block isn't already in memory, and
 a lost block has a known cause.
 
-Only tested, by examples and by an audit of every tick in 2,500 made-up scenarios:
+Only tested, by examples and by an audit of every tick in 4,000 made-up scenarios, 1,500 of
+them with second copies:
 - Every block does get written or named in a loss record, and what's written is what was recorded.
 - A block's last copy is released only if the block is settled, or if the copy that the release
   relied on has been discarded or wiped.
@@ -174,8 +231,16 @@ Only tested, on a few thousand made-up bursts:
   Bursts that overlap can still overflow a small `reserve`.
 - Once an outage is over, the blocks that it left behind give way to a new burst.
 
-Only tested, on 500 made-up nights with several groups and no `faults` line:
+Only tested, of second copies, each on a few hundred made-up nights:
+- The rule about a single crash, and that each event then has two copies within four round trips.
+- The lone burst above still loses nothing, and is written as soon, if its neighbor has room for just
+  one copy of its backlog.
+- A run ends soon even if its outages are for good.
+- Without `copies=2`, the trace and the report are what they were before there were second copies.
+
+Only tested, on 650 made-up nights with several groups and no `faults` line:
 - Each group's part of the trace and of the report is the same as when that group is run alone.
 
-Reading a scenario, the network's faults, the choice among event blocks to discard and `--trace` are
-tested by examples alone.
+Reading a scenario, the network's faults, the choice among event blocks to discard, `--trace` and
+`--losses` are tested by examples alone. So are moving a second copy, catching up, and yielding to
+another computer's parking.

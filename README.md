@@ -130,8 +130,8 @@ until it's settled, whenever there's room. Lenders need no setting.
 With no cuts or faults, a single crash of any computer then costs the owner no event that was recorded
 more than four round trips before it. That supposes that replies come within `round_trip`, that its
 reserve holds all that it records in four round trips, and that it has two or more neighbors, all of
-which always have room to lend. Promised room isn't free to lend, so allow each of them about twice
-the burst.
+which always have room to lend. Promised room isn't free to lend, so allow each of them two or
+three times the burst.
 
 ### Limits
 - There's no second copy of a calibration block, or of one that was only just recorded. Nothing is

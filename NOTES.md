@@ -1,25 +1,29 @@
 # Notes
 
 ## Open questions
-1. Does rule 11 cover discards? Two full holders that can't reach each other may each discard a block that they think the other has, as the ticket's order of discards asks. We read the rule as covering only giving way. The two start from opposite ends of what they share, so they pick the same block only when they have to discard more than that between them.
-2. Should a block that its owner has already called for get a new second copy? It gets none, since a computer that has answered a call must never accept that block afterward, or rule 5 could break. It's at most two round trips of the disk's work, but it stays at risk for as long as the owner is down or waiting.
-3. In rule 10, must every neighbor have room, or just two of them? We read it as every one. Second copies on a full third neighbor yield when the owner asks for parking, even if the other two have room.
+1. Should a calibration block outlast an event block of lower priority? The ticket on priorities says that the lowest priority goes, of all the blocks in memory. But SPEC.md and rule 3 say that calibration goes before events, and the ticket doesn't name that rule. So we kept it: a source run of priority 9 is discarded before noise from a `burst` line of priority 0. To protect such a run, write it as a `burst`.
 
 ## Rules that must always hold
 1. Every block is written once, in sequence, or is named in a loss record. It's never both.
 2. A computer's own blocks, the blocks that it holds for others and its outstanding promises never exceed its memory.
-3. An event block is never discarded while that computer has a calibration block. That covers every block on the computer, whoever owns it.
+3. An event block is never discarded while that computer has a calibration block. That covers every block on the computer, whoever owns it and whatever its priority.
 4. Nothing is discarded while that computer's memory has an empty slot.
 5. Lost, late and repeated messages never make the computers drop every copy of a block between them, and a block is never given up while a computer that answers has a copy, however many hops away that is. This rule stops at `patience`: if an owner calls for that many ticks and no answer gets through, it gives up the blocks on that computer as stranded, even if the only fault was in the messages. Nor does it cover a block that's discarded because faults held up a loan.
 6. Every loan ends: once the bursts and faults are over, all memory is free again.
 7. The report names exactly the blocks that were lost, and the same scenario always gives the same report.
 8. No message is sent from one group to another, and an owner never waits for a computer outside its group. So with no `faults` line, a group's blocks have the same fates, routes and waits, and its computers the same peak memory, as when that group is run alone.
 9. In a scenario that's all one group, grouping changes nothing in the report or the trace, for any seed: an owner calls every other computer, in the order that they were declared.
-10. With no cuts or faults, a single crash of any computer costs a `copies=2` computer no event that was recorded more than four round trips before it. This supposes that replies come within `round_trip`, that its reserve holds all that it records in four round trips, and that it has two or more neighbors, which always have room to lend.
-11. Two computers never both give up their copies of a block, each relying on the other, whatever happens to their messages.
+10. With no cuts or faults, a single crash of any computer costs a `copies=2` computer no event that was recorded more than four round trips before it. This supposes that replies come within `round_trip`, that its reserve holds all that it records in four round trips, and that it has two or more neighbors, every one of which always has room to lend.
+11. Two computers never both give up their copies of a block, each relying on the other, whatever happens to their messages. This covers giving way, and not discards: two full holders may each discard a block that they share.
 12. In a scenario without `copies=2`, second copies change nothing in the report or the trace, for any seed.
+13. A computer never discards a burst's block while it keeps one from a burst of lower priority.
+14. If all lines have the same priority, every block's fate is what it would be with none. With no priority above 0, priorities change nothing in the report or the trace, for any seed.
 
 ## Other rules
+- A block has its line's priority, from 0 to 9, wherever it goes. Priority decides only what's discarded, and not numbering, writing, parking, lending or copying.
+- A full computer discards a calibration block if it has one, and otherwise an event block, counting the new block too. Of that kind, one of the lowest priority goes, whoever owns it, and even if a higher one has been sent off or has a second copy.
+- Ties go in the order that holds without priorities, passing over the higher blocks. So a new calibration block loses a tie, and a new event block wins one.
+- In "Lost blocks", each priority has its own entries, for every cause. An owner's entries are in the order of their first blocks.
 - Each computer's blocks are numbered from 0 by the detector, which goes on numbering while the computer is down. Sources that fire in the same tick are numbered in the order of their lines.
 - A small journal on the disk survives a crash: the ledger, the numbers of the blocks that were sent off, and how far each owner has called. Writing it, or a loss record, takes none of the disk's time.
 - Any two computers of a group can exchange messages directly, of any size, even if those between them are down. Only neighbors are asked for room.
@@ -47,8 +51,9 @@
 - There's time to move a copy if a neighbor promises room within a round trip. A lender doesn't wait for that once guests have taken half of the room that it's trying to keep free.
 - A copy gives way only on the other holder's receipt, or on its owner's call that doesn't want it. If both holders try at once, the owner lets go, or else the one that was declared first.
 - Second copies yield to a computer's own burst, and to blocks that need parking. An owner's own copies yield to another's parking only as far as it took copies back because it had room.
-- If a copy can't safely be given up in time, calibration is still discarded first. Then an event that's thought to have another copy goes before one that isn't. An owner doesn't count on the other copy of a block that it has called for.
+- If a copy can't safely be given up in time, calibration is still discarded first. Then, of the events of the lowest priority, one that's thought to have another copy goes before one that isn't. An owner doesn't count on the other copy of a block that it has called for.
 - A block that has one copy for lack of room gets its second once a neighbor of its holder has room. A copy that a crash wiped needn't be replaced.
+- A block that its owner has called for gets no new copy, since a computer that has answered a call never accepts that block afterward.
 - A lender that hears nothing from a block's owner asks for that room less and less often. A neighbor that heard it offers room as soon as it has any, but one that was down or cut off may not be asked for a while.
 - The owner writes whichever copy it gets first, and doesn't wait for a silent computer when another has the block. After its own crash, it fetches the copies of what it held.
 - The report counts a block once, and gives the route of the copy that was written. Each copy counts in peak memory and in the table of waits.

@@ -1,6 +1,6 @@
 // Follows every block through a run, to learn where it waited and why it was lost. No node knows
 // all of this. It keeps a block's details only until the block is settled.
-import ./blocks { BlockId, Kind, NodeId, Tick }
+import ./blocks { BlockId, Kind, NodeId, Priority, Tick }
 import ./world { Happening }
 
 pub type Cause = discarded_by(NodeId) | crash_of(NodeId) | owner_was_down | stranded_on(NodeId)
@@ -18,7 +18,7 @@ pub type Route = List<NodeId>
 pub data Account {
   waits: Map<NodeId, Waits> = Map(),
   written: Map<Route, Numbers> = Map(),
-  lost: Map<(Kind, Cause), Numbers> = Map(),
+  lost: Map<(Kind, Priority, Cause), Numbers> = Map(),
 }
 
 type Stay { host: NodeId, since: Tick }
@@ -28,6 +28,7 @@ type Journey { route: Route, arrived_at: Tick }
 
 type Trail {
   kind: Kind,
+  priority: Priority,
   journeys: List<Journey> = [],  // of every copy that was ever stored
   stays: List<Stay> = [],        // one for each copy that's in a memory now
   mishap: Cause? = none,         // what last destroyed a copy
@@ -46,7 +47,7 @@ pub fn History.new(node_count: Size) -> History {
 pub fn History.add(edit self, happening: Happening) {
   Happening { now, node, change } = happening
   match change {
-    :recorded(block) => @trails[block.id] = Trail { kind: block.kind }
+    :recorded(block) => @trails[block.id] = Trail { kind: block.kind, priority: block.priority }
     :missed(id) => @trails[id].mishap = :owner_was_down
     :crashed(wiped) => for id in wiped { @end_stay(id, node, now, :crash_of(node)) }
     :restarted | :acted(:sent(_)) => {}
@@ -103,7 +104,8 @@ fn History.add_lost(edit self, id: BlockId, now: Tick) {
     trail.mishap else panic("no block is lost without a cause")
   }
 
-  @accounts[id.owner].lost.get_or_insert((trail.kind, cause), Numbers {}).add(id.number)
+  @accounts[id.owner].lost.get_or_insert((trail.kind, trail.priority, cause), Numbers {})
+    .add(id.number)
 }
 
 fn History.settle(edit self, id: BlockId, now: Tick) -> Trail {

@@ -33,8 +33,8 @@ test "a discarded block is listed by its kind" {
     burst A rate=3 at=0 for=1
     """)
   lost = history.accounts[0].lost
-  expect lost[(:calibration, :discarded_by(0))] == only(1, 2)
-  expect lost[(:event, :discarded_by(0))] == only(4, 4)
+  expect lost[(:calibration, 0, :discarded_by(0))] == only(1, 2)
+  expect lost[(:event, 0, :discarded_by(0))] == only(4, 4)
 }
 
 test "a crash loses what was in memory, and what's recorded until the restart" {
@@ -44,8 +44,8 @@ test "a crash loses what was in memory, and what's recorded until the restart" {
     crash A at=2 for=2
     """)
   lost = history.accounts[0].lost
-  expect lost[(:event, :crash_of(0))] == only(2, 3)
-  expect lost[(:event, :owner_was_down)] == only(4, 7)
+  expect lost[(:event, 0, :crash_of(0))] == only(2, 3)
+  expect lost[(:event, 0, :owner_was_down)] == only(4, 7)
   expect history.accounts[0].written_count() == 6
 }
 
@@ -78,12 +78,12 @@ test "faulty messages lose no blocks when there's room to spare" {
 
 test "a lender's crash loses the blocks that it held, and no others" {
   account = history_of("{pair}\ncrash B at=22 for=3").accounts[0]
-  expect account.lost.keys() == [(:event, :crash_of(1))]
+  expect account.lost.keys() == [(:event, 0, :crash_of(1))]
 }
 
 test "an owner's parked blocks survive its crash" {
   account = history_of("{pair}\ncrash A at=22 for=3").accounts[0]
-  expect account.lost.keys() == [(:event, :crash_of(0))]
+  expect account.lost.keys() == [(:event, 0, :crash_of(0))]
   expect account.written[[0, 1, 0]].count == 30
 }
 
@@ -108,7 +108,7 @@ test "blocks that were pushed onward survive a crash of the lender that moved th
 
 test "a recall with nowhere to go discards the guests, and not the lender's own blocks" {
   history = history_of(chain.replace("neighbors B C", ""))
-  expect history.accounts[0].lost.keys() == [(:event, :discarded_by(1))]
+  expect history.accounts[0].lost.keys() == [(:event, 0, :discarded_by(1))]
   expect history.accounts[1].lost.is_empty()
 }
 
@@ -119,13 +119,13 @@ test "an owner waits out a cut that's shorter than its patience" {
 
 test "an owner gives up on blocks behind a longer cut, and writes the rest" {
   history = history_of("{pair}\ncut B at=25 for=1000000000")
-  expect history.accounts[0].lost.keys() == [(:event, :stranded_on(1))]
+  expect history.accounts[0].lost.keys() == [(:event, 0, :stranded_on(1))]
   expect history.accounts[0].written_count() == 50 and history.last_settled_at < 200
 }
 
 test "a calibration block can be discarded without ever being stored" {
   account = history_of("node A memory=1 disk=1\ncalibration A rate=3 at=0 for=1").accounts[0]
-  expect account.lost[(:calibration, :discarded_by(0))] == only(2, 2)
+  expect account.lost[(:calibration, 0, :discarded_by(0))] == only(2, 2)
   expect account.waits[0].stays == 1
 }
 
@@ -139,7 +139,7 @@ const large_loan = """
 
 test "dropped messages strand blocks if they outlast the owner's patience" {
   account = history_of("{large_loan}\nfaults drop=100 at=100 for=250").accounts[0]
-  expect account.lost.keys() == [(:event, :stranded_on(1))] and account.lost_count(:event) == 163
+  expect account.lost.keys() == [(:event, 0, :stranded_on(1))] and account.lost_count(:event) == 163
 
   patient = history_of("{large_loan}\nfaults drop=100 at=100 for=250\ntiming patience=250")
   expect patient.accounts[0].written_count() == 320
@@ -162,7 +162,7 @@ test "a block that had two copies is lost to the last mishap" {
   (first, last) = each(("A", "B"), ("B", "A"))
   history = history_of("{two_copies}\ncrash {first} at=4 for=9\ncrash {last} at=5 for=9")
   cause = Cause.crash_of(if last == "A" { 0 } else { 1 })
-  expect history.accounts[0].lost[(:event, cause)].runs.last()?.1 == 8
+  expect history.accounts[0].lost[(:event, 0, cause)].runs.last()?.1 == 8
 }
 
 test "a route leaves out where another copy went while this one was on its way" {

@@ -17,6 +17,18 @@ pub fn with_copies(text: Str, seed: Int) -> Text {
   changed
 }
 
+// Gives each source one of a few priorities, so that there are ties too.
+pub fn with_priorities(text: Str, seed: Int) -> Text {
+  var rng = random.new(seed + 2), changed = ""
+  levels = [0, rng.below(10), rng.below(10)]
+  for line in text.lines() {
+    is_source = line.starts_with("burst ") or line.starts_with("calibration ")
+    changed.add(if is_source { "{line} priority={levels[rng.below(3)]}\n" } else { "{line}\n" })
+  }
+
+  changed
+}
+
 // Everything happens at once, in a hundred ticks or so.
 pub fn scenario_text(seed: Int) -> Text {
   var rng = random.new(seed), text = ""

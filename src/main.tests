@@ -403,7 +403,7 @@ test "--losses prints the report's lost blocks alone, after any trace" with scen
   })
 }
 
-// Runs one of the cases that came with the ticket for second copies.
+// Runs one of the cases that came with a ticket.
 fn expect_losses(input: Str, expected: Str) {
   scenarios.run(main, autostart: false, files: [("night.txt", input)], () => {
     expect run_command("--losses", input: input) == CommandResult { stdout: expected }
@@ -508,4 +508,89 @@ test "second copies give way to parked blocks, and to a lender's own burst" with
     burst D rate=8 at=24 for=12
     """
   expect_losses(input, "Lost blocks: none\n")
+}
+
+test "a priority above 9 is refused" with scenarios {
+  input = "node A memory=40 disk=1\nburst A rate=2 at=0 for=5 priority=10\n"
+  with_tool(() => {
+    expect run_command("", input: input)
+      == refusal("line 2: priority= must be a whole number from 0 to 9")
+  })
+}
+
+test "each priority has its own entries, for every cause" with scenarios {
+  input = """
+    node A memory=20 disk=1
+    burst A rate=2 at=0 for=6 priority=9
+    calibration A rate=1 at=0 for=6 priority=0
+    burst A rate=1 at=0 for=6 priority=4
+    crash A at=3 for=1
+    """
+  expect_losses(input, """
+    Lost blocks:
+    A, 3 event blocks of priority 4 in A's memory when it crashed
+        3 7 11
+    A, 4 event blocks of priority 9 in A's memory when it crashed
+        4-5 8-9
+    A, 2 calibration blocks in A's memory when it crashed
+        6 10
+    A, 2 event blocks of priority 9 recorded while it was down
+        12-13
+    A, 1 calibration block recorded while it was down
+        14
+    A, 1 event block of priority 4 recorded while it was down
+        15
+
+    """)
+}
+
+test "one priority for every line shows only in the lost blocks' headings" with scenarios {
+  input = """
+    node A memory=20 disk=1
+    node B memory=24 disk=1
+    neighbors A B
+    calibration A rate=1 at=0 for=12 every=2 priority=3
+    burst A rate=4 at=2 for=12 priority=3
+    burst B rate=9 at=12 for=2 priority=3
+    faults drop=20 at=0 for=30
+    """
+  expected = """
+    72 blocks recorded, 54 written and 18 lost, by tick 42.
+
+    Node  Recorded  Written  Lost events  Lost calibration  Peak memory
+    A           54       36           14                 4        20/20
+    B           18       18            0                 0        24/24
+
+    Where blocks waited:
+    Owner  Waited in  Stays  Mean ticks  Longest
+    A      A             57         7.7       29
+    A      B             17         7.6       19
+    B      B             17         8.5       16
+
+    Written blocks, by route:
+    A, 2 blocks straight to disk
+        0-1
+    A, 25 blocks via A
+        2-9 14-18 20-22 29 46-53
+    A, 9 blocks via A > B > A
+        11-13 24-27 31-32
+    B, 1 block straight to disk
+        0
+    B, 17 blocks via B
+        1-17
+
+    Lost blocks:
+    A, 4 calibration blocks of priority 3 discarded by A
+        10 19 28 37
+    A, 6 event blocks of priority 3 discarded by A
+        23 30 41-44
+    A, 8 event blocks of priority 3 discarded by B
+        33-36 38-40 45
+
+    Messages: 85 sent, 14 dropped, 0 repeated.
+
+    """
+  with_tool(
+    () => expect run_command("--seed 3", input: input) == CommandResult { stdout: expected }
+  )
 }

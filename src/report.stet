@@ -95,9 +95,10 @@ fn written_list(world: World, history: History) -> Text {
 fn lost_list(world: World, history: History) -> Text {
   var text = ""
   for owner, account in history.accounts {
-    for (kind, cause), numbers in account.lost {
+    for (kind, priority, cause), numbers in account.lost {
       count = numbers.count.with_noun("{kind.name} block", "{kind.name} blocks")
-      text.add(entry("{name(world, owner)}, {count} {cause_text(world, cause)}", numbers))
+      worth = if priority > 0 { " of priority {priority}" } else { "" }
+      text.add(entry("{name(world, owner)}, {count}{worth} {cause_text(world, cause)}", numbers))
     }
   }
 

@@ -1,6 +1,6 @@
 // Reads a report back, and checks what it says against the audit's own account of the run.
 import ./audit { Audit }
-import ./blocks { BlockId, NodeId }
+import ./blocks { Block, BlockId, NodeId }
 import ./copies { Copies }
 import ./world { World }
 
@@ -20,7 +20,7 @@ pub fn check(report: Str, audit: Audit, world: World) {
     if audit.was_written[id.owner][id.number] {
       expect block.written_via.map(route => route_of(route, names)).has(written_under[id])
     } else {
-      expect lost_under.get(id) == "{block.block.kind.name} {cause_of(block, names)}"
+      expect lost_under.get(id) == "{sort_of(block.block)} {cause_of(block, names)}"
     }
   }
 
@@ -77,6 +77,10 @@ fn wait_rows(audit: Audit, names: [Text]) -> List<Text> {
 
 fn route_of(route: [NodeId], names: [Text]) -> Text {
   if route.is_empty() { "straight to disk" } else { "via {route.map(id => names[id]).join(" > ")}" }
+}
+
+fn sort_of(block: Block) -> Text {
+  "{block.kind.name} of priority {block.priority}".trim_suffix(" of priority 0")
 }
 
 fn cause_of(block: Copies, names: [Text]) -> Text {

@@ -2,7 +2,7 @@
 part groups
 
 import graph { UnionFind }
-import ./blocks { Kind, NodeId, Tick }
+import ./blocks { Kind, NodeId, Priority, Tick, max_priority }
 import ./lines { Line, Mistake }
 import ./memory { Capacity }
 import ./node { Settings }
@@ -32,7 +32,14 @@ pub data Period { start: Tick, end: Tick }
 pub fn Period.has(self, time: Tick) -> Bool { @start <= time < @end }
 
 // The detector hands `rate` blocks to a computer once in every `interval` ticks of the period.
-pub data Source { computer: NodeId, kind: Kind, rate: Int, interval: Int = 1, period: Period }
+pub data Source {
+  computer: NodeId,
+  kind: Kind,
+  priority: Priority = 0,
+  rate: Int,
+  interval: Int = 1,
+  period: Period,
+}
 
 pub data Crash { computer: NodeId, period: Period }
 
@@ -146,6 +153,7 @@ fn Scenario.add_source(edit self, edit line: Line, kind: Kind) {
     rate: line.required("rate", 1),
     interval: line.optional("every", 1) else 1,
     period: read_period(edit line),
+    priority: u8(line.optional("priority", 0, max_priority) else 0),
   })
 }
 

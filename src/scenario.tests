@@ -122,3 +122,12 @@ test "a node keeps one copy or two" {
   expect mistake_in("node C memory=9 disk=1 copies={each("0", "3", "-1", "", "two")}")
     == "copies= must be a whole number from 1 to 2"
 }
+
+test "a source has a priority from 0 to 9, and nothing else has one" {
+  line = "{each("burst", "calibration")} A rate=1 at=0 for=1"
+  scenario = parse("node A memory=9 disk=1\n{line}\n{line} priority=0\n{line} priority=9")
+  expect scenario.sources.map(source => source.priority) == [0, 0, 9]
+  expect mistake_in("{line} priority={each("10", "256", "-1", "", "1.5", "high")}")
+    == "priority= must be a whole number from 0 to 9"
+  expect mistake_in("node C memory=9 disk=1 priority=1") == "node has no option priority="
+}

@@ -1,6 +1,6 @@
 // Checks that a run plays the scenario as it's written, since the other checks take its word for
 // what was recorded and when a computer was down.
-import ./blocks { Kind, NodeId, Tick }
+import ./blocks { Kind, NodeId, Priority, Tick }
 import ./scenario { Scenario }
 import ./world { Happening }
 
@@ -10,31 +10,31 @@ fn is_down(scenario: Scenario, node: NodeId, now: Tick) -> Bool {
   )
 }
 
-// The kinds of the blocks that the detector owes this computer, in order, each with its tick.
-fn blocks_due(scenario: Scenario, node: NodeId) -> List<(Tick, Kind)> {
-  var due = List<(Tick, Kind)>()
+// The blocks that the detector owes this computer, in order.
+fn blocks_due(scenario: Scenario, node: NodeId) -> List<(Tick, Kind, Priority)> {
+  var due = List<(Tick, Kind, Priority)>()
   for source in scenario.sources {
     if source.computer != node { continue }
     for now in source.period.start..source.period.end {
       if (now - source.period.start) % source.interval == 0 {
-        due.grow_by(source.rate, (now, source.kind))
+        due.grow_by(source.rate, (now, source.kind, source.priority))
       }
     }
   }
 
-  due.sorted_by(((now, _)) => now)
+  due.sorted_by(((now, _, _)) => now)
 }
 
 pub fn check(scenario: Scenario, run: [Happening]) {
   for node in 0..scenario.computers.size {
-    var recorded = List<(Tick, Kind)>(), missed = List<Int>(), crashed_at = List<Tick>()
+    var recorded = List<(Tick, Kind, Priority)>(), missed = List<Int>(), crashed_at = List<Tick>()
     for happening in run {
       if happening.node != node { continue }
       match happening.change {
         :recorded(block) => {
           expect block.id.owner == node and block.id.number == recorded.size
           expect block.recorded_at == happening.now
-          recorded.push((happening.now, block.kind))
+          recorded.push((happening.now, block.kind, block.priority))
         }
         :missed(id) => missed.push(id.number)
         :crashed(_) => crashed_at.push(happening.now)

@@ -315,7 +315,7 @@ test "a single crash costs no event that was recorded more than four round trips
   for name in night.names {
     (at, length) = (rng.between(1, 110), [1, 5, 40, 1_000_000_000][rng.below(4)])
     account = history_of("{night.text}crash {name} at={at} for={length}").accounts[0]
-    for (kind, _), numbers in account.lost {
+    for (kind, _, _), numbers in account.lost {
       expect kind == :calibration
         or night.recorded_at[numbers.runs[0].0] >= at - 4 * night.round_trip
     }

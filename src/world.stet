@@ -100,6 +100,7 @@ fn World.record(edit self, index: Int, edit input: Input) {
       id: BlockId { owner, number: input.numbered },
       kind: source.kind,
       recorded_at: @now,
+      priority: source.priority,
       is_insured: source.kind == :event and @scenario.computers[owner].copies == 2,
     }
 

@@ -167,6 +167,19 @@ test "every rule holds with second copies" {
   _ = audited_report(made_up.with_copies(text, shape), u64(shape))
 }
 
+test "every rule holds with priorities" {
+  set_time_limit(120s)
+  shape = each(0..250)
+  text = match each(0..4) {
+    0 => made_up.scenario_text(shape)
+    1 => made_up.with_copies(made_up.scenario_text(shape), shape)
+    2 => made_up.with_copies(made_up.long_night_text(shape), shape)
+    else => made_up.crowded_text(shape)
+  }
+
+  _ = audited_report(made_up.with_priorities(text, shape), u64(shape))
+}
+
 // The audit checks each release, so this needs only to make holders give way at the same time.
 test "holders that are crowded together never rely on each other, whatever their messages do" {
   set_time_limit(120s)

@@ -212,6 +212,10 @@ fn Audit.check_discard(edit self, node: NodeId, id: BlockId, now: Tick, capacity
   expect @held[node].size == capacity
   if @recorded[id].block.kind == :event {
     expect @held[node].all(kept => @recorded[kept].block.kind == :event)
+  } else {
+    expect @held[node]
+      .map(kept => @recorded[kept].block)
+      .all(kept => kept.kind == :event or kept.priority >= @recorded[id].block.priority)
   }
 }
 

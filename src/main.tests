@@ -594,3 +594,32 @@ test "one priority for every line shows only in the lost blocks' headings" with 
     () => expect run_command("--seed 3", input: input) == CommandResult { stdout: expected }
   )
 }
+
+test "a source run outlasts the routine pulser" with scenarios {
+  input = """
+    node A memory=10 disk=1
+    calibration A rate=6 at=0 for=1
+    calibration A rate=6 at=1 for=1 priority=1
+    calibration A rate=2 at=2 for=1 priority=1
+    burst A rate=2 at=2 for=1 priority=2
+    """
+  expect_losses(input, """
+    Lost blocks:
+    A, 3 calibration blocks discarded by A
+        3-5
+
+    """)
+}
+
+test "calibration goes before events, even if its priority is higher" with scenarios {
+  input = """
+    node A memory=4 disk=1
+    calibration A rate=3 at=0 for=1 priority=9
+    burst A rate=4 at=0 for=1
+    calibration A rate=1 at=0 for=1 priority=9
+    """
+  expect_losses(
+    input,
+    "Lost blocks:\nA, 3 calibration blocks of priority 9 discarded by A\n    1-2 7\n",
+  )
+}

@@ -1,6 +1,7 @@
 // One computer's memory, counted in slots of one block each, and the rule for what to discard.
 import sorted { SortedMap }
 import ./blocks { Block, BlockId, NodeId, Tick }
+import ./lineup { Lineup }
 
 pub type Capacity = Int where it >= 1
 
@@ -13,7 +14,7 @@ pub data Promise { borrower: NodeId, made_at: Tick, slots: Size }
 pub type Memory {
   pub readonly capacity: Capacity,
   pub readonly slots: SortedMap<BlockId, Slot> = SortedMap.new(),
-  calibration: Set<BlockId> = Set(),  // lets a discard find a calibration block without a search
+  calibration: Lineup = Lineup(),  // lets a discard find a calibration block without a search
   pub readonly promises: List<Promise> = [],  // oldest first
   pub readonly promised: Int = 0,
 }
@@ -27,7 +28,9 @@ pub type Memory {
   claim every id: BlockId {
     if @slots.get(id) is some(slot) { slot.block.id == id }
   }
-  claim every id: BlockId { @calibration.has(id) == is_calibration(@slots.get(id)) }
+  claim every id: BlockId {
+    @calibration.priorities.has(id) == is_calibration(@slots.get(id))
+  }
 
 pub spec fn is_calibration(slot: Slot?) -> Bool {
   slot is some(filled) and filled.block.kind == :calibration
@@ -88,8 +91,8 @@ pub fn Memory.store(edit self, block: Block, now: Tick) {
 
   _ = @slots.put(block.id, Slot { block, stored_at: now })
   match block.kind {
-    :calibration => @calibration.add(block.id)
-    :event => @calibration.swap_remove(block.id)
+    :calibration => @calibration.put(block.id, block.priority)
+    :event => @calibration.remove(block.id)
   }
 }
 
@@ -97,7 +100,7 @@ pub fn Memory.remove(edit self, id: BlockId) -> Block? {
   claim result == (old @slots).get(id)?.block and not @has(id)
   claim every other: BlockId { other == id or @slots.get(other) == (old @slots).get(other) }
 
-  @calibration.swap_remove(id)
+  @calibration.remove(id)
   @slots.remove(id)?.block
 }
 
@@ -134,11 +137,12 @@ pub fn Memory.admit(edit self, block: Block, now: Tick, least_needed: BlockId?) 
     return none
   }
 
-  if block.kind == :calibration { return block }
-  victim = if @calibration.is_empty() {
-    least_needed else (@slots.last() else panic("a full memory has a block")).key
+  victim = if @calibration.next() is some(id) {
+    if block.kind == :calibration and block.priority <= @calibration.priorities[id] { return block }
+    id
   } else {
-    @calibration.key_at(@calibration.size - 1)
+    if block.kind == :calibration { return block }
+    least_needed else (@slots.last() else panic("a full memory has a block")).key
   }
 
   gone = @remove(victim) else panic("the block to discard is in memory")

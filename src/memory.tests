@@ -1,7 +1,7 @@
-import ./blocks { Kind }
+import ./blocks { Kind, Priority }
 
-fn own(number: Int, kind: Kind) -> Block {
-  Block { id: BlockId { owner: 0, number }, kind, recorded_at: 0 }
+fn own(number: Int, kind: Kind, priority: Priority = 0) -> Block {
+  Block { id: BlockId { owner: 0, number }, kind, recorded_at: 0, priority }
 }
 
 fn filled_with(kinds: [Kind]) -> Memory {
@@ -17,10 +17,23 @@ test "calibration goes first, even if the caller would rather lose an event" {
   expect memory.admit(own(5, :event), 0, none) == own(4, :event)
 }
 
-test "a new calibration block displaces nothing" {
+test "a new calibration block never displaces an event, whatever its priority" {
   var memory = filled_with([:event])
-  expect memory.admit(own(1, :calibration), 0, none) == own(1, :calibration)
+  block = own(1, :calibration, each(0, 9))
+  expect memory.admit(block, 0, none) == block
   expect memory.has(own(0, :event).id)
+}
+
+test "the calibration block of the lowest priority goes, and a new one loses a tie" {
+  var memory = Memory(3)
+  for number, priority in [2, 1, 9] { memory.store(own(number, :calibration, u8(priority)), 0) }
+  expect memory.admit(own(3, :calibration, 1), 0, none)?.id.number == 3
+  expect memory.admit(own(4, :calibration, 3), 0, none)?.id.number == 1
+
+  // Even the highest goes before an event of priority 0.
+  for number, gone in [0, 4, 2] {
+    expect memory.admit(own(5 + number, :event), 0, none)?.id.number == gone
+  }
 }
 
 test "a full memory keeps as many event blocks as it can" (kinds: List<Kind>) {

@@ -5,7 +5,9 @@ import ./blocks { BlockId, Priority }
 
 pub type Lineup {
   pub readonly priorities: Map<BlockId, Priority> = Map(),  // in the order of the line
-  turns: SortedMap<(Int, Int), ()> = SortedMap.new(),       // finds the next without a search
+
+  // Finds the next without a search. It's left empty until a priority above 0 calls for it.
+  turns: SortedMap<(Int, Int), ()> = SortedMap.new(),
 }
 
 // Sorts a block by its priority, and then by how near it is to the end of the line.
@@ -16,24 +18,34 @@ pub fn Lineup.new() -> Lineup { Lineup {} }
 // A block that's already in line keeps its place.
 pub fn Lineup.put(edit self, id: BlockId, priority: Priority) {
   place = @priorities.position_or_insert(id, priority)
+  if @turns.is_empty() {
+    if priority == 0 { return }
+    for each_place in 0..@priorities.size {
+      _ = @turns.put(turn(@priorities.value_at(each_place), each_place), ())
+    }
+  }
+
   _ = @turns.remove(turn(@priorities.value_at(place), place))
   @priorities.value_at(place) = priority
   _ = @turns.put(turn(priority, place), ())
 }
 
 pub fn Lineup.remove(edit self, id: BlockId) {
-  place = @priorities.position(id) else return
-  last = @priorities.size - 1
-  _ = @turns.remove(turn(@priorities.value_at(place), place))
-  if place < last {
-    _ = @turns.remove(turn(@priorities.value_at(last), last))
-    _ = @turns.put(turn(@priorities.value_at(last), place), ())
+  if not @turns.is_empty() and @priorities.position(id) is some(place) {
+    last = @priorities.size - 1
+    _ = @turns.remove(turn(@priorities.value_at(place), place))
+    if place < last {
+      _ = @turns.remove(turn(@priorities.value_at(last), last))
+      _ = @turns.put(turn(@priorities.value_at(last), place), ())
+    }
   }
 
   @priorities.swap_remove(id)
 }
 
 pub fn Lineup.next(self) -> BlockId? {
-  first = try @turns.first()
-  @priorities.key_at(-first.key.1)
+  if @priorities.is_empty() { return none }
+  @priorities.key_at(
+    if @turns.first() is some(first) { -first.key.1 } else { @priorities.size - 1 }
+  )
 }

@@ -210,13 +210,10 @@ fn Audit.destroy(edit self, node: NodeId, id: BlockId, now: Tick, mishap: Mishap
 fn Audit.check_discard(edit self, node: NodeId, id: BlockId, now: Tick, capacity: Int) {
   @destroy(node, id, now, :discarded(node))
   expect @held[node].size == capacity
-  if @recorded[id].block.kind == :event {
-    expect @held[node].all(kept => @recorded[kept].block.kind == :event)
-  } else {
-    expect @held[node]
-      .map(kept => @recorded[kept].block)
-      .all(kept => kept.kind == :event or kept.priority >= @recorded[id].block.priority)
-  }
+  gone = @recorded[id].block
+  kept = @held[node].map(other => @recorded[other].block)
+  if gone.kind == :event { expect kept.all(block => block.kind == :event) }
+  expect kept.all(block => block.kind != gone.kind or block.priority >= gone.priority)
 }
 
 fn Audit.is_settled(self, id: BlockId) -> Bool { id.number < @was_written[id.owner].size }

@@ -77,7 +77,7 @@ fn History.end_stay(edit self, id: BlockId, host: NodeId, now: Tick, mishap: Cau
   edit trail = @trails.get(id) else return
   trail.mishap = mishap else trail.mishap
 
-  // A calibration block that finds the memory full is discarded with no stay.
+  // A new block that finds the memory full may be discarded with no stay.
   if trail.stays.find_where(stay => stay.host == host) is some(index) {
     @accounts[id.owner].add_wait(trail.stays.remove(index), now)
   }

@@ -623,3 +623,70 @@ test "calibration goes before events, even if its priority is higher" with scena
     "Lost blocks:\nA, 3 calibration blocks of priority 9 discarded by A\n    1-2 7\n",
   )
 }
+
+test "the real burst is kept, and the noise is discarded" with scenarios {
+  input = """
+    node A memory=100 disk=1
+    burst A rate=3 at=0 for=50
+    burst A rate=5 at=50 for=20 priority=1
+    """
+  expect_losses(input, """
+    Lost blocks:
+    A, 80 event blocks discarded by A
+        70-149
+
+    """)
+}
+
+test "a new event block goes only if everything in memory outranks it" with scenarios {
+  input = """
+    node A memory=10 disk=1
+    burst A rate=6 at=0 for=1 priority=1
+    burst A rate=6 at=1 for=1 priority=2
+    burst A rate=3 at=2 for=1
+    burst A rate=5 at=3 for=1 priority=2
+    burst A rate=2 at=3 for=1 priority=1
+    """
+  expect_losses(input, """
+    Lost blocks:
+    A, 4 event blocks of priority 1 discarded by A
+        4-5 20-21
+    A, 3 event blocks discarded by A
+        12-14
+    A, 1 event block of priority 2 discarded by A
+        18
+
+    """)
+}
+
+test "a lender discards its own blocks before guests of higher priority" with scenarios {
+  input = """
+    node A memory=40 disk=1
+    node B memory=100 disk=1
+    neighbors A B
+    burst A rate=3 at=0 for=30 priority=1
+    burst B rate=100 at=36 for=1
+    """
+  expect_losses(input, """
+    Lost blocks:
+    B, 28 event blocks discarded by B
+        71-98
+
+    """)
+}
+
+test "a lower priority goes even if a higher one has a second copy" with scenarios {
+  input = """
+    node A memory=40 disk=1 copies=2
+    node B memory=100 disk=1
+    neighbors A B
+    burst A rate=3 at=0 for=12 priority=5
+    burst B rate=100 at=18 for=1 priority=4
+    """
+  expect_losses(input, """
+    Lost blocks:
+    B, 17 event blocks of priority 4 discarded by B
+        82-98
+
+    """)
+}

@@ -1,6 +1,6 @@
 // One computer's memory, counted in slots of one block each, and the rule for what to discard.
 import sorted { SortedMap }
-import ./blocks { Block, BlockId, NodeId, Tick }
+import ./blocks { Block, BlockId, NodeId, Priority, Tick }
 import ./lineup { Lineup }
 
 pub type Capacity = Int where it >= 1
@@ -11,12 +11,22 @@ pub data Slot { block: Block, stored_at: Tick }
 // Slots that are kept empty for a neighbor's blocks.
 pub data Promise { borrower: NodeId, made_at: Tick, slots: Size }
 
+// Sorts blocks from the highest priority to the lowest, and then by id.
+data Rank { lowness: Int, id: BlockId }
+
+Rank is Ordered
+
+fn rank(priority: Priority, id: BlockId) -> Rank { Rank { lowness: -Int(priority), id } }
+
 pub type Memory {
   pub readonly capacity: Capacity,
   pub readonly slots: SortedMap<BlockId, Slot> = SortedMap.new(),
   calibration: Lineup = Lineup(),  // lets a discard find a calibration block without a search
   pub readonly promises: List<Promise> = [],  // oldest first
   pub readonly promised: Int = 0,
+
+  // Finds the lowest priority without a search. It's left empty until one above 0 calls for it.
+  ranks: SortedMap<Rank, ()> = SortedMap.new(),
 }
   // Its own blocks, its neighbors' blocks and its outstanding promises never exceed the memory.
   claim @slots.size + @promises.sum(promise => promise.slots) <= @capacity
@@ -89,7 +99,16 @@ pub fn Memory.store(edit self, block: Block, now: Tick) {
   claim @slots.get(block.id) == Slot { block, stored_at: now }
   claim every id: BlockId { id == block.id or @slots.get(id) == (old @slots).get(id) }
 
-  _ = @slots.put(block.id, Slot { block, stored_at: now })
+  replaced = @slots.put(block.id, Slot { block, stored_at: now })
+  if not @ranks.is_empty() {
+    if replaced is some(slot) { _ = @ranks.remove(rank(slot.block.priority, block.id)) }
+    _ = @ranks.put(rank(block.priority, block.id), ())
+  } else if block.priority > 0 {
+    for entry in @slots.iter() {
+      _ = @ranks.put(rank(entry.value.block.priority, entry.key), ())
+    }
+  }
+
   match block.kind {
     :calibration => @calibration.put(block.id, block.priority)
     :event => @calibration.remove(block.id)
@@ -101,12 +120,25 @@ pub fn Memory.remove(edit self, id: BlockId) -> Block? {
   claim every other: BlockId { other == id or @slots.get(other) == (old @slots).get(other) }
 
   @calibration.remove(id)
-  @slots.remove(id)?.block
+  gone = try @slots.remove(id)
+  if not @ranks.is_empty() { _ = @ranks.remove(rank(gone.block.priority, id)) }
+  gone.block
+}
+
+fn Memory.priority_of(self, id: BlockId) -> Priority {
+  (@slots.get(id) else panic("the block to discard is in memory")).block.priority
+}
+
+// Of the blocks that have the lowest priority, the one with the highest id.
+fn Memory.last_of_lowest(self) -> BlockId {
+  if @ranks.last() is some(last) { return last.key.id }
+  (@slots.last() else panic("a full memory has a block")).key
 }
 
 // Takes in a new block from the detector, which can't wait. If the memory is full, it returns the
-// block that it discarded, which may be the new one. If that has to be an event block, it's
-// `least_needed`, which the caller picks from those in memory, or else the one with the highest id.
+// block that it discarded, which may be the new one. That's a calibration block if there is one,
+// and it has the lowest priority of its kind. Among event blocks that tie, it's `least_needed`,
+// which the caller picks from those in memory, or else the one with the highest id.
 pub fn Memory.admit(edit self, block: Block, now: Tick, least_needed: BlockId?) -> Block? {
   require not @has(block.id)
 
@@ -141,8 +173,10 @@ pub fn Memory.admit(edit self, block: Block, now: Tick, least_needed: BlockId?) 
     if block.kind == :calibration and block.priority <= @calibration.priorities[id] { return block }
     id
   } else {
-    if block.kind == :calibration { return block }
-    least_needed else (@slots.last() else panic("a full memory has a block")).key
+    last = @last_of_lowest()
+    lowest = @priority_of(last)
+    if block.kind == :calibration or block.priority < lowest { return block }
+    if least_needed is some(id) and @priority_of(id) == lowest { id } else { last }
   }
 
   gone = @remove(victim) else panic("the block to discard is in memory")

@@ -36,6 +36,26 @@ test "the calibration block of the lowest priority goes, and a new one loses a t
   }
 }
 
+test "the event block of the lowest priority goes, and a new one wins a tie" {
+  var memory = Memory(4)
+  for number, priority in [1, 0, 1, 9] { memory.store(own(number, :event, u8(priority)), 0) }
+
+  // The caller only chooses among those that tie.
+  expect memory.admit(own(4, :event, 1), 0, own(0, :event).id)?.id.number == 1
+  expect memory.admit(own(5, :event, 1), 0, own(0, :event).id)?.id.number == 0
+  expect memory.admit(own(6, :event, 2), 0, own(3, :event).id)?.id.number == 5
+  expect memory.admit(own(7, :event, 0), 0, own(2, :event).id)?.id.number == 7
+}
+
+test "a full memory keeps the best of all that it was given" (given: List<(Kind, Priority)>) {
+  var memory = Memory(3)
+  for number, (kind, priority) in given { _ = memory.admit(own(number, kind, priority), 0, none) }
+
+  kept = memory.slots.values().map(slot => (slot.block.kind == :event, slot.block.priority))
+  expect kept.sorted()
+    == given.map(((kind, priority)) => (kind == :event, priority)).sorted().last_items(3)
+}
+
 test "a full memory keeps as many event blocks as it can" (kinds: List<Kind>) {
   var memory = Memory(3)
   for number, kind in kinds { _ = memory.admit(own(number, kind), 0, none) }

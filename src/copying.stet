@@ -50,10 +50,10 @@ fn Node.meet_twins(edit self, sender: NodeId, park: Park) {
 // after a round trip, by when a copy that's on its way there has arrived.
 fn Node.expect_twin(edit self, id: BlockId, host: NodeId?) {
   if host is some(other) and other != @settings.id {
-    @twins.put(id, Twin { host: other })
+    @twins.put(@held(id).block, Twin { host: other })
     @owe_news(other, id, @now + @settings.round_trip)
   } else {
-    @twins.put(id, none)
+    @twins.put(@held(id).block, none)
     _ = @sent_back.remove(id)
   }
 }

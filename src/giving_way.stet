@@ -8,22 +8,32 @@ fn Node.goes_first(self, owner: NodeId, host: NodeId) -> Bool {
   owner == @settings.id or (owner != host and @settings.id < host)
 }
 
-// An owner's blocks, from `first` on, that have this twin. Two holders start from opposite ends, so
-// that they seldom pick the same block, even if they're cut off and both have to discard.
-fn Node.shared_with(self, twin: Twin, owner: NodeId, first: Int) -> sorted.Members<BlockId> {
-  rising = owned_by(@twins.by_twin[twin], owner, first)
+// An owner's blocks of one priority, from `first` on, that have this twin. Two holders start from
+// opposite ends, so that they seldom pick the same block, even if they're cut off and both have to
+// discard.
+fn Node.shared_with(
+  self,
+  twin: Twin,
+  priority: Priority,
+  owner: NodeId,
+  first: Int,
+) -> sorted.Members<BlockId> {
+  rising = owned_by(@twins.by_twin[twin][priority], owner, first)
   if @goes_first(owner, twin.host) { rising.descending() } else { rising }
 }
 
-// The first block to part with, of those that have a suitable twin. An owner can't count on the
-// twin of a block that it has called, since the call lets that rely on this copy.
-fn Node.first_twinned(self, suits: fn(Twin) -> Bool) -> BlockId? {
-  suitable = @twins.by_twin.keys().filter(twin => suits(twin))
+// The first block to part with, of those that have this priority and a suitable twin. An owner
+// can't count on the twin of a block that it has called, since the call lets that rely on this
+// copy.
+fn Node.first_twinned(self, priority: Priority, suits: fn(Twin) -> Bool) -> BlockId? {
+  suitable =
+    @twins.by_twin.keys().filter(twin => suits(twin) and @twins.by_twin[twin].has(priority))
   if suitable.is_empty() { return none }
   for owner in @owners_in_turn() {
     first = if owner == @settings.id { @journal.called_below(owner) } else { 0 }
-    firsts =
-      suitable.filter_map(twin => @shared_with(twin, owner, first).first().map(id => copy id))
+    firsts = suitable.filter_map(
+      twin => @shared_with(twin, priority, owner, first).first().map(id => copy id)
+    )
     if firsts.max() is some(id) { return id }
   }
 
@@ -40,12 +50,22 @@ fn Node.pick_twinned(
   suits: fn(Twin) -> Bool,
 ) -> List<BlockId> {
   var ids = List<BlockId>()
-  for twin, _ in @twins.by_twin {
+  for twin, by_priority in @twins.by_twin {
     if not suits(twin) { continue }
-    end = ids.size + count
-    for id in @shared_with(twin, owner, first) {
-      if ids.size >= end { break }
-      if not @handoffs.has(id) { ids.push(id) }
+    start = ids.size
+    for priority, _ in by_priority {
+      end = ids.size + count
+      for id in @shared_with(twin, priority, owner, first) {
+        if ids.size >= end { break }
+        if not @handoffs.has(id) { ids.push(id) }
+      }
+    }
+
+    // Priority has no say here, so it keeps the first of them all, from this holder's end.
+    if ids.size > start + count {
+      ids[start..].sort()
+      if @goes_first(owner, twin.host) { ids[start..].reverse() }
+      ids.truncate(start + count)
     }
   }
 

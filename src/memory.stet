@@ -125,14 +125,33 @@ pub fn Memory.remove(edit self, id: BlockId) -> Block? {
   gone.block
 }
 
-fn Memory.priority_of(self, id: BlockId) -> Priority {
-  (@slots.get(id) else panic("the block to discard is in memory")).block.priority
+pub fn Memory.priority_of(self, id: BlockId) -> Priority {
+  (@slots.get(id) else panic("a block that's picked is in memory")).block.priority
 }
 
 // Of the blocks that have the lowest priority, the one with the highest id.
 fn Memory.last_of_lowest(self) -> BlockId {
   if @ranks.last() is some(last) { return last.key.id }
   (@slots.last() else panic("a full memory has a block")).key
+}
+
+// The priority of the event block that would go to make room for another, or none if none would.
+pub fn Memory.priority_at_risk(self) -> Priority? {
+  if @slots.size < @capacity or not @calibration.priorities.is_empty() { return none }
+  if @ranks.is_empty() { 0 } else { @priority_of(@last_of_lowest()) }
+}
+
+pub fn Memory.newest_of(self, owner: NodeId, priority: Priority) -> BlockId? {
+  (first, end) = (BlockId { owner, number: 0 }, BlockId { owner: owner + 1, number: 0 })
+  if @ranks.is_empty() and priority == 0 {
+    return @slots.iter().at_least(first).less_than(end).descending().first()?.key
+  }
+
+  @ranks.iter()
+    .at_least(rank(priority, first))
+    .less_than(rank(priority, end))
+    .descending()
+    .first()?.key.id
 }
 
 // Takes in a new block from the detector, which can't wait. If the memory is full, it returns the

@@ -53,7 +53,7 @@ fn Node.learn(edit self, from: NodeId, location: Location) {
   twin = @twins.get(id)
   if host == from {
     if @twins.lone.has(id) or twin?.host == from {
-      @twins.put(id, Twin { host: from, is_confirmed: true })
+      @twins.put(@held(id).block, Twin { host: from, is_confirmed: true })
     }
   } else if twin is some(known) and known.host == from {
     // Until its own check is answered, this news may be older than a copy that's on its way there.
@@ -108,7 +108,7 @@ fn Node.await_reply(edit self, host: NodeId) {
 fn Node.doubt_silent_partners(edit self) {
   for host in @partners.keys() {
     if @is_silent(host) and @twins.by_twin.get(Twin { host }) is some(unconfirmed) {
-      for id in unconfirmed.keys() { @expect_twin(id, none) }
+      for id in unconfirmed.values().flat_map(ids => ids.keys()) { @expect_twin(id, none) }
     }
   }
 }

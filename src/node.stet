@@ -3,7 +3,7 @@
 part copying, fetching, giving_way, guarantees, lending, news, parking, step_proof
 
 import sorted { SortedMap, SortedSet }
-import ./blocks { Block, BlockId, NodeId, Tick }
+import ./blocks { Block, BlockId, NodeId, Priority, Tick }
 import ./ledger { Ledger, LossReason, Outcome, says }
 import ./memory { Capacity, Memory, Promise, Slot, is_calibration }
 import ./messages { Answer, Call, Envelope, Handover, Location, Message, News, Park, Receipt }
@@ -238,6 +238,7 @@ fn Node.write_and_keep(edit self, recorded: [Block], returned: [Arrival]) {
   prove every block in recorded { in_hand.has(block.id) }
   @write_in_sequence(in_hand)
 
+  var search = Search {}
   for done, block in recorded {
     invariant every at, each in recorded {
       if at < done or @is_settled(each.id) {
@@ -245,7 +246,7 @@ fn Node.write_and_keep(edit self, recorded: [Block], returned: [Arrival]) {
       }
     }
 
-    if not @is_settled(block.id) { @admit(block) }
+    if not @is_settled(block.id) { @admit(block, edit search) }
   }
 
   // If there's no room, the lender still has the block, and the next call asks for it again.
@@ -353,7 +354,7 @@ fn Node.is_settled(self, id: BlockId) -> Bool {
   id.owner == @settings.id and id.number < @journal.ledger.next
 }
 
-fn Node.admit(edit self, block: Block) {
+fn Node.admit(edit self, block: Block, edit search: Search) {
   claim settles_nothing(old self, self)
   claim is_own_work(old self, self)
   claim accounts_for(@memory, @actions, block)
@@ -361,10 +362,10 @@ fn Node.admit(edit self, block: Block) {
   claim discard_count(@actions) <= discard_count(old @actions) + 1
 
   // allow(slow-guard): checking that the block is new is one binary search
-  discarded = @memory.admit(block, @now, @least_needed())
+  discarded = @memory.admit(block, @now, @least_needed(edit search))
   if @memory.has(block.id) {
     @actions.push(:stored(block, @settings.id, none))
-    if block.is_insured { @twins.put(block.id, none) }
+    if block.is_insured { @twins.put(block, none) }
   }
 
   if discarded is some(gone) {
@@ -378,7 +379,7 @@ fn Node.admit(edit self, block: Block) {
 fn Node.take_back(edit self, arrival: Arrival) {
   Arrival { block, from } = arrival
   if @store(block, from, none) and block.is_insured and not @twins.has(block.id) {
-    @twins.put(block.id, none)
+    @twins.put(block, none)
   }
 }
 

@@ -1,5 +1,8 @@
 import ./blocks { Kind }
 import ./ledger { Record }
+import ./made_up
+import ./scenario
+import ./world { World }
 
 fn block(owner: NodeId, number: Int, kind: Kind = :event) -> Block {
   Block { id: BlockId { owner, number }, kind, recorded_at: 0 }
@@ -406,4 +409,65 @@ test "a node stops giving way to one that turns out to have no copy" {
   expect sent.has(handover(6)) and sent.has(:news(News { sent_at: 6, copies }))
   _ = node.hear(8, 2, :news(News { sent_at: 7, copies, replies_to: 6 }))
   expect node.twins.lone.has(insured(0, 7).id) and node.numbers().has(7)
+}
+
+// The order for discarding events that README.md gives, by a plain search of the lowest priority's.
+fn Node.plain_discard(self, new: Block) -> BlockId {
+  blocks = @memory.slots.values().map(slot => slot.block)
+  lowest = (blocks + [new]).map(each => each.priority).min()
+  tied = blocks.filter(each => each.priority == lowest).map(each => each.id)
+  guests = tied.filter(id => id.owner != @settings.id)
+  choices: List<BlockId?> = [
+    @plain_twinned(tied, twin => twin.is_confirmed and not @is_silent(twin.host)),
+    @handoffs.keys().filter(id => tied.has(id)).first().map(id => copy id),
+    @plain_twinned(tied, _ => true),
+    guests.min_by(id => (id.owner, -id.number)).map(id => copy id),
+    tied.max(),
+  ]
+  choices.filter_map(choice => choice).first() else new.id
+}
+
+// Guests go first. Each twin offers the block at this holder's end, and the newest of those goes.
+fn Node.plain_twinned(self, tied: [BlockId], suits: fn(Twin) -> Bool) -> BlockId? {
+  var offers = Map<(NodeId, Twin), BlockId>()
+  for id in tied {
+    is_called = id.owner == @settings.id and id.number < @journal.called_below(id.owner)
+    if not is_called and @twins.get(id) is some(twin) and suits(twin) {
+      if @goes_first(id.owner, twin.host) or not offers.has((id.owner, twin)) {
+        offers[(id.owner, twin)] = id
+      }
+    }
+  }
+
+  offers.values().min_by(id => (id.owner == @settings.id, id.owner, -id.number)).map(id => copy id)
+}
+
+// Floods a copy of the node with event blocks, as if they had all been recorded in one tick.
+fn check_flood(original: Node) {
+  var node = copy original, search = Search {}
+  for i in 0..2 * node.settings.memory {
+    new = Block { ..block(node.settings.id, node.numbered + i), priority: u8(i * 7 % 10) }
+    is_events_turn = node.memory.slots.size == node.settings.memory
+      and node.memory.slots.values().all(slot => slot.block.kind == :event)
+    expected: BlockId? = if is_events_turn { node.plain_discard(new) } else { none }
+    node.actions.clear()
+    node.admit(new, edit search)
+    if expected is some(id) { expect discarded_in(node.actions) == [id] }
+  }
+}
+
+test "ties go in the usual order, in any state that a node gets into" {
+  set_time_limit(120s)
+  shape = each(0..100)
+  text = if shape % 2 == 0 {
+    made_up.crowded_text(shape)
+  } else {
+    made_up.with_copies(made_up.scenario_text(shape), shape)
+  }
+
+  var world = World(scenario.parse(made_up.with_priorities(text, shape)))
+  while world.step() is not none and world.now < 70 {
+    if world.now % 7 != shape % 7 { continue }
+    for machine in world.machines { check_flood(machine.node) }
+  }
 }

@@ -168,16 +168,35 @@ fn Node.may_let_go(self, id: BlockId, sent_at: Tick) -> Bool {
   not (id.owner == @settings.id and id.number < @journal.called_below(id.owner))
 }
 
-// The block to give up if an event block has to be discarded. One that has a twin or has been sent
-// off will probably survive anyway. After those, the guests go before the node's own blocks.
-fn Node.least_needed(self) -> BlockId? {
-  if @memory.slots.size < @settings.memory { return none }
-  if @first_twinned(twin => twin.is_confirmed and not @is_silent(twin.host)) is some(id) {
+// How far one tick's discards have looked through the handoffs, for a block of that priority.
+type Search { priority: Priority = 0, passed: Size = 0 }
+
+// The block to give up if an event block has to be discarded, of those that have the lowest
+// priority. One that has a twin or has been sent off will probably survive anyway. After those, the
+// guests go before the node's own blocks.
+fn Node.least_needed(self, edit search: Search) -> BlockId? {
+  priority = try @memory.priority_at_risk()
+  if @first_twinned(priority, twin => twin.is_confirmed and not @is_silent(twin.host)) is some(id) {
     return id
   }
 
-  if not @handoffs.is_empty() { return @handoffs.key_at(0) }
-  if @first_twinned(_ => true) is some(id) { return id }
-  owner = try @guest_owners().first()
-  @blocks_of(owner, 0).descending().first()?.key
+  @first_sent_off(priority, edit search)
+    else @first_twinned(priority, _ => true)
+    else @guest_owners()
+      .filter_map(owner => @memory.newest_of(owner, priority))
+      .first()
+      .map(id => copy id)
+}
+
+// The handoffs that a search has passed have a higher priority, so discards leave them where they
+// are, and the next search can go on from there.
+fn Node.first_sent_off(self, priority: Priority, edit search: Search) -> BlockId? {
+  if search.priority != priority { search = Search { priority } }
+  while search.passed < @handoffs.size {
+    id = @handoffs.key_at(search.passed)
+    if @memory.priority_of(id) == priority { return id }
+    search.passed += 1
+  }
+
+  none
 }

@@ -1,15 +1,20 @@
 type Small = Int where 0 <= it <= 2
 
-type Edit = put(Small, Small?, Bool) | remove(Small)
+type Edit = put(Small, Small?, Bool, Priority) | remove(Small)
 
-test "each block is listed once, under the twin that it was last given" (edits: List<Edit>) {
-  var twins = Twins(), model = Map<BlockId, Twin?>()
+test "each block is listed once, under the twin and priority that it was last given" (
+  edits: List<Edit>,
+) {
+  var twins = Twins(), model = Map<BlockId, (Twin?, Priority)>()
   for each_edit in edits {
     match each_edit {
-      :put(number, host, is_confirmed) => {
+      :put(number, host, is_confirmed, priority) => {
         twin = host.map(it => Twin { host: it, is_confirmed })
-        twins.put(BlockId { owner: 0, number }, twin)
-        model[BlockId { owner: 0, number }] = twin
+        twins.put(
+          Block { id: BlockId { owner: 0, number }, kind: :event, recorded_at: 0, priority },
+          twin,
+        )
+        model[BlockId { owner: 0, number }] = (twin, priority)
       }
       :remove(number) => {
         twins.remove(BlockId { owner: 0, number })
@@ -19,9 +24,15 @@ test "each block is listed once, under the twin that it was last given" (edits: 
   }
 
   expect twins.is_empty() == model.is_empty()
-  expect twins.lone.size() + twins.by_twin.values().sum(ids => ids.size()) == model.size
-  for id, twin in model {
+  expect twins.lone.size()
+      + twins.by_twin.values().flat_map(sets => sets.values()).sum(ids => ids.size())
+    == model.size
+  for id, (twin, priority) in model {
     expect twins.has(id) and twins.host_of(id) == twin?.host
-    expect if twin is some(known) { twins.by_twin[known].has(id) } else { twins.lone.has(id) }
+    expect if twin is some(known) {
+      twins.by_twin[known][priority].has(id)
+    } else {
+      twins.lone.has(id)
+    }
   }
 }

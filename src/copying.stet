@@ -50,10 +50,10 @@ fn Node.meet_twins(edit self, sender: NodeId, park: Park) {
 // after a round trip, by when a copy that's on its way there has arrived.
 fn Node.expect_twin(edit self, id: BlockId, host: NodeId?) {
   if host is some(other) and other != @settings.id {
-    @twins.put(@held(id).block, Twin { host: other })
+    @twins.put(id, @memory.priority_of(id), Twin { host: other })
     @owe_news(other, id, @now + @settings.round_trip)
   } else {
-    @twins.put(@held(id).block, none)
+    @twins.put(id, @memory.priority_of(id), none)
     _ = @sent_back.remove(id)
   }
 }

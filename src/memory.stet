@@ -126,6 +126,7 @@ pub fn Memory.remove(edit self, id: BlockId) -> Block? {
 }
 
 pub fn Memory.priority_of(self, id: BlockId) -> Priority {
+  if @ranks.is_empty() { return 0 }
   (@slots.get(id) else panic("a block that's picked is in memory")).block.priority
 }
 
@@ -138,7 +139,7 @@ fn Memory.last_of_lowest(self) -> BlockId {
 // The priority of the event block that would go to make room for another, or none if none would.
 pub fn Memory.priority_at_risk(self) -> Priority? {
   if @slots.size < @capacity or not @calibration.priorities.is_empty() { return none }
-  if @ranks.is_empty() { 0 } else { @priority_of(@last_of_lowest()) }
+  @priority_of(@last_of_lowest())
 }
 
 pub fn Memory.newest_of(self, owner: NodeId, priority: Priority) -> BlockId? {

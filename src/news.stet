@@ -53,7 +53,7 @@ fn Node.learn(edit self, from: NodeId, location: Location) {
   twin = @twins.get(id)
   if host == from {
     if @twins.lone.has(id) or twin?.host == from {
-      @twins.put(@held(id).block, Twin { host: from, is_confirmed: true })
+      @twins.put(id, @memory.priority_of(id), Twin { host: from, is_confirmed: true })
     }
   } else if twin is some(known) and known.host == from {
     // Until its own check is answered, this news may be older than a copy that's on its way there.

@@ -365,7 +365,7 @@ fn Node.admit(edit self, block: Block, edit search: Search) {
   discarded = @memory.admit(block, @now, @least_needed(edit search))
   if @memory.has(block.id) {
     @actions.push(:stored(block, @settings.id, none))
-    if block.is_insured { @twins.put(block, none) }
+    if block.is_insured { @twins.put(block.id, block.priority, none) }
   }
 
   if discarded is some(gone) {
@@ -379,7 +379,7 @@ fn Node.admit(edit self, block: Block, edit search: Search) {
 fn Node.take_back(edit self, arrival: Arrival) {
   Arrival { block, from } = arrival
   if @store(block, from, none) and block.is_insured and not @twins.has(block.id) {
-    @twins.put(block, none)
+    @twins.put(block.id, block.priority, none)
   }
 }
 

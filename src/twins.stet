@@ -1,7 +1,7 @@
 // What a computer thinks about the other copy of each insured block in its memory. That's only a
 // guide to what to copy, move or discard, and no copy is ever released on the strength of it.
 import sorted { Members, SortedSet }
-import ./blocks { Block, BlockId, NodeId, Priority }
+import ./blocks { BlockId, NodeId, Priority }
 
 // A block's other copy. It's confirmed once its host has said that it has it.
 pub data Twin { host: NodeId, is_confirmed: Bool = false }
@@ -26,8 +26,7 @@ pub fn Twins.get(self, id: BlockId) -> Twin? { @by_block.get(id)?.twin }
 
 pub fn Twins.host_of(self, id: BlockId) -> NodeId? { @by_block.get(id)?.twin.host }
 
-pub fn Twins.put(edit self, block: Block, twin: Twin?) {
-  Block { id, priority, .. } = block
+pub fn Twins.put(edit self, id: BlockId, priority: Priority, twin: Twin?) {
   @remove(id)
   if twin is some(known) {
     @by_block[id] = Filed { twin: known, priority }

@@ -10,10 +10,7 @@ test "each block is listed once, under the twin and priority that it was last gi
     match each_edit {
       :put(number, host, is_confirmed, priority) => {
         twin = host.map(it => Twin { host: it, is_confirmed })
-        twins.put(
-          Block { id: BlockId { owner: 0, number }, kind: :event, recorded_at: 0, priority },
-          twin,
-        )
+        twins.put(BlockId { owner: 0, number }, priority, twin)
         model[BlockId { owner: 0, number }] = (twin, priority)
       }
       :remove(number) => {

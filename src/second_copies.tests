@@ -2,6 +2,7 @@
 import random { Rng }
 import ./blocks { Block, BlockId, Kind, Tick }
 import ./history { History }
+import ./made_up
 import ./scenario
 import ./tracing
 import ./world { World }
@@ -312,9 +313,15 @@ test "a single crash costs no event that was recorded more than four round trips
   set_time_limit(120s)
   var rng = random.new(each(0..300))
   night = insured_night(edit rng)
+  text = if each(true, false) {
+    made_up.with_priorities(night.text, night.recorded_at.size)
+  } else {
+    night.text
+  }
+
   for name in night.names {
     (at, length) = (rng.between(1, 110), [1, 5, 40, 1_000_000_000][rng.below(4)])
-    account = history_of("{night.text}crash {name} at={at} for={length}").accounts[0]
+    account = history_of("{text}crash {name} at={at} for={length}").accounts[0]
     for (kind, _, _), numbers in account.lost {
       expect kind == :calibration
         or night.recorded_at[numbers.runs[0].0] >= at - 4 * night.round_trip
@@ -373,4 +380,23 @@ test "a fast burst's newest blocks don't keep its older ones from being copied" 
     """
   now = each(4..12) * 8
   expect has_two_copies(night, now, 2 * now + 2, 12 * (now - 24))
+}
+
+test "with priorities, a single crash still costs no old event, even as a pulse displaces them" {
+  // The pulse fills the whole reserve, while the disk's next blocks, of priority 0, are in memory.
+  night = """
+    node A memory=60 disk=2 reserve=60 copies=2
+    node B memory=1000 disk=1
+    node C memory=1000 disk=1
+    neighbors A B
+    neighbors A C
+    burst A rate=7 at=0 for=20
+    burst A rate=60 at=30 for=1 priority=1
+    """
+  expect count_of(night, "A discards") > 0 and lost_total(night) == 0
+
+  at = each(25..45)
+  account = history_of("{night}\ncrash {each("A", "B", "C")} at={at} for=5").accounts[0]
+  first_recent = min(7 * (at - 8), 140) + if at - 8 > 30 { 60 } else { 0 }
+  expect account.lost.values().all(numbers => numbers.runs[0].0 >= first_recent)
 }

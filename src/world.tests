@@ -169,15 +169,8 @@ test "every rule holds with second copies" {
 
 test "every rule holds with priorities" {
   set_time_limit(120s)
-  shape = each(0..250)
-  text = match each(0..4) {
-    0 => made_up.scenario_text(shape)
-    1 => made_up.with_copies(made_up.scenario_text(shape), shape)
-    2 => made_up.with_copies(made_up.long_night_text(shape), shape)
-    else => made_up.crowded_text(shape)
-  }
-
-  _ = audited_report(made_up.with_priorities(text, shape), u64(shape))
+  shape = each(0..1000)
+  _ = audited_report(made_up.with_priorities(mixed_night(shape), shape), u64(shape))
 }
 
 // The audit checks each release, so this needs only to make holders give way at the same time.
@@ -285,15 +278,7 @@ test "without copies=2, the trace and the report are what they were before secon
       made_up.long_night_text(shape),
       made_up.racks_text(shape),
     ] {
-      var world = World(scenario.parse(text), u64(shape)), history = History(world.machines.size)
-      while world.step() is some(happenings) {
-        for happening in happenings {
-          history.add(happening)
-          said.add(tracing.line(world.scenario, happening))
-        }
-      }
-
-      said = codec.hex(sha256.sha256(said + report.describe(world, history)))
+      said = codec.hex(sha256.sha256(said + trace_and_report(text, shape)))
     }
   }
 
@@ -316,4 +301,80 @@ test "second copies save most of the events that the bad night loses, over seeds
   }
 
   expect lost == expected
+}
+
+fn trace_and_report(text: Str, seed: Int) -> Text {
+  var world = World(scenario.parse(text), u64(seed))
+  var history = History(world.machines.size)
+  var said = ""
+  while world.step() is some(happenings) {
+    for happening in happenings {
+      history.add(happening)
+      said.add(tracing.line(world.scenario, happening))
+    }
+  }
+
+  said + report.describe(world, history)
+}
+
+fn mixed_night(shape: Int) -> Text {
+  match shape % 4 {
+    0 => made_up.scenario_text(shape)
+    1 => made_up.with_copies(made_up.scenario_text(shape), shape)
+    2 => made_up.with_copies(made_up.long_night_text(shape), shape)
+    else => made_up.crowded_text(shape)
+  }
+}
+
+// The digest was taken from the program as it was before there were priorities.
+test "with one priority for every line, only the lost blocks' headings differ from before" {
+  set_time_limit(120s)
+  is_raised = each(false, true)
+  var digest = ""
+  for shape in 0..200 {
+    priority = if is_raised { 1 + shape % 9 } else { 0 }
+    said =
+      trace_and_report(mixed_night(shape).replace(" rate=", " priority={priority} rate="), shape)
+    digest = codec.hex(
+      sha256.sha256(
+        digest + if is_raised { said.replace(" of priority {priority}", "") } else { said }
+      )
+    )
+  }
+
+  expect digest == "2db7ccc6742d93fe4ad2c50a2487b3e18d541bd26a944de902a0fb175695c343"
+}
+
+fn happenings_in(night: Scenario) -> List<Happening> {
+  var world = World(night), run = List<Happening>()
+  while world.step() is some(happenings) { run.append(happenings) }
+  run
+}
+
+fn discard_in(happening: Happening) -> Block? {
+  if happening.change is :acted(:discarded(block)) { block } else { none }
+}
+
+test "priorities change nothing until they spare a block, by discarding a lower one of its kind" {
+  set_time_limit(120s)
+  shape = each(0..600)
+  night = scenario.parse(mixed_night(shape))
+  plain = happenings_in(night)
+  ranked = happenings_in(scenario.parse(made_up.with_priorities(mixed_night(shape), shape)))
+
+  var priorities = Map<BlockId, Int>()
+  for at, happening in ranked {
+    if happening.change is :recorded(block) { priorities[block.id] = block.priority }
+    if tracing.line(night, happening) == tracing.line(night, plain[at]) { continue }
+
+    // A new block is stored just before the one that it displaces is discarded.
+    [gone, ..] =
+      ranked[at..].first_items(2).filter_map(each => discard_in(each)) else panic("a block goes")
+    [spared, ..] = plain[at..].first_items(2).filter_map(each => discard_in(each))
+      else panic("a block is spared")
+    expect gone.kind == spared.kind and gone.priority < priorities[spared.id]
+    return
+  }
+
+  expect ranked.size == plain.size
 }

@@ -1,6 +1,7 @@
 #!/bin/sh
 # Runs the built program on 150 computers in a storm of faults, on the largest numbers that a
-# scenario may have, and on 10,000 computers in racks. Then it runs large nights with second copies.
+# scenario may have, and on 10,000 computers in racks. Then it runs large nights with second copies,
+# and with priorities.
 set -eu
 
 {
@@ -69,3 +70,47 @@ burst A rate=900 at=0 for=1
 crash A at=600 for=$most
 END
 grep -qx 'Lost blocks: none' out
+
+# With priorities, no discard searches the memory. Each of these has many blocks to pass over: the
+# real burst's, a source run's, those that have been sent off, and those that have a twin.
+"$PROGRAM" --losses > out <<END
+node A memory=200000 disk=1
+burst A rate=3 at=0 for=100000
+burst A rate=5 at=100000 for=40000 priority=1
+END
+printf 'Lost blocks:\nA, 160,000 event blocks discarded by A\n    140000-299999\n' | cmp - out
+
+"$PROGRAM" --losses > out <<END
+node A memory=400000 disk=1
+calibration A rate=200000 at=0 for=1
+calibration A rate=200000 at=0 for=1 priority=1
+burst A rate=200000 at=0 for=1
+END
+printf 'Lost blocks:\nA, 199,999 calibration blocks discarded by A\n    1-199999\n' | cmp - out
+
+"$PROGRAM" --losses > out <<END
+node A memory=400000 disk=1 reserve=200000
+node B memory=$most disk=1
+neighbors A B
+burst A rate=200000 at=0 for=1
+burst A rate=200000 at=0 for=1 priority=1
+burst A rate=150000 at=3 for=1 priority=1
+END
+grep -qx 'Lost blocks: none' out
+
+"$PROGRAM" --losses > out <<END
+node A memory=300000 disk=1 copies=2
+node B memory=300000 disk=1
+neighbors A B
+burst A rate=100000 at=0 for=1
+burst A rate=100000 at=0 for=1 priority=2
+burst B rate=300000 at=20 for=1 priority=1
+burst A rate=200000 at=21 for=1 priority=1
+END
+cmp - out <<END
+Lost blocks:
+A, 99,978 event blocks discarded by A
+    22-99999
+B, 99,999 event blocks of priority 1 discarded by B
+    200000-299998
+END

@@ -84,15 +84,9 @@ spec fn permits_release(node: Node, envelope: Envelope, id: BlockId) -> Bool {
 
 spec fn discard_count(actions: [Action]) -> Int { actions.count(action => action is :discarded(_)) }
 
-// Whether every slot holds a block, if any was discarded, and none holds a calibration block, if
-// an event block was.
 spec fn excuses_discards(memory: Memory, actions: [Action]) -> Bool {
   every action in actions {
-    if action is :discarded(gone) {
-      memory.slots.size == memory.capacity
-        and (gone.kind == :calibration
-          or every id: BlockId { not is_calibration(memory.slots.get(id)) })
-    }
+    if action is :discarded(gone) { is_full_of_better(memory, gone) }
   }
 }
 

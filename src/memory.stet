@@ -18,6 +18,30 @@ Rank is Ordered
 
 fn rank(priority: Priority, id: BlockId) -> Rank { Rank { lowness: -Int(priority), id } }
 
+fn ranks_of(slots: SortedMap<BlockId, Slot>) -> SortedMap<Rank, ()> {
+  proved require slots.is_valid()
+  claim result.is_valid()
+  claim every key: Rank { result.has(key) == is_rank_in(slots, key) }
+
+  var ranks = SortedMap.new<Rank, ()>()
+  ids = slots.keys()
+  for done, id in ids {
+    invariant ranks.is_valid()
+    invariant every key: Rank {
+      ranks.has(key) == (is_rank_in(slots, key) and ids[..done].has(key.id))
+    }
+
+    slot = slots.get(id) else panic("a key has a value")
+    _ = ranks.put(rank(slot.block.priority, id), ())
+  }
+
+  ranks
+}
+
+spec fn is_rank_in(slots: SortedMap<BlockId, Slot>, key: Rank) -> Bool {
+  slots.get(key.id) is some(slot) and key == rank(slot.block.priority, key.id)
+}
+
 pub type Memory {
   pub readonly capacity: Capacity,
   pub readonly slots: SortedMap<BlockId, Slot> = SortedMap.new(),
@@ -41,9 +65,43 @@ pub type Memory {
   claim every id: BlockId {
     @calibration.priorities.has(id) == is_calibration(@slots.get(id))
   }
+  claim every id: BlockId {
+    if @calibration.priorities.get(id) is some(priority) {
+      @slots.get(id)?.block.priority == priority
+    }
+  }
 
-pub spec fn is_calibration(slot: Slot?) -> Bool {
+  claim @ranks.is_valid()
+  claim every id: BlockId {
+    if @slots.get(id) is some(slot) {
+      if @ranks.size == 0 {
+        slot.block.priority == 0
+      } else {
+        @ranks.has(rank(slot.block.priority, id))
+      }
+    }
+  }
+  claim every key: Rank {
+    if @ranks.has(key) { is_rank_in(@slots, key) }
+  }
+
+spec fn is_calibration(slot: Slot?) -> Bool {
   slot is some(filled) and filled.block.kind == :calibration
+}
+
+// Whether the slot has a block of the same kind as this one, and of a lower priority.
+spec fn is_lower(slot: Slot?, block: Block) -> Bool {
+  slot is some(filled)
+    and filled.block.kind == block.kind
+    and filled.block.priority < block.priority
+}
+
+// Whether every slot holds a block, and none of those should be discarded before this one.
+pub spec fn is_full_of_better(memory: Memory, gone: Block) -> Bool {
+  memory.slots.size == memory.capacity
+    and (gone.kind == :calibration
+      or every id: BlockId { not is_calibration(memory.slots.get(id)) })
+    and every id: BlockId { not is_lower(memory.slots.get(id), gone) }
 }
 
 pub fn Memory.new(capacity: Capacity) -> Memory { Memory { capacity } }
@@ -104,9 +162,7 @@ pub fn Memory.store(edit self, block: Block, now: Tick) {
     if replaced is some(slot) { _ = @ranks.remove(rank(slot.block.priority, block.id)) }
     _ = @ranks.put(rank(block.priority, block.id), ())
   } else if block.priority > 0 {
-    for entry in @slots.iter() {
-      _ = @ranks.put(rank(entry.value.block.priority, entry.key), ())
-    }
+    @ranks = ranks_of(@slots)
   }
 
   match block.kind {
@@ -132,6 +188,10 @@ pub fn Memory.priority_of(self, id: BlockId) -> Priority {
 
 // Of the blocks that have the lowest priority, the one with the highest id.
 fn Memory.last_of_lowest(self) -> BlockId {
+  claim @slots.get(result) is some(lowest) and every id: BlockId {
+    if @slots.get(id) is some(slot) { lowest.block.priority <= slot.block.priority }
+  }
+
   if @ranks.last() is some(last) { return last.key.id }
   (@slots.last() else panic("a full memory has a block")).key
 }
@@ -170,6 +230,18 @@ pub fn Memory.admit(edit self, block: Block, now: Tick, least_needed: BlockId?) 
     block.kind == :event and every id: BlockId { not is_calibration((old @slots).get(id)) }
   }
 
+  // No block of its kind, old or new, has a lower priority than the one that's discarded.
+  claim if result is some(gone) {
+    (block.kind != gone.kind or block.priority >= gone.priority)
+      and every id: BlockId { not is_lower((old @slots).get(id), gone) }
+  }
+
+  // What it keeps is never worse than this discard, or than an earlier one.
+  claim if result is some(gone) { is_full_of_better(self, gone) }
+  claim every earlier: Block {
+    if is_full_of_better(old self, earlier) { is_full_of_better(self, earlier) }
+  }
+
   // The block that's returned was really here, and it's the only one that's gone.
   claim if result is some(gone) { gone == block or (old @slots).get(gone.id)?.block == gone }
   claim every id: BlockId {
@@ -181,6 +253,13 @@ pub fn Memory.admit(edit self, block: Block, now: Tick, least_needed: BlockId?) 
       } else {
         (old @slots).get(id)?.block
       }
+  }
+
+  // Only the new block is given a time.
+  claim every id: BlockId {
+    if @slots.get(id) is some(slot) {
+      if id == block.id { slot.stored_at == now } else { (old @slots).get(id) == slot }
+    }
   }
 
   if @slots.size < @capacity {

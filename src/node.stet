@@ -5,7 +5,7 @@ part copying, fetching, giving_way, guarantees, lending, news, parking, step_pro
 import sorted { SortedMap, SortedSet }
 import ./blocks { Block, BlockId, NodeId, Priority, Tick }
 import ./ledger { Ledger, LossReason, Outcome, says }
-import ./memory { Capacity, Memory, Promise, Slot, is_calibration }
+import ./memory { Capacity, Memory, Promise, Slot, is_full_of_better }
 import ./messages { Answer, Call, Envelope, Handover, Location, Message, News, Park, Receipt }
 import ./twins { Twin, Twins, owned_by }
 
@@ -124,6 +124,7 @@ pub fn Node.step(edit self, input: Input) -> List<Action> {
 
   // It discards at most one block for each that's recorded, and only if every slot still holds a
   // block when the step ends. If it discards an event block, none of those is a calibration block.
+  // And none is of the same kind as a block that it discards, with a lower priority.
   claim discard_count(result) <= input.recorded.size
   claim excuses_discards(@memory, result)
 

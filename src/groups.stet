@@ -25,6 +25,7 @@ fn find_groups(computers: [Computer]) -> List<Int> {
     }
 
     for neighbor in computer.neighbors {
+      // Joining two neighbors can't put strangers in one group.
       invariant has_merged_no_strangers(computers, groups)
 
       _ = groups.union(id, neighbor)

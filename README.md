@@ -58,8 +58,8 @@ print all of its output. This is examples/recall.txt, and its report:
     Messages: 292 sent, 0 dropped, 0 repeated.
 
 A stay is one visit of a block to a memory. Peak memory includes promised room. Lost blocks are
-listed by number under their owner, kind and cause: discarded, wiped by a crash, recorded while the
-owner was down, or stranded on a computer that didn't answer.
+listed by number under their owner, kind, priority and cause: discarded, wiped by a crash, recorded
+while the owner was down, or stranded on a computer that didn't answer.
 
 ## Scenarios
 Time is in ticks, and memory in blocks. `#` begins a comment, and a node has to be declared before
@@ -69,8 +69,8 @@ it's named. Numbers go up to 1,000,000,000. What's in brackets is optional.
 |-|-|
 | `node NAME memory=N disk=N [reserve=N] [copies=N]` | A computer that writes `disk` blocks a tick. It tries to keep `reserve` slots free, by default a quarter of its memory. With `copies=2`, in place of 1, its event blocks get second copies. |
 | `neighbors NAME NAME…` | Each of these lends to the others. |
-| `burst NAME rate=N at=T for=T [every=T]` | `rate` event blocks arrive in each tick of that period, or once in `every` ticks. |
-| `calibration NAME rate=N at=T for=T [every=T]` | The same, for calibration blocks. |
+| `burst NAME rate=N at=T for=T [every=T] [priority=N]` | `rate` event blocks arrive in each tick of that period, or once in `every` ticks. Their `priority` is from 0, the default, to 9. |
+| `calibration NAME rate=N at=T for=T [every=T] [priority=N]` | The same, for calibration blocks. |
 | `crash NAME at=T for=T` | It loses its memory, and misses blocks and messages until it restarts. |
 | `cut NAME… at=T for=T` | Messages between these computers and the rest are dropped. |
 | `faults at=T for=T [drop=%] [repeat=%] [delay=T]` | Those percentages of messages are dropped or repeated, and each is up to `delay` ticks late. |
@@ -103,8 +103,8 @@ can make a small scenario costly:
   answered never accepts that block afterward, so a block that's on the move can't be missed. It's
   lost once each has said no, or has been silent for too long.
 - **Discard** (src/memory.stet). If a new block finds every slot full, a calibration block goes. If
-  there's none, an event block does: one that's been sent off, or else a guest, or else the node's
-  own newest.
+  there's none, an event block does. Either way, it has the lowest priority of its kind. Of event
+  blocks that tie, it's one that's been sent off, or else a guest, or else the node's own newest.
 
 Message faults alone can lose a block in two ways. They can hold up a loan until a memory overflows,
 and the block is discarded. Or they can keep every answer from an owner for `patience` ticks, and it
@@ -112,6 +112,26 @@ gives up the block as stranded, though the lender is running and still has it. T
 spell of faults, raise `patience`.
 
 src/node.stet joins these, and knows nothing of the simulation in src/world.stet.
+
+## Priorities
+A line's blocks keep its `priority` wherever they go. A full computer discards one of the lowest,
+out of the new block and all those in its memory, whoever owns them, and even if a higher one has
+been sent off or has a second copy. Here it discards 80 blocks of noise, and keeps the real burst:
+
+    node A memory=100 disk=1
+    burst A rate=3 at=0 for=50               # a sparking channel
+    burst A rate=5 at=50 for=20 priority=1   # the real burst
+
+In "Lost blocks", each priority above 0 has its own entries, such as
+`A, 3 event blocks of priority 2 discarded by A`.
+
+### Limits
+- Calibration still goes before events, whatever their priorities, as SPEC.md asks. So a source run
+  of priority 9 outlasts the routine pulser, but not a burst of priority 0.
+- Priority decides nothing about numbering, writing, parking, lending or copying. So a block of low
+  priority can sit safely in a lender while its owner discards a higher one.
+- Priorities can cost more blocks in all. A block's only copy may be discarded to keep a higher one
+  that would have survived elsewhere, or that's only a spare copy of one already written.
 
 ## Second copies
 With `copies=2` on its `node` line, each of a computer's waiting event blocks is kept on two computers
@@ -124,8 +144,8 @@ until it's settled, whenever there's room. Lenders need no setting.
   promise room, and moves its copy to one that lacks the block. Otherwise it asks the other holder to
   take the block over, and lets go on its receipt. A lender does that at once for a neighbor that has
   blocks to park. `--trace` shows this as a release, and not a discard.
-- **Discard.** If there's no time for a receipt, calibration still goes first, and then an event that's
-  thought to have another copy.
+- **Discard.** If there's no time for a receipt, calibration still goes first, and then, of the events
+  of the lowest priority, one that's thought to have another copy.
 
 With no cuts or faults, a single crash of any computer then costs the owner no event that was recorded
 more than four round trips before it. That supposes that replies come within `round_trip`, that its
@@ -178,7 +198,8 @@ Proved, of a memory and a disk:
   settings give it. That counts the promises that it still holds. It takes one back rather than
   discard a block, and the borrower isn't told.
 - Taking in a new block discards one only if every slot holds a block, and then only one. It's never
-  an event block if that memory has a calibration block, or the new one is such a block.
+  an event block if that memory has a calibration block, or the new one is such a block. No block of
+  its kind, in that memory or new, has a lower priority.
 - A disk's records run in sequence from block 0 with no gap, and name each block up to there exactly
   once, as written or lost. Adding a block never changes what they say of an earlier one.
 
@@ -189,7 +210,8 @@ Proved, of one tick on one computer, whatever its mail (`Node.step` in src/node.
   want it. The receipt has to be for a message that it sent no earlier than it was last handed the
   block, and never frees a block of its own that it had called.
 - It discards at most one block for each that's recorded, and only if every slot holds a block when
-  the tick ends. If it discards an event block, none of those is a calibration block.
+  the tick ends. If it discards an event block, none of those is a calibration block. And none of
+  them has the same kind as a block that it discarded, and a lower priority.
 - The blocks that it says it wrote or gave up are exactly those that its disk's records gain, in the
   same order and with the same outcomes. Earlier records keep their meaning.
 - It never gives up a block that has just been recorded or has come in an answer, or one in its
@@ -211,19 +233,20 @@ panic, and nothing in the network, the crashes or the report.
 Checked on every call: a block is settled only in its turn, a new block isn't already in memory, and
 a lost block has a known cause.
 
-Only tested, by examples and by an audit of every tick in 4,000 made-up scenarios, 1,500 of
-them with second copies:
+Only tested, by examples and by an audit of every tick in 5,000 made-up scenarios, 2,250 of
+them with second copies and 1,000 with priorities:
 - Every block does get written or named in a loss record, and what's written is what was recorded.
 - A block's last copy is released only if the block is settled, or if the copy that the release
   relied on has been discarded or wiped.
 - A block that still exists is given up only after each computer that has it was called in vain for
   `patience` ticks in a row. Message faults that last so long do lose blocks, as described above.
 - No message leaves its group, and an owner that calls at all calls every other computer in it.
-- Blocks are recorded, and computers are down, just when the scenario says.
+- Blocks are recorded, and computers are down, just when the scenario says. Each block has its line's
+  priority, and keeps it.
 - All memory is free at the end, and a run can be repeated.
-- The report is right about each block's number and its route or cause of loss, and about the
-  counts, peak memory and waits. Of dropped and repeated messages, the audit checks only that they
-  explain how many arrived.
+- The report is right about each block's number and its route, or its priority and cause of loss,
+  and about the counts, peak memory and waits. Of dropped and repeated messages, the audit checks
+  only that they explain how many arrived.
 
 Only tested, on a few thousand made-up bursts:
 - With no faults and a neighbor with room, one burst of any pace or length loses nothing, if the
@@ -238,9 +261,15 @@ Only tested, of second copies, each on a few hundred made-up nights:
 - A run ends soon even if its outages are for good.
 - Without `copies=2`, the trace and the report are what they were before there were second copies.
 
+Only tested, of priorities, each on a hundred or more made-up nights:
+- With no priority above 0, the trace and the report are what they were before there were priorities.
+  With the same one on every line, only the headings of the lost blocks differ.
+- A run is the same as it is without priorities, until it spares a block by discarding a lower one.
+- Event blocks that tie go in the order given above.
+- The rule about a single crash.
+
 Only tested, on 650 made-up nights with several groups and no `faults` line:
 - Each group's part of the trace and of the report is the same as when that group is run alone.
 
-Reading a scenario, the network's faults, the choice among event blocks to discard, `--trace` and
-`--losses` are tested by examples alone. So are moving a second copy, catching up, and yielding to
-another computer's parking.
+Reading a scenario, the network's faults, `--trace` and `--losses` are tested by examples alone. So
+are moving a second copy, catching up, and yielding to another computer's parking.

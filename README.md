@@ -197,9 +197,9 @@ Proved, of a memory and a disk:
 - A computer's blocks, its guests and its outstanding promises never exceed the memory that its
   settings give it. That counts the promises that it still holds. It takes one back rather than
   discard a block, and the borrower isn't told.
-- Taking in a new block discards one only if every slot holds a block, and then only one. It's never
-  an event block if that memory has a calibration block, or the new one is such a block. No block of
-  its kind, in that memory or new, has a lower priority.
+- A newly recorded block causes a discard only if every slot holds a block, and then just one goes.
+  Counting the new block, that's a calibration block if there is one, and it has the lowest priority
+  of its kind.
 - A disk's records run in sequence from block 0 with no gap, and name each block up to there exactly
   once, as written or lost. Adding a block never changes what they say of an earlier one.
 
@@ -207,17 +207,16 @@ Proved, of one tick on one computer, whatever its mail (`Node.step` in src/node.
 - A block that was in its memory, or that's newly recorded, is in its memory afterward, unless it
   says that it wrote, released or discarded that block.
 - It releases a block only on a receipt for it, or on its owner's call that covers it and doesn't
-  want it. The receipt has to be for a message that it sent no earlier than it was last handed the
-  block, and never frees a block of its own that it had called.
-- It discards at most one block for each that's recorded, and only if every slot holds a block when
-  the tick ends. If it discards an event block, none of those is a calibration block. And none of
-  them has the same kind as a block that it discarded, and a lower priority.
+  want it. A receipt never frees a block of its own that it had called.
+- It sends a receipt only for blocks that are in its memory when the tick ends. From then on, no
+  receipt with an earlier date can make it release them.
+- It discards at most one block for each that's recorded, and only if its memory is full of blocks
+  when the tick ends. It never discards an event block and keeps a calibration block, or discards a
+  block and keeps one of the same kind with a lower priority.
 - The blocks that it says it wrote or gave up are exactly those that its disk's records gain, in the
   same order and with the same outcomes. Earlier records keep their meaning.
 - It never gives up a block that has just been recorded or has come in an answer, or one in its
   memory that it hasn't released.
-- It sends a receipt only for blocks that are in its memory when the tick ends, and those count as
-  handed to it in that tick. So it can't then let go on a receipt for anything that it sent earlier.
 - Each promise that it sends has its own room set aside when the tick ends. This supposes that no
   message uses a promise in the tick when it's made, which a latency of at least 1 rules out.
 
@@ -225,10 +224,13 @@ Proved, of the part of a tick that takes in parked blocks (`Node.accept` in src/
 - If it still holds a promise with room for all the blocks that are sent for it, it stores each one,
   unless that's its own and already settled, or is a guest that it has answered a call for.
 
-The proofs stop there. They don't say that a computer ever writes, lends or copies anything, or how
-long a promise is kept. They give each computer's part in never relying on one that relies on it, but
-that those parts add up to a safe whole is only tested. They cover only ticks that finish without a
-panic, and nothing in the network, the crashes or the report.
+The proofs stop there, and these are only tested:
+- That the computers never drop every copy of a block between them. The proofs take calls and receipts
+  at their word. They don't show that a call asks for every block that its owner lacks, or that a
+  receipt bears the date of the message that it answers.
+- That a computer ever writes, lends or copies anything, how long it keeps a promise, and that it
+  waits for a parked block before giving it up.
+- The network, the crashes and the report, and that a tick finishes without a panic.
 
 Checked on every call: a block is settled only in its turn, a new block isn't already in memory, and
 a lost block has a known cause.

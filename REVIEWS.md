@@ -39,7 +39,8 @@ are for good", and NOTES.md has a silent computer called less and less often.
 **Seen:** no output in 5 minutes, when I stopped it. C sends three messages in every tick of the
 outage. Outages of 1,000,000 ticks take 1.7 s, and of 10,000,000 take 14 s and 30 million messages,
 so this input would take about 24 minutes. Without `copies=2` it takes 5 ms and 433 messages. One
-outage is enough, as here, where I stopped the run after about 500,000 ticks of the same:
+outage is enough, as here, which I stopped after 30 s. A cut of 1,000,000 ticks costs it 3 million
+messages.
 
     node n0 memory=186 disk=2 copies=2
     node n2 memory=197 disk=7

@@ -690,3 +690,30 @@ test "a lower priority goes even if a higher one has a second copy" with scenari
 
     """)
 }
+
+const steady_loan = """
+  node A memory=100 disk=1
+  node B memory=4000 disk=1
+  neighbors A B
+  burst A rate=2 at=0 for=300
+  """
+
+fn refusal_of_round_trip(least: Int) -> CommandResult {
+  refusal("round_trip= must be at least {least}, which is twice the latency")
+}
+
+test "a round trip that no reply can meet is refused" with scenarios {
+  (timing, least) =
+    each(("timing latency=2 round_trip=3", 4), ("timing round_trip=5\ntiming latency=3", 6))
+  with_tool(() => {
+    expect run_command("", input: "{steady_loan}\n{timing}") == refusal_of_round_trip(least)
+  })
+}
+
+test "a later line can mend a round trip, and a delay may exceed it" with scenarios {
+  timing = each(
+    "timing latency=2 round_trip=3\ntiming round_trip=4",
+    "faults delay=20 at=1000000 for=1\ntiming round_trip=2",
+  )
+  expect_losses("{steady_loan}\n{timing}", "Lost blocks: none\n")
+}

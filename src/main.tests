@@ -1,4 +1,5 @@
 // These tests run the real main on a simulated machine.
+import random
 import server/scenarios { CommandResult, run_command }
 
 const alone = """
@@ -716,4 +717,33 @@ test "a later line can mend a round trip, and a delay may exceed it" with scenar
     "faults delay=20 at=1000000 for=1\ntiming round_trip=2",
   )
   expect_losses("{steady_loan}\n{timing}", "Lost blocks: none\n")
+}
+
+test "a scenario runs just if a prompt reply is in time, whatever its timing lines" with scenarios {
+  var rng = random.new(each(0..200)), input = "{alone}\nfaults delay={rng.below(4)} at=0 for=9\n"
+  var latency = 1, round_trip: Int? = none
+  for _ in 0..rng.below(4) {
+    input.add("timing")
+    if rng.below(2) == 0 {
+      latency = rng.between(1, 4)
+      input.add(" latency={latency}")
+    }
+
+    if rng.below(2) == 0 {
+      ticks = rng.between(1, 9)
+      round_trip = ticks
+      input.add(" round_trip={ticks}")
+    }
+
+    input.add("\n")
+  }
+
+  with_tool(() => {
+    result = run_command("--trace", input: input)
+    if round_trip is some(ticks) and latency + latency > ticks {
+      expect result == refusal_of_round_trip(2 * latency)
+    } else {
+      expect result == run_command("--trace alone")
+    }
+  })
 }

@@ -1,12 +1,12 @@
 # Notes
 
 ## Open questions
-1. Should a calibration block outlast an event block of lower priority? The ticket on priorities says that the lowest priority goes, of all the blocks in memory. But SPEC.md and rule 3 say that calibration goes before events, and the ticket doesn't name that rule. So we kept it: a source run of priority 9 is discarded before noise from a `burst` line of priority 0. To protect such a run, write it as a `burst`.
+None.
 
 ## Rules that must always hold
 1. Every block is written once, in sequence, or is named in a loss record. It's never both.
 2. A computer's own blocks, the blocks that it holds for others and its outstanding promises never exceed its memory.
-3. An event block is never discarded while that computer has a calibration block. That covers every block on the computer, whoever owns it and whatever its priority.
+3. Calibration goes before events, whatever their priorities: an event block is never discarded while that computer has a calibration block, whoever owns it.
 4. Nothing is discarded while that computer's memory has an empty slot.
 5. Lost, late and repeated messages never make the computers drop every copy of a block between them, and a block is never given up while a computer that answers has a copy, however many hops away that is. This rule stops at `patience`: if an owner calls for that many ticks and no answer gets through, it gives up the blocks on that computer as stranded, even if the only fault was in the messages. Nor does it cover a block that's discarded because faults held up a loan.
 6. Every loan ends: once the bursts and faults are over, all memory is free again.

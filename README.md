@@ -74,7 +74,7 @@ it's named. Numbers go up to 1,000,000,000. What's in brackets is optional.
 | `crash NAME at=T for=T` | It loses its memory, and misses blocks and messages until it restarts. |
 | `cut NAME… at=T for=T` | Messages between these computers and the rest are dropped. |
 | `faults at=T for=T [drop=%] [repeat=%] [delay=T]` | Those percentages of messages are dropped or repeated, and each is up to `delay` ticks late. |
-| `timing [latency=T] [round_trip=T] [patience=T]` | A message takes `latency` ticks (1). A promise or a wait for a receipt lasts for `round_trip` (twice the latency plus twice the longest delay). An owner waits `patience` (50 round trips) for a silent computer. |
+| `timing [latency=T] [round_trip=T] [patience=T]` | A message takes `latency` ticks (1). A promise or a wait for a receipt lasts for `round_trip` (twice the latency plus twice the longest delay). An owner waits `patience` (50 round trips) for a silent computer. Once every line has been read, a `round_trip` under twice the latency is refused. |
 
 A **group** is a computer and all those that a chain of `neighbors` lines joins to it, however long
 the chain, and in whatever order the lines come. A computer with no neighbors is a group by itself.
@@ -83,12 +83,14 @@ groups, and an outage in one costs another nothing. But `faults` and `timing` li
 whole scenario, and which messages a seed's faults hit may depend on the other groups' traffic.
 
 Quiet ticks are skipped, so a run's cost depends on its blocks and busy ticks. Two million blocks on
-150 computers take about 15 seconds, and each unsettled block takes about 500 bytes. Three things
+150 computers take about 15 seconds, and each unsettled block takes about 500 bytes. Four things
 can make a small scenario costly:
 - An owner that's waiting for a block is busy in every tick. Ten million ticks of `patience` take
   about 2 seconds.
 - A busy tick costs more the further ahead an owner fetches, which is two round trips. One long
   `delay` raises the default `round_trip`, and so `patience`, for the whole run.
+- A `round_trip` that a `delay` exceeds is allowed, but such a run can be slow, since blocks are sent
+  again whenever a promise or a receipt is late.
 - Each computer keeps a record of every other in its group, so one group of 3,000 takes about
   1.8 GB. In racks of four, they take about 20 MB.
 

@@ -24,7 +24,11 @@ type Failure = bad_input(Text) | write_failed(Text)
 fn read_scenario(file: cli.File?) -> Scenario {
   bytes = io.reader_or_stdin(file?.path()).read_all() catch e { fail Failure.bad_input("{e}") }
   text = bytes.utf8() else fail Failure.bad_input("the scenario isn't UTF-8")
-  scenario.parse(text) catch e {
+  {
+    chosen = scenario.parse(text)
+    chosen.check_round_trip()
+    chosen
+  } catch e {
     place = if e.line_number is some(number) { "line {number}: " } else { "" }
     fail Failure.bad_input("{place}{e.message}")
   }

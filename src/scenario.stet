@@ -97,6 +97,19 @@ pub fn parse(text: Str) -> Scenario {
   scenario
 }
 
+// The command refuses a round trip that no reply can meet. That isn't part of `parse`, since the
+// nodes have to keep their rules however late the replies are, and tests make them all late this
+// way.
+pub fn Scenario.check_round_trip(self) {
+  least = 2 * @timing.latency
+  if @timing.round_trip is some(ticks) and ticks < least {
+    fail Invalid {
+      line_number: none,
+      message: "round_trip= must be at least {least}, which is twice the latency",
+    }
+  }
+}
+
 fn Scenario.add_line(edit self, text: Str) {
   var line = lines.split(text) else return
   match line.keyword {

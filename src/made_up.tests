@@ -181,3 +181,23 @@ pub fn crowded_text(seed: Int) -> Text {
   text.add("faults {faults} at=14 for=60\ntiming round_trip={rng.between(2, 5)}\n")
   text
 }
+
+// n0 has a short burst, and then lends to longer ones. In the middle of those, all of its neighbors
+// go out of reach for good, and leave it with whatever it has taken from them.
+pub fn deserted_text(seed: Int) -> Text {
+  var rng = random.new(seed), text = "", names = ""
+  (count, at) = (rng.between(3, 4), rng.between(15, 34))
+  for id in 0..count {
+    text.add("node n{id} memory={rng.between(20, 40)} disk=1 copies=2\n")
+    names.add(" n{id}")
+  }
+
+  text.add("neighbors{names}\nburst n0 rate=4 at=0 for={rng.between(2, 9)}\n")
+  for id in 1..count {
+    pace = "rate={rng.between(3, 6)} for={rng.between(5, 20)}"
+    text.add("burst n{id} {pace} at={rng.between(5, 19)}\n")
+    text.add("{["crash", "cut"][rng.below(2)]} n{id} at={at + rng.below(10)} for=1000000000\n")
+  }
+
+  text
+}

@@ -227,6 +227,11 @@ test "with second copies, a run ends soon even if its outages are for good" {
   _ = expect_early_end("{lines}{outages}")
 }
 
+test "a run ends soon, whatever state a lender is in when its neighbors go for good" {
+  set_time_limit(120s)
+  _ = expect_early_end(made_up.deserted_text(each(0..400)))
+}
+
 test "the examples keep the rules, and show what their comments say" {
   recall = audited_report(recall_example.utf8_lossy(), 1)
   expect recall.starts_with("180 blocks recorded, 180 written and 0 lost, by tick 219.")

@@ -18,6 +18,7 @@ None.
 12. In a scenario without `copies=2`, second copies change nothing in the report or the trace, for any seed.
 13. A computer never discards a burst's block while it keeps one from a burst of lower priority.
 14. If all lines have the same priority, every block's fate is what it would be with none. With no priority above 0, priorities change nothing in the report or the trace, for any seed.
+15. An outage for good never keeps a run from ending soon.
 
 ## Other rules
 - A block has its line's priority, from 0 to 9, wherever it goes. Priority decides only what's discarded, and not numbering, writing, parking, lending or copying.
@@ -32,7 +33,7 @@ None.
 - A lost receipt leaves an extra copy of a block. It takes up memory until the owner's call covers it, or with `copies=2` until the block is settled. A block is lost only if every copy is.
 - An owner gives up on a silent computer of its group after `patience` ticks, and records the loss even though the block may still exist. It can't tell a crash from a cut, and its disk is idle while it waits.
 - An owner's patience runs from its first unanswered call to that computer. It starts afresh when the owner restarts, and when it parks a block after every one that it parked before has been settled. With `copies=2`, a call that wants no block doesn't start it while any are parked or copied.
-- Once none of its blocks are parked, an owner calls a silent computer less and less often, so settled blocks can stay there long after an outage. It calls at once when it needs room itself, or when that computer reminds it, which takes a round trip.
+- Once none of its blocks are parked, an owner calls a silent computer less and less often, so settled blocks can stay there long after an outage. It calls at once when it needs room while blocks of its own are waiting, or when that computer reminds it, which takes a round trip.
 - A lost block that's still in some memory is reported as stranded there. Any other is reported with the last mishap to one of its copies.
 - In the table of waits, every stay ends when its block is settled, even if a spare copy stays on.
 - Peak memory is measured at the end of each tick.

@@ -112,8 +112,10 @@ fn Node.next_call(self, peer: Peer) -> Tick? {
   since = peer.silent_since else return @now
 
   // A silent peer is called less and less often, unless a block depends on its answer, or this node
-  // needs the room that the call may free.
-  is_urgent = not @journal.parked.is_empty() or @excess() > 0
+  // needs the room that the call may free. Either ends once its own blocks are settled. Guests
+  // alone can keep it crowded for as long as their owners are gone.
+  has_backlog = @journal.ledger.next < @numbered
+  is_urgent = not @journal.parked.is_empty() or (has_backlog and @excess() > 0)
   pause = if is_urgent { 0 } else { (peer.called_at - since) / 4 }
   peer.called_at + 1 + pause
 }

@@ -747,3 +747,38 @@ test "a scenario runs just if a prompt reply is in time, whatever its timing lin
     }
   })
 }
+
+test "a lone burst loses nothing beside several neighbors" with scenarios {
+  input = each(
+    """
+      node A memory=97 disk=8
+      node B memory=100000 disk=1
+      node C memory=100000 disk=1
+      neighbors A B C
+      burst A rate=14 at=0 for=50
+      """,
+    """
+      node A memory=230 disk=20 reserve=23
+      node B memory=100000 disk=1
+      node C memory=230 disk=1
+      neighbors A C B
+      burst A rate=30 at=0 for=100
+      """,
+    """
+      node A memory=70 disk=4 reserve=8
+      node B memory=100000 disk=1
+      node C memory=6 disk=1
+      neighbors A B C
+      burst A rate=6 at=0 for=50
+      """,
+    """
+      node A memory=32 disk=3
+      node B memory=100000 disk=1
+      node C memory=100000 disk=1
+      node D memory=100000 disk=1
+      neighbors A B C D
+      burst A rate=5 at=0 for=83
+      """,
+  )
+  expect_losses(input, "Lost blocks: none\n")
+}

@@ -266,6 +266,33 @@ test "a burst of any pace and length loses nothing, given memory for two round t
   expect account.lost.is_empty()
 }
 
+// A burst that's just a little faster than the disk is given the least room, so most of these are.
+test "such a burst loses nothing with any number of other neighbors, large or small" {
+  set_time_limit(120s)
+  var rng = random.new(each(0..600))
+  (latency, disk) = ([1, 1, 1, 2][rng.below(4)], rng.between(1, 10))
+  interval = [1, 1, 1, 1, 2, 5][rng.below(6)]
+  rate = disk * interval + rng.between(1, disk * interval * [1, 1, 1, 3][rng.below(4)])
+  round_trip = 2 * latency + [0, 0, 0, 1][rng.below(4)]
+  ticks = 2 * round_trip
+  memory = rate * ticks.ceil_div(interval) + disk * ticks + [0, 0, 1, 20][rng.below(4)]
+  reserve = [0, memory / 4, rng.between(0, memory)][rng.below(3)]
+  copies = [1, 1, 1, 2][rng.below(4)]
+
+  var night = "node A memory={memory} disk={disk} reserve={reserve} copies={copies}\n", names = ""
+  count = rng.between(2, 6)
+  roomy = rng.below(count)
+  for id in 0..count {
+    size = if id == roomy or rng.below(2) == 0 { 1_000_000 } else { rng.between(1, memory) }
+    night.add("node n{id} memory={size} disk=1\n")
+    names.add(" n{id}")
+  }
+
+  night.add("neighbors A{names}\ntiming latency={latency} round_trip={round_trip}\n")
+  night.add("burst A rate={rate} every={interval} at=0 for={rng.between(20, 80)}")
+  expect history_of(night).accounts[0].lost.is_empty()
+}
+
 test "a recalled block that comes home is written, even if its owner has just called for it" {
   account = history_of("""
     node A memory=40 disk=1

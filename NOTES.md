@@ -19,6 +19,7 @@ None.
 13. A computer never discards a burst's block while it keeps one from a burst of lower priority.
 14. If all lines have the same priority, every block's fate is what it would be with none. With no priority above 0, priorities change nothing in the report or the trace, for any seed.
 15. An outage for good never keeps a run from ending soon.
+16. With no faults and a neighbor with room, a lone burst loses nothing, however many other neighbors there are. This supposes that the memory holds all that's recorded in two round trips, and all that the disk writes in as long.
 
 ## Other rules
 - A block has its line's priority, from 0 to 9, wherever it goes. Priority decides only what's discarded, and not numbering, writing, parking, lending or copying.
@@ -37,7 +38,7 @@ None.
 - A lost block that's still in some memory is reported as stranded there. Any other is reported with the last mishap to one of its copies.
 - In the table of waits, every stay ends when its block is settled, even if a spare copy stays on.
 - Peak memory is measured at the end of each tick.
-- In a burst, a computer tries to keep free what would pile up in two round trips at that pace, if that's more than its reserve. It goes by the fastest tick of the last round trip. It can't foresee a rise in the pace, so its reserve has to absorb that.
+- In a burst, a computer tries to keep free what would pile up in two round trips at that pace, if that's more than its reserve. With blocks parked, it also allows for the first that it will fetch. It goes by the fastest tick of the last round trip. It can't foresee a rise in the pace, so its reserve has to absorb that.
 - A lender doesn't lend the room that it's trying to keep free, so a borrower may have to discard while a neighbor has empty slots. But it promises that room for parking in place of second copies that are giving way.
 - A lender may take back promised room that's still empty, rather than discard a block. It doesn't tell the borrower, which may then lose blocks, even events, while the lender uses that room for calibration blocks.
 - Every crash ends. A long one stands for a computer that's gone for good. Only an owner writes its loss records, so until it's back, none are written and its parked blocks keep their lenders' room.

@@ -254,8 +254,9 @@ them with second copies and 1,000 with priorities:
 
 Only tested, on a few thousand made-up bursts:
 - With no faults and a neighbor with room, one burst of any pace or length loses nothing, if the
-  memory holds all that's recorded in two round trips and all that the disk writes in as long.
-  Bursts that overlap can still overflow a small `reserve`.
+  memory holds all that's recorded in two round trips and all that the disk writes in as long. It
+  may have any number of other neighbors, of any size. Bursts that overlap can still overflow a
+  small `reserve`.
 - Once an outage is over, the blocks that it left behind give way to a new burst.
 
 Only tested, of second copies, each on a few hundred made-up nights:
@@ -263,10 +264,10 @@ Only tested, of second copies, each on a few hundred made-up nights:
 - The lone burst above still loses nothing, and is written as soon, if its neighbor has room for just
   one copy of its backlog.
 - A run ends soon even if its outages are for good.
-- Without `copies=2`, the trace and the report are what they were before there were second copies.
+- Without `copies=2`, the trace and the report are what they'd be if there were no second copies.
 
 Only tested, of priorities, each on a hundred or more made-up nights:
-- With no priority above 0, the trace and the report are what they were before there were priorities.
+- With no priority above 0, the trace and the report are what they'd be if there were no priorities.
   With the same one on every line, only the headings of the lost blocks differ.
 - A run is the same as it is without priorities, until it spares a block by discarding a lower one.
 - Event blocks that tie go in the order given above.

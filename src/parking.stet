@@ -25,7 +25,15 @@ fn Node.plan_headroom(edit self, recorded: Int) {
 fn Node.room_needed(self, recorded: Int) -> Int {
   is_fetching = @journal.ledger.next < @journal.called_below(@settings.id)
   growth = if is_fetching { recorded } else { recorded - @settings.disk }
-  min(max(@settings.reserve, growth * 2 * @settings.round_trip), @settings.memory)
+  var slots = max(@settings.reserve, growth * 2 * @settings.round_trip)
+
+  // It may begin to call at the end of this tick. Then a tick's worth of the disk's blocks come
+  // home before it can use any room that it asks for in the next, so it has to allow for them now.
+  if growth > 0 and not is_fetching and not @journal.parked.is_empty() {
+    slots = max(slots, growth * (@settings.round_trip + 1) + @settings.disk)
+  }
+
+  min(slots, @settings.memory)
 }
 
 // It asks again in every tick, so a lost message needs no timer. Asking for too much does no harm,

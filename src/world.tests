@@ -311,7 +311,8 @@ test "a seed hits the same messages in one group as it did before there were gro
     .ends_with("Messages: {counts}.\n")
 }
 
-// The digest was taken from the program as it was before there were second copies.
+// The digest was taken from the program as it was before there were second copies, with the later
+// fixes applied to it.
 test "without copies=2, the trace and the report are what they were before second copies" {
   set_time_limit(120s)
   var said = ""
@@ -325,7 +326,7 @@ test "without copies=2, the trace and the report are what they were before secon
     }
   }
 
-  expect said == "a7169abc8bbe405877fe78b4975553e12b654b57725519c299278d0db43b9a46"
+  expect said == "de7a121e68ea40df3d1dd9f0d1e7559629c05e5b604cb6e363a976c89a380209"
 }
 
 // README.md gives these totals as means.
@@ -369,7 +370,8 @@ fn mixed_night(shape: Int) -> Text {
   }
 }
 
-// The digest was taken from the program as it was before there were priorities.
+// The digest was taken from the program as it was before there were priorities, with the later
+// fixes applied to it.
 test "with one priority for every line, only the lost blocks' headings differ from before" {
   set_time_limit(120s)
   is_raised = each(false, true)
@@ -385,7 +387,7 @@ test "with one priority for every line, only the lost blocks' headings differ fr
     )
   }
 
-  expect digest == "2db7ccc6742d93fe4ad2c50a2487b3e18d541bd26a944de902a0fb175695c343"
+  expect digest == "04f128395c9198af3e890678b509583e6459b0cd158a15025fcd6f77da356c88"
 }
 
 fn happenings_in(night: Scenario) -> List<Happening> {

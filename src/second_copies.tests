@@ -400,3 +400,22 @@ test "with priorities, a single crash still costs no old event, even as a pulse 
   first_recent = min(7 * (at - 8), 140) + if at - 8 > 30 { 60 } else { 0 }
   expect account.lost.values().all(numbers => numbers.runs[0].0 >= first_recent)
 }
+
+const two_roomy_lenders = """
+  node B memory=100000 disk=1
+  node C memory=100000 disk=1
+  neighbors A B
+  neighbors A C
+  """
+
+test "events that follow a spell of calibration get two copies, and outlive a lender's crash" {
+  night = """
+    node A memory=743 disk=1 reserve=720 copies=2
+    {two_roomy_lenders}
+    burst A rate=4 at=0 for=1
+    burst A rate=40 at=28 for=43
+    calibration A rate=40 at=0 for=45
+    crash C at={each(100, 1000)} for=1
+    """
+  expect lost_counts(night, :event) == [0, 0, 0]
+}

@@ -276,23 +276,47 @@ test "calls that only free settled copies don't use up the owner's patience" {
 // A night that meets what the rule about a single crash supposes, with no more reserve than that.
 data Night { text: Text, round_trip: Int, recorded_at: List<Tick>, names: List<Text> }
 
+// A's lines, and how many blocks they record in each tick.
+data Sources { text: Text = "", counts: List<Int> = List.filled(80, 0) }
+
+fn Sources.add(edit self, kind: Str, rate: Int, start: Tick, length: Int, interval: Int = 1) {
+  @text.add("{kind} A rate={rate} every={interval} at={start} for={length}\n")
+  for now in start..start + length {
+    if (now - start) % interval == 0 { @counts[now] += rate }
+  }
+}
+
 fn insured_night(edit rng: Rng) -> Night {
   latency = rng.between(1, 3)
   round_trip = 2 * latency + [0, 0, 1, 4][rng.below(4)]
-  var sources = "", counts = List.filled(80, 0)
+  var sources = Sources {}
   for index in 0..rng.between(1, 3) {
     kind = if index > 0 and rng.below(3) == 0 { "calibration" } else { "burst" }
     (rate, interval) = (rng.between(1, 10), [1, 1, 2, 7][rng.below(4)])
     (start, length) = (rng.below(30), rng.between(1, 50))
-    sources.add("{kind} A rate={rate} every={interval} at={start} for={length}\n")
-    for now in start..start + length {
-      if (now - start) % interval == 0 { counts[now] += rate }
-    }
+    sources.add(kind, rate, start, length, interval)
   }
 
+  night_with(sources, latency, round_trip, edit rng)
+}
+
+// Events come and go during a long calibration run, so that some find none before them in memory.
+fn fitful_night(edit rng: Rng) -> Night {
+  latency = [1, 1, 2][rng.below(3)]
+  var sources = Sources {}
+  sources.add("burst", rng.between(2, 8), 0, 1)
+  sources.add("calibration", rng.between(3, 12), 0, rng.between(15, 40))
+  for _ in 0..rng.between(1, 2) {
+    sources.add("burst", rng.between(1, 12), rng.between(5, 30), rng.between(1, 8))
+  }
+
+  night_with(sources, latency, 2 * latency, edit rng)
+}
+
+fn night_with(sources: Sources, latency: Int, round_trip: Int, edit rng: Rng) -> Night {
   var reserve = 0, recorded_at = List<Tick>()
-  for now, count in counts {
-    reserve = max(reserve, counts[now..].first_items(4 * round_trip).sum())
+  for now, count in sources.counts {
+    reserve = max(reserve, sources.counts[now..].first_items(4 * round_trip).sum())
     recorded_at.grow_by(count, now)
   }
 
@@ -305,7 +329,7 @@ fn insured_night(edit rng: Rng) -> Night {
   }
 
   text.add("node E memory=50 disk=1\nneighbors C E\n{["", "neighbors B C"][rng.below(2)]}\n")
-  text.add("{sources}timing latency={latency} round_trip={round_trip}\n")
+  text.add("{sources.text}timing latency={latency} round_trip={round_trip}\n")
   Night { text, round_trip, recorded_at, names: names + ["E"] }
 }
 
@@ -329,10 +353,7 @@ test "a single crash costs no event that was recorded more than four round trips
   }
 }
 
-test "with room, each event is on two computers from four round trips after it's recorded" {
-  set_time_limit(120s)
-  var rng = random.new(each(0..100))
-  night = insured_night(edit rng)
+fn expect_two_copies_in_time(night: Night) {
   var world = World(scenario.parse(night.text)), waiting = Set<Block>()
   while world.step() is some(happenings) {
     for happening in happenings {
@@ -352,6 +373,18 @@ test "with room, each event is on two computers from four round trips after it's
   }
 
   expect waiting.is_empty()
+}
+
+test "with room, each event is on two computers from four round trips after it's recorded" {
+  set_time_limit(120s)
+  var rng = random.new(each(0..100))
+  expect_two_copies_in_time(insured_night(edit rng))
+}
+
+test "each event is on two computers in time, whatever came before it" {
+  set_time_limit(120s)
+  var rng = random.new(each(0..600))
+  expect_two_copies_in_time(fitful_night(edit rng))
 }
 
 test "repeated asks don't use up the room of lenders that could each hold the whole burst twice" {

@@ -280,9 +280,11 @@ fn Node.arrange_loans(edit self, mail: [Envelope]) {
   if @is_short_of_room(mail) { @remind_owners() }
 }
 
-// A node that has had nothing to do with second copies has none of their work to do.
+// A node that has had nothing to do with second copies has none of their work to do. This has to
+// cover all that `tend_copies` keeps up to date, or what's left would be stale when they come
+// again.
 fn Node.has_met_insured_blocks(self) -> Bool {
-  not (@twins.is_empty() and @partners.is_empty() and @wishes.is_empty())
+  not (@twins.is_empty() and @partners.is_empty() and @wishes.is_empty() and @backlog.is_empty())
 }
 
 fn Node.tend_copies(edit self, mail: [Envelope]) {

@@ -452,3 +452,18 @@ test "events that follow a spell of calibration get two copies, and outlive a le
     """
   expect lost_counts(night, :event) == [0, 0, 0]
 }
+
+test "blocks that were given up during a cut don't take the promises that a new burst needs" {
+  (length, at) = each((800, 1050), (19800, 20300))
+  night = """
+    node A memory=100 disk=1
+    node B memory=100 disk=1 copies=2
+    node C memory=2000 disk=1
+    neighbors A B
+    neighbors B C
+    burst B rate=5 at=0 for=200
+    cut C at=200 for={length}
+    burst A rate=4 at={at} for=50
+    """
+  expect history_of(night).accounts[0].written_count() == 200
+}

@@ -467,3 +467,58 @@ test "blocks that were given up during a cut don't take the promises that a new 
     """
   expect history_of(night).accounts[0].written_count() == 200
 }
+
+// An outage of a thousand ticks or more strands a burst on B and C, and perhaps on D. Its owner is
+// B or O. Returns the night's lines, apart from A's, and when the outage ends.
+fn stranding_night(edit rng: Rng, latency: Int, room: Int) -> (Text, Tick) {
+  reserve = [0, room / 3][rng.below(2)]
+  var text = """
+    node B memory={room + reserve} disk=1 reserve={reserve} copies=2
+    node C memory={[100, 300, 2000][rng.below(3)]} disk=1
+    node D memory=50 disk=1
+    node O memory=50 disk=1 copies=2
+    neighbors A B
+    neighbors B C
+    timing latency={latency}
+
+    """
+  text.add(["", "", "neighbors D B\n", "neighbors D C\n"][rng.below(4)])
+  links = ["", "", "neighbors O C", "neighbors O B", "neighbors O B C"][rng.below(5)]
+  (owner, length) = (if links.is_empty() { "B" } else { "O" }, [50, 120][rng.below(2)])
+  text.add("{links}\nburst {owner} rate={rng.between(4, 5)} at=0 for={length}\n")
+
+  outage = ["cut C", "cut C", "cut B", "cut {owner}", "faults drop=100"][rng.below(5)]
+  (start, ticks) = (rng.between(length / 2, length + 20), [1000, 3000][rng.below(2)])
+  ("{text}{outage} at={start} for={ticks}\n", start + ticks)
+}
+
+// Freeing the room can take a round trip, so the reserve has one tick's blocks more than usual.
+test "whatever an outage left behind, a new burst gets the whole of its lender's room" {
+  set_time_limit(120s)
+  var rng = random.new(each(0..400))
+  (latency, room, rate) = ([1, 1, 2][rng.below(3)], rng.between(45, 150), rng.between(2, 7))
+  (night, end) = stranding_night(edit rng, latency, room)
+  reserve = rate * (4 * latency + 1)
+  (at, length) = (end + rng.below([5, 60, 250][rng.below(3)]), room / (rate - 1))
+  history = history_of("""
+    node A memory={reserve + 4 * latency} disk=1 reserve={reserve}
+    {night}
+    burst A rate={rate} at={at} for={length}
+    """)
+  expect history.accounts[0].written_count() == rate * length
+}
+
+test "an owner that has given up on blocks is as quick to lend as if they had never existed" {
+  set_time_limit(120s)
+  history = history_of("""
+    node A memory=24 disk=1
+    node B memory=200 disk=1 copies=2
+    node C memory=2000 disk=1
+    neighbors A B
+    neighbors B C
+    burst B rate=5 at=0 for=200
+    cut C at=164 for=1500
+    burst A rate=5 at={1664 + each(0..60)} for=33
+    """)
+  expect history.accounts[0].lost.is_empty()
+}

@@ -1,7 +1,7 @@
 # Notes
 
 ## Open questions
-None.
+1. Is it soon enough for settled blocks to give way within a round trip (rule 17)? A lender can't know that its guests are settled until their owner answers, and calling in every tick would break rule 15. So a burst whose reserve is under what it records in two round trips and a tick can lose up to one tick's blocks meanwhile. We left that, since asking for room a tick sooner would change the old cases.
 
 ## Rules that must always hold
 1. Every block is written once, in sequence, or is named in a loss record. It's never both.
@@ -20,6 +20,7 @@ None.
 14. If all lines have the same priority, every block's fate is what it would be with none. With no priority above 0, priorities change nothing in the report or the trace, for any seed.
 15. An outage for good never keeps a run from ending soon.
 16. With no faults and a neighbor with room, a lone burst loses nothing, however many other neighbors there are. This supposes that the memory holds all that's recorded in two round trips, and all that the disk writes in as long.
+17. Settled blocks that an outage left behind never keep a new burst out of a lender, whether they're in its memory or are being offered to it as second copies. Making the room can take a round trip.
 
 ## Other rules
 - A block has its line's priority, from 0 to 9, wherever it goes. Priority decides only what's discarded, and not numbering, writing, parking, lending or copying.
@@ -52,10 +53,11 @@ None.
 - A computer that needs its room back moves its copy to a neighbor that has room and lacks the block, if there's time. Otherwise the block goes down to one copy, which isn't a discard.
 - There's time to move a copy if a neighbor promises room within a round trip. A lender doesn't wait for that once guests have taken half of the room that it's trying to keep free.
 - A copy gives way only on the other holder's receipt, or on its owner's call that doesn't want it. If both holders try at once, the owner lets go, or else the one that was declared first.
-- Second copies yield to a computer's own burst, and to blocks that need parking. An owner's own copies yield to another's parking only as far as it took copies back because it had room.
+- Second copies yield to a computer's own burst, and to blocks that need parking, and so do promises of room for them. An owner's own copies yield to another's parking only as far as it took copies back because it had room.
 - If a copy can't safely be given up in time, calibration is still discarded first. Then, of the events of the lowest priority, one that's thought to have another copy goes before one that isn't. An owner doesn't count on the other copy of a block that it has called for.
 - A block that has one copy for lack of room gets its second once a neighbor of its holder has room. A copy that a crash wiped needn't be replaced.
 - A block that its owner has called for gets no new copy, since a computer that has answered a call never accepts that block afterward.
 - A lender that hears nothing from a block's owner asks for that room less and less often. A neighbor that heard it offers room as soon as it has any, but one that was down or cut off may not be asked for a while.
+- An owner that has lost patience with a neighbor promises it no room for second copies until it answers a call. It calls as soon as that neighbor asks for any.
 - The owner writes whichever copy it gets first, and doesn't wait for a silent computer when another has the block. After its own crash, it fetches the copies of what it held.
 - The report counts a block once, and gives the route of the copy that was written. Each copy counts in peak memory and in the table of waits.

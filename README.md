@@ -257,7 +257,9 @@ Only tested, on a few thousand made-up bursts:
   memory holds all that's recorded in two round trips and all that the disk writes in as long. It
   may have any number of other neighbors, of any size. Bursts that overlap can still overflow a
   small `reserve`.
-- Once an outage is over, the blocks that it left behind give way to a new burst.
+- Once an outage is over, the blocks that it left behind give way to a new burst, with or without
+  second copies. That can take a round trip, which can cost a fast burst one tick's blocks, unless
+  its `reserve` holds what's recorded in two round trips and a tick.
 
 Only tested, of second copies, each on a few hundred made-up nights:
 - The rule about a single crash, and that each event then has two copies within four round trips.

@@ -60,6 +60,12 @@ fn Node.take_reminder(edit self, from: NodeId) {
   if @journal.parked.is_empty() { @peers[from].silent_since = none }
 }
 
+// Has a silent peer called at once. It still counts as silent until it answers.
+fn Node.end_pause(edit self, id: NodeId) {
+  edit peer = @peers[id]
+  if peer.silent_since is some(since) { peer.called_at = since }
+}
+
 // Extends the call to the last block that the disk will soon need and that isn't here. A crowded
 // node also calls those that have a twin, so that its lenders can use that room if they need it.
 fn Node.extend_call(edit self) {

@@ -147,8 +147,13 @@ fn Node.make_room(edit self, borrower: NodeId, asked_for: Size) {
   claim drops_nothing(old self, self)
   claim promises_nothing(old self, self)
 
-  if @twins.is_empty() or asked_for <= max(@lendable(), 0) { return }
-  @short_at = @now
+  if asked_for <= max(@lendable(), 0) { return }
+
+  // Room that's promised for copies is in the way too, and would be again if they never arrived.
+  has_promised = @memory.promises.any(promise => promise.borrower != borrower)
+  if has_promised or not @twins.is_empty() { @short_at = @now }
+  if @twins.is_empty() { return }
+
   shortfall = asked_for - @lendable() - @yielding.size
   var ids = @blocks_to_yield(@guest_owners(), shortfall, except: borrower)
   own_count = min(shortfall - ids.size, @sent_back.size())

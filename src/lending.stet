@@ -40,6 +40,12 @@ fn Node.take_wish(edit self, borrower: NodeId, needed: Size, spare: Size) {
   wished = min(unmet - needed, spare)
   if wished > 0 { @wishes[borrower] = wished } else { _ = @wishes.swap_remove(borrower) }
 
+  // It may want the room for blocks that this node has given up, so it has to answer a call first.
+  if @peers.get(borrower) is some(peer) and @has_lost_patience_with(peer) {
+    _ = @wishes.swap_remove(borrower)
+    @end_pause(borrower)
+  }
+
   // A wish alone waits until the others' parking has been seen to.
   if needed > 0 { @lend(borrower, min(needed, unmet)) }
 }

@@ -387,7 +387,7 @@ test "with one priority for every line, only the lost blocks' headings differ fr
     )
   }
 
-  expect digest == "04f128395c9198af3e890678b509583e6459b0cd158a15025fcd6f77da356c88"
+  expect digest == "cea11775dab2f2c821af1d97f7932746128de530ec2bad723994d7bd88fea2bf"
 }
 
 fn happenings_in(night: Scenario) -> List<Happening> {

@@ -453,6 +453,20 @@ test "events that follow a spell of calibration get two copies, and outlive a le
   expect lost_counts(night, :event) == [0, 0, 0]
 }
 
+test "a burst that fills the reserve costs no old event while the disk waits for a crashed lender" {
+  (memory, reserve, length, at, crash) =
+    each((63, 60, 9, 25, "at=20 for=5"), (60, 54, 13, 26, "at=19 for=10"))
+  night = """
+    node A memory={memory} disk=1 reserve={reserve} copies=2
+    {two_roomy_lenders}
+    burst A rate=5 at=0 for={length}
+    burst A rate={reserve} at={at} for=1
+    calibration A rate=1 at=0 for={length}
+    crash B {crash}
+    """
+  expect lost_counts(night, :event) == [0, 0, 0]
+}
+
 test "blocks that were given up during a cut don't take the promises that a new burst needs" {
   (length, at) = each((800, 1050), (19800, 20300))
   night = """

@@ -467,6 +467,29 @@ test "a burst that fills the reserve costs no old event while the disk waits for
   expect lost_counts(night, :event) == [0, 0, 0]
 }
 
+// So a burst that the reserve holds would find room in any of those ticks, and displace no old
+// event.
+test "the reserve is free from four round trips after a burst, whichever computer then crashes" {
+  set_time_limit(120s)
+  var rng = random.new(each(0..300))
+  (latency, disk, length) = (rng.between(1, 2), rng.between(1, 3), rng.between(3, 20))
+  (events, calibration) = (rng.between(2 * disk, 6 * disk), rng.between(1, 2 * disk))
+  reserve = (events + calibration) * 8 * latency
+  room = disk * 4 * latency + [0, 1, 2, 10, 40][rng.below(5)]
+  quiet_from = length + 8 * latency
+  var world = World(scenario.parse("""
+    node A memory={reserve + room} disk={disk} reserve={reserve} copies=2
+    {two_roomy_lenders}
+    timing latency={latency}
+    burst A rate={events} at=0 for={length}
+    calibration A rate={calibration} every={rng.between(1, 5)} at=0 for={length}
+    crash {["A", "B", "C"][rng.below(3)]} at={quiet_from + rng.below(30)} for={rng.between(1, 40)}
+    """))
+  while world.step() is not none {
+    expect world.now < quiet_from or world.machines[0].node.memory.slots.size <= room
+  }
+}
+
 test "blocks that were given up during a cut don't take the promises that a new burst needs" {
   (length, at) = each((800, 1050), (19800, 20300))
   night = """

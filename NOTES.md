@@ -2,6 +2,7 @@
 
 ## Open questions
 1. Is it soon enough for settled blocks to give way within a round trip (rule 17)? A lender can't know that its guests are settled until their owner answers, and calling in every tick would break rule 15. So a burst whose reserve is under what it records in two round trips and a tick can lose up to one tick's blocks meanwhile. We left that, since asking for room a tick sooner would change the old cases.
+2. Do the "four round trips" that a reserve has to hold (rule 10) count the ticks at both ends? We took it that they do, as REVIEWS.md does: nine ticks for a round trip of 2. With one tick fewer, a lender's crash just as a pulse is sent to it can leave the next pulse short of room. If that has the higher priority, it can displace an old event's last copy.
 
 ## Rules that must always hold
 1. Every block is written once, in sequence, or is named in a loss record. It's never both.
@@ -13,7 +14,7 @@
 7. The report names exactly the blocks that were lost, and the same scenario always gives the same report.
 8. No message is sent from one group to another, and an owner never waits for a computer outside its group. So with no `faults` line, a group's blocks have the same fates, routes and waits, and its computers the same peak memory, as when that group is run alone.
 9. In a scenario that's all one group, grouping changes nothing in the report or the trace, for any seed: an owner calls every other computer, in the order that they were declared.
-10. With no cuts or faults, a single crash of any computer costs a `copies=2` computer no event that was recorded more than four round trips before it. This supposes that replies come within `round_trip`, that its reserve holds all that it records in four round trips, and that it has two or more neighbors, every one of which always has room to lend.
+10. With no cuts or faults, a single crash of any computer costs a `copies=2` computer no event that was recorded more than four round trips before it. This supposes that replies come within `round_trip`, that its reserve holds all that it records in four round trips, that the rest of its memory holds what its disk writes in two, and that it has two or more neighbors, every one of which always has room to lend.
 11. Two computers never both give up their copies of a block, each relying on the other, whatever happens to their messages. This covers giving way, and not discards: two full holders may each discard a block that they share.
 12. In a scenario without `copies=2`, second copies change nothing in the report or the trace, for any seed.
 13. A computer never discards a burst's block while it keeps one from a burst of lower priority.
@@ -49,6 +50,7 @@
 
 ## Other rules, with `copies=2`
 - Whenever room allows, each of that computer's waiting event blocks is kept on two computers until it's settled, even after it's been fetched. Calibration blocks get no second copy, and one that's written within four round trips needs none. Copying never holds up the disk.
+- An owner with two or more neighbors doesn't store fetched blocks in its reserve, so long as that has held all that it recorded in any four round trips since it last started. They wait with their lenders instead, so its disk can be idle for a tick when an answer is lost.
 - The owner keeps its own copy unless it needs the room. A lender copies a guest onward, to its own neighbors, if the owner can't.
 - A computer that needs its room back moves its copy to a neighbor that has room and lacks the block, if there's time. Otherwise the block goes down to one copy, which isn't a discard.
 - There's time to move a copy if a neighbor promises room within a round trip. A lender doesn't wait for that once guests have taken half of the room that it's trying to keep free.

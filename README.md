@@ -146,14 +146,20 @@ until it's settled, whenever there's room. Lenders need no setting.
   promise room, and moves its copy to one that lacks the block. Otherwise it asks the other holder to
   take the block over, and lets go on its receipt. A lender does that at once for a neighbor that has
   blocks to park. `--trace` shows this as a release, and not a discard.
+- **Fetch.** An owner that the rule below covers doesn't fetch blocks into its reserve. They wait with
+  their lenders, and the disk takes each from the answer to a call.
 - **Discard.** If there's no time for a receipt, calibration still goes first, and then, of the events
   of the lowest priority, one that's thought to have another copy.
 
 With no cuts or faults, a single crash of any computer then costs the owner no event that was recorded
-more than four round trips before it. That supposes that replies come within `round_trip`, that its
-reserve holds all that it records in four round trips, and that it has two or more neighbors, all of
-which always have room to lend. Promised room isn't free to lend, so allow each of them two or
-three times the burst.
+more than four round trips before it. That supposes that:
+- Replies come within `round_trip`.
+- Its reserve holds all that it records in four round trips, counting the ticks at both ends.
+- Its reserve leaves room for the blocks that the disk needs next: `memory` less `reserve` is at least
+  what the disk writes in two round trips. Otherwise a burst that fills the reserve has to displace
+  one of those, which may be the last copy.
+- It has two or more neighbors, all of which always have room to lend. Promised room isn't free to
+  lend, so allow each of them two or three times the burst.
 
 ### Limits
 - There's no second copy of a calibration block, or of one that was only just recorded. Nothing is
@@ -262,7 +268,8 @@ Only tested, on a few thousand made-up bursts:
   its `reserve` holds what's recorded in two round trips and a tick.
 
 Only tested, of second copies, each on a few hundred made-up nights:
-- The rule about a single crash, and that each event then has two copies within four round trips.
+- The rule about a single crash, that each event then has two copies within four round trips, and
+  that the reserve is then free again, and stays so through the crash.
 - The lone burst above still loses nothing, and is written as soon, if its neighbor has room for just
   one copy of its backlog.
 - A run ends soon even if its outages are for good.

@@ -103,6 +103,25 @@ fn Node.keeps_with_twin(self, id: BlockId) -> Bool {
 
 fn Node.is_away(self, number: Int) -> Bool { not @memory.has(@own_id(number)) }
 
+// A tick in which the detector recorded blocks, and the number of the first.
+type Recording { at: Tick, first: Int }
+
+fn Node.watch_pace(edit self, recorded: Int) {
+  if recorded == 0 or not @is_reserve_ample { return }
+  @recent.push_back(Recording { at: @now, first: @numbered - recorded })
+  while @recent[0].at <= @now - 4 * @settings.round_trip { _ = @recent.pop_front() }
+  @is_reserve_ample = @numbered - @recent[0].first <= @settings.reserve
+}
+
+// Blocks go on coming home while a crash holds up the disk. If they took up the reserve, a burst
+// could displace an event whose other copy that crash has wiped. So they stay with their lenders,
+// which send them in every tick. But a lost answer then idles the disk, which isn't worth it for a
+// node that the rule about a single crash doesn't cover.
+fn Node.must_wait_away(self, id: BlockId) -> Bool {
+  is_covered = @settings.copies > 1 and @is_reserve_ample and @settings.neighbors.size >= 2
+  is_covered and not @memory.has(id) and @memory.free_slots() <= @settings.reserve
+}
+
 // The blocks that it has called for, and doesn't yet have.
 fn Node.wanted(self) -> List<Int> {
   @journal.parked.iter()

@@ -72,6 +72,8 @@ pub type Node {
   reviewed_at: Tick = 0,
   headroom: Int = 0,
   needs: List<Need> = [],  // the recent ones that could still set the headroom, largest first
+  recent: Deque<Recording> = Deque(),  // those of the last four round trips, oldest first
+  is_reserve_ample: Bool = true,  // whether it has always been enough for those
   now: Tick = 0,
   numbered: Int = 0,
   actions: List<Action> = [],  // what it has done so far in this tick
@@ -146,6 +148,7 @@ pub fn Node.step(edit self, input: Input) -> List<Action> {
   @now = input.now
   @numbered = input.numbered
   @plan_headroom(input.recorded.size)
+  if @settings.copies > 1 { @watch_pace(input.recorded.size) }
   if @journal.ledger.next < @numbered { @stirred_at = @now }
 
   expired_before = @now - @settings.round_trip
@@ -252,7 +255,9 @@ fn Node.write_and_keep(edit self, recorded: [Block], returned: [Arrival]) {
 
   // If there's no room, the lender still has the block, and the next call asks for it again.
   for arrival in returned {
-    if not @is_settled(arrival.block.id) { @take_back(arrival) }
+    if not @is_settled(arrival.block.id) and not @must_wait_away(arrival.block.id) {
+      @take_back(arrival)
+    }
   }
 }
 

@@ -416,21 +416,23 @@ test "a fast burst's newest blocks don't keep its older ones from being copied" 
 }
 
 test "with priorities, a single crash still costs no old event, even as a pulse displaces them" {
-  // The pulse fills the whole reserve, while the disk's next blocks, of priority 0, are in memory.
+  // The pulse fills the whole reserve. The disk's next blocks, of priority 0, are in memory only if
+  // the first burst has outrun the reserve.
+  (rate, displaces) = each((7, false), (8, true))
   night = """
     node A memory=60 disk=2 reserve=60 copies=2
     node B memory=1000 disk=1
     node C memory=1000 disk=1
     neighbors A B
     neighbors A C
-    burst A rate=7 at=0 for=20
+    burst A rate={rate} at=0 for=20
     burst A rate=60 at=30 for=1 priority=1
     """
-  expect count_of(night, "A discards") > 0 and lost_total(night) == 0
+  expect (count_of(night, "A discards") > 0) == displaces and lost_total(night) == 0
 
   at = each(25..45)
   account = history_of("{night}\ncrash {each("A", "B", "C")} at={at} for=5").accounts[0]
-  first_recent = min(7 * (at - 8), 140) + if at - 8 > 30 { 60 } else { 0 }
+  first_recent = rate * min(at - 8, 20) + if at - 8 > 30 { 60 } else { 0 }
   expect account.lost.values().all(numbers => numbers.runs[0].0 >= first_recent)
 }
 
@@ -465,6 +467,23 @@ test "a burst that fills the reserve costs no old event while the disk waits for
     crash B {crash}
     """
   expect lost_counts(night, :event) == [0, 0, 0]
+}
+
+test "a single crash can cost an old event if the reserve leaves no room for the disk's next" {
+  (memory, lost) = each((252 + 5, 1), (252 + 24, 0))
+  night = """
+    node A memory={memory} disk=3 reserve=252 copies=2
+    {two_roomy_lenders}
+    node D memory=100000 disk=1
+    neighbors A D
+    calibration A rate=2 at=0 for=13
+    burst A rate=17 at=0 for=13
+    burst A rate=4 at=72 for=8 priority=1
+    burst A rate=252 at=101 for=1 priority=1
+    timing latency=2
+    """
+  expect lost_total(night) == 0
+  expect lost_counts("{night}\ncrash D at=72 for=1000", :event)[0] == lost
 }
 
 // So a burst that the reserve holds would find room in any of those ticks, and displace no old

@@ -50,7 +50,7 @@
 
 ## Other rules, with `copies=2`
 - Whenever room allows, each of that computer's waiting event blocks is kept on two computers until it's settled, even after it's been fetched. Calibration blocks get no second copy, and one that's written within four round trips needs none. Copying never holds up the disk.
-- An owner with two or more neighbors doesn't store fetched blocks in its reserve, so long as that has held all that it recorded in any four round trips since it last started. They wait with their lenders instead, so its disk can be idle for a tick when an answer is lost.
+- An owner with two or more neighbors doesn't store fetched blocks in its reserve, so long as, since it last started, that has held all that it recorded in any four round trips, and no neighbor has reminded it for lack of room. They wait with their lenders instead, so its disk can be idle for a tick when an answer is lost.
 - The owner keeps its own copy unless it needs the room. A lender copies a guest onward, to its own neighbors, if the owner can't.
 - A computer that needs its room back moves its copy to a neighbor that has room and lacks the block, if there's time. Otherwise the block goes down to one copy, which isn't a discard.
 - There's time to move a copy if a neighbor promises room within a round trip. A lender doesn't wait for that once guests have taken half of the room that it's trying to keep free.

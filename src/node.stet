@@ -73,7 +73,7 @@ pub type Node {
   headroom: Int = 0,
   needs: List<Need> = [],  // the recent ones that could still set the headroom, largest first
   recent: Deque<Recording> = Deque(),  // those of the last four round trips, oldest first
-  is_reserve_ample: Bool = true,  // whether it has always been enough for those
+  is_covered: Bool,  // by the rule about a single crash, as far as it has seen
   now: Tick = 0,
   numbered: Int = 0,
   actions: List<Action> = [],  // what it has done so far in this tick
@@ -94,7 +94,8 @@ pub fn Node.new(take settings: Settings, take journal: Journal = Journal {}) -> 
     if id != settings.id { peers[id] = Peer {} }
   }
 
-  Node { memory: Memory(settings.memory), settings, journal, peers }
+  is_covered = settings.copies > 1 and settings.neighbors.size >= 2
+  Node { memory: Memory(settings.memory), settings, journal, peers, is_covered }
 }
 
 // Does one tick's work.
@@ -148,7 +149,7 @@ pub fn Node.step(edit self, input: Input) -> List<Action> {
   @now = input.now
   @numbered = input.numbered
   @plan_headroom(input.recorded.size)
-  if @settings.copies > 1 { @watch_pace(input.recorded.size) }
+  @watch_pace(input.recorded.size)
   if @journal.ledger.next < @numbered { @stirred_at = @now }
 
   expired_before = @now - @settings.round_trip

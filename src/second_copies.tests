@@ -578,3 +578,20 @@ test "an owner that has given up on blocks is as quick to lend as if they had ne
     """)
   expect history.accounts[0].lost.is_empty()
 }
+
+// REVIEWS.md has this night, which loses nothing with one copy.
+test "an owner whose lenders are full fetches into its reserve, which frees their room" {
+  night = """
+    node A memory=1000 disk=1
+    node B memory=400 disk=1 copies=2
+    node C memory=400 disk=4
+    node D memory=400 disk=2
+    neighbors B A
+    neighbors C B
+    neighbors D B
+    burst A rate=3 at=9 for=120
+    burst B rate=12 at=105 for=107
+    burst A rate=12 at=141 for=41
+    """
+  expect lost_total(night) == 60
+}

@@ -1,7 +1,7 @@
 # Notes
 
 ## Open questions
-1. Is it soon enough for settled blocks to give way within a round trip (rule 17)? A lender can't know that its guests are settled until their owner answers, and calling in every tick would break rule 15. So a burst whose reserve is under what it records in two round trips and a tick can lose up to one tick's blocks meanwhile. We left that, since asking for room a tick sooner would change the old cases.
+1. Is it soon enough for settled blocks to give way within a round trip (rule 17)? A lender can't know that its guests are settled until their owner answers, and calling in every tick would break rule 15. So a burst whose reserve is under what it records in two round trips and a tick can lose about a tick's blocks meanwhile. We left that, since asking for room a tick sooner would change the old cases.
 2. Do the "four round trips" that a reserve has to hold (rule 10) count the ticks at both ends? We took it that they do, as REVIEWS.md does: nine ticks for a round trip of 2. With one tick fewer, a lender's crash just as a pulse is sent to it can leave the next pulse short of room. If that has the higher priority, it can displace an old event's last copy.
 
 ## Rules that must always hold

@@ -146,8 +146,8 @@ until it's settled, whenever there's room. Lenders need no setting.
   promise room, and moves its copy to one that lacks the block. Otherwise it asks the other holder to
   take the block over, and lets go on its receipt. A lender does that at once for a neighbor that has
   blocks to park. `--trace` shows this as a release, and not a discard.
-- **Fetch.** An owner that the rule below covers doesn't fetch blocks into its reserve. They wait with
-  their lenders, and the disk takes each from the answer to a call.
+- **Fetch.** An owner that the rule below covers doesn't fetch blocks into its reserve. They wait
+  with their lenders, and the disk takes each from the answer to a call.
 - **Discard.** If there's no time for a receipt, calibration still goes first, and then, of the events
   of the lowest priority, one that's thought to have another copy.
 
@@ -155,9 +155,9 @@ With no cuts or faults, a single crash of any computer then costs the owner no e
 more than four round trips before it. That supposes that:
 - Replies come within `round_trip`.
 - Its reserve holds all that it records in four round trips, counting the ticks at both ends.
-- Its reserve leaves room for the blocks that the disk needs next: `memory` less `reserve` is at least
-  what the disk writes in two round trips. Otherwise a burst that fills the reserve has to displace
-  one of those, which may be the last copy.
+- Its reserve leaves room for the blocks that the disk needs next: `memory` less `reserve` is at
+  least what the disk writes in two round trips. Otherwise a burst that fills the reserve may
+  displace the last copy of one of those.
 - It has two or more neighbors, all of which always have room to lend. Promised room isn't free to
   lend, so allow each of them two or three times the burst.
 
@@ -244,7 +244,8 @@ Checked on every call: a block is settled only in its turn, a new block isn't al
 a lost block has a known cause.
 
 Only tested, by examples and by an audit of every tick in 5,000 made-up scenarios, 2,250 of
-them with second copies and 1,000 with priorities:
+them with second copies and 1,000 with priorities. To make every reply late, some have a `round_trip`
+that the command would refuse.
 - Every block does get written or named in a loss record, and what's written is what was recorded.
 - A block's last copy is released only if the block is settled, or if the copy that the release
   relied on has been discarded or wiped.
@@ -264,8 +265,8 @@ Only tested, on a few thousand made-up bursts:
   may have any number of other neighbors, of any size. Bursts that overlap can still overflow a
   small `reserve`.
 - Once an outage is over, the blocks that it left behind give way to a new burst, with or without
-  second copies. That can take a round trip, which can cost a fast burst one tick's blocks, unless
-  its `reserve` holds what's recorded in two round trips and a tick.
+  second copies. That can take a round trip, which can cost a fast burst about a tick's blocks,
+  unless its `reserve` holds what's recorded in two round trips and a tick.
 
 Only tested, of second copies, each on a few hundred made-up nights:
 - The rule about a single crash, that each event then has two copies within four round trips, and
@@ -285,5 +286,6 @@ Only tested, of priorities, each on a hundred or more made-up nights:
 Only tested, on 650 made-up nights with several groups and no `faults` line:
 - Each group's part of the trace and of the report is the same as when that group is run alone.
 
-Reading a scenario, the network's faults, `--trace` and `--losses` are tested by examples alone. So
-are moving a second copy, catching up, and yielding to another computer's parking.
+The refusal of a short `round_trip` is tested on 200 made-up sets of `timing` lines. The rest of
+reading a scenario, the network's faults, `--trace` and `--losses` are tested by examples alone. So
+are moving a second copy, catching up, and yielding to another computer's parking with no outage.

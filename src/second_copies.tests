@@ -579,7 +579,7 @@ test "an owner that has given up on blocks is as quick to lend as if they had ne
   expect history.accounts[0].lost.is_empty()
 }
 
-// REVIEWS.md has this night, which loses nothing with one copy.
+// Second copies cost this night 60 events. It would be more if fetched blocks waited with lenders.
 test "an owner whose lenders are full fetches into its reserve, which frees their room" {
   night = """
     node A memory=1000 disk=1

@@ -782,3 +782,356 @@ test "a lone burst loses nothing beside several neighbors" with scenarios {
   )
   expect_losses(input, "Lost blocks: none\n")
 }
+
+test "a source run of the highest priority gives way to the lowest burst" with scenarios {
+  input = """
+    node A memory=10 disk=1
+    calibration A rate=10 at=0 for=1 priority=9
+    burst A rate=10 at=1 for=1
+    """
+  expect_losses(input, """
+    Lost blocks:
+    A, 8 calibration blocks of priority 9 discarded by A
+        2-9
+
+    """)
+}
+
+test "overlapping crashes are reported as one outage" with scenarios {
+  input = """
+    node A memory=8 disk=1
+    burst A rate=2 at=0 for=8
+    crash A at=2 for=3
+    crash A at=4 for=2
+    """
+  expected = """
+    16 blocks recorded, 6 written and 10 lost, by tick 9.
+
+    Node  Recorded  Written  Lost events  Lost calibration  Peak memory
+    A           16        6           10                 0          2/8
+
+    Where blocks waited:
+    Owner  Waited in  Stays  Mean ticks  Longest
+    A      A              6         1.2        2
+
+    Written blocks, by route:
+    A, 2 blocks straight to disk
+        0 12
+    A, 4 blocks via A
+        1 13-15
+
+    Lost blocks:
+    A, 2 event blocks in A's memory when it crashed
+        2-3
+    A, 8 event blocks recorded while it was down
+        4-11
+
+    Messages: 0 sent, 0 dropped, 0 repeated.
+
+    """
+  with_tool(() => expect run_command("", input: input) == CommandResult { stdout: expected })
+}
+
+test "blocks behind a cut for good are reported as stranded" with scenarios {
+  input = """
+    node A memory=40 disk=1
+    node B memory=40 disk=1
+    neighbors A B
+    burst A rate=4 at=0 for=20
+    cut B at=25 for=1000000000
+    """
+  expect_losses(input, """
+    Lost blocks:
+    A, 30 event blocks stranded on B, which didn't answer in time
+        43-59 63 68-79
+
+    """)
+}
+
+test "--trace shows a second copy being made, and giving way" with scenarios {
+  input = """
+    node A memory=8 disk=1 copies=2
+    node B memory=6 disk=1
+    neighbors A B
+    burst A rate=9 at=0 for=1
+    burst B rate=4 at=4 for=1
+    """
+  expected = """
+    0 A records event block A:0
+    0 A records event block A:1
+    0 A records event block A:2
+    0 A records event block A:3
+    0 A records event block A:4
+    0 A records event block A:5
+    0 A records event block A:6
+    0 A records event block A:7
+    0 A records event block A:8
+    0 A writes A:0
+    0 A stores A:1
+    0 A stores A:2
+    0 A stores A:3
+    0 A stores A:4
+    0 A stores A:5
+    0 A stores A:6
+    0 A stores A:7
+    0 A stores A:8
+    1 A writes A:1
+    1 A to B: asks for room for 7 blocks, and 3 more if it's spare
+    2 A writes A:2
+    2 A to B: asks for room for 6 blocks, and 2 more if it's spare
+    2 B to A: promises room for 5 blocks
+    3 A writes A:3
+    3 A to B: parks 1 block
+    4 B records event block B:0
+    4 B records event block B:1
+    4 B records event block B:2
+    4 B records event block B:3
+    4 A writes A:4
+    4 B writes B:0
+    4 B stores B:1
+    4 B stores B:2
+    4 B stores B:3
+    4 B stores A:8
+    4 B to A: wants to give way on 1 block
+    4 B to A: asks for room for 3 blocks
+    4 B to A: has news of 1 block
+    4 B to A: still has some of its blocks
+    5 A writes A:5
+    5 A to B: has accepted 1 block
+    5 A to B: promises room for 3 blocks
+    5 A to B: has news of 1 block
+    5 A to B: replies with news of 1 block
+    5 B writes B:1
+    5 B to A: asks for room for 2 blocks
+    5 B to A: has news of 1 block
+    5 B to A: still has some of its blocks
+    6 A writes A:6
+    6 A to B: promises room for 1 block
+    6 A to B: has news of 1 block
+    6 A to B: replies with news of 1 block
+    6 B releases A:8
+    6 B writes B:2
+    6 B to A: parks 0 blocks
+    6 B to A: asks for room for 1 block
+    6 B to A: has news of 1 block
+    6 B to A: replies with news of 1 block
+    7 A writes A:7
+    7 A to B: promises room for 1 block
+    7 A to B: replies with news of 1 block
+    7 B writes B:3
+    7 B to A: parks 0 blocks
+    7 B to A: promises room for 2 blocks
+    7 B to A: has news of 1 block
+    7 B to A: replies with news of 1 block
+    8 A writes A:8
+    8 A to B: parks 0 blocks
+    8 A to B: replies with news of 1 block
+    8 A to B: calls for 0 blocks below 9
+    8 B to A: parks 0 blocks
+    9 A to B: calls for 0 blocks below 9
+    9 B to A: answers with 0 blocks below 9
+    10 B to A: answers with 0 blocks below 9
+    13 blocks recorded, 13 written and 0 lost, by tick 8.
+
+    Node  Recorded  Written  Lost events  Lost calibration  Peak memory
+    A            9        9            0                 0          8/8
+    B            4        4            0                 0          5/6
+
+    Where blocks waited:
+    Owner  Waited in  Stays  Mean ticks  Longest
+    A      A              8         4.5        8
+    A      B              1         2.0        2
+    B      B              3         2.0        3
+
+    Written blocks, by route:
+    A, 1 block straight to disk
+        0
+    A, 8 blocks via A
+        1-8
+    B, 1 block straight to disk
+        0
+    B, 3 blocks via B
+        1-3
+
+    Lost blocks: none
+
+    Messages: 35 sent, 0 dropped, 0 repeated.
+
+    """
+  with_tool(() => expect run_command("--trace", input: input) == CommandResult { stdout: expected })
+}
+
+test "a burst that fills the reserve after a lender's crash costs no event" with scenarios {
+  input = """
+    node A memory=63 disk=1 reserve=60 copies=2
+    node B memory=100000 disk=1
+    node C memory=100000 disk=1
+    neighbors A B
+    neighbors A C
+    burst A rate=5 at=0 for=9
+    burst A rate=60 at=25 for=1
+    calibration A rate=1 at=0 for=9
+    crash B at=20 for=5
+    """
+  expected = """
+    114 blocks recorded, 109 written and 5 lost, by tick 111.
+
+    Node  Recorded  Written  Lost events  Lost calibration  Peak memory
+    A          114      109            0                 5        63/63
+    B            0        0            0                 0   246/100000
+    C            0        0            0                 0   268/100000
+
+    Where blocks waited:
+    Owner  Waited in  Stays  Mean ticks  Longest
+    A      A            195         3.1       23
+    A      B            104        35.9       83
+    A      C             99        41.4       83
+
+    Written blocks, by route:
+    A, 1 block straight to disk
+        0
+    A, 8 blocks via A
+        1-8
+    A, 39 blocks via A > C > A
+        9-16 18-22 24-28 30-34 36-40 42-52
+    A, 61 blocks via A > B > A
+        17 54-113
+
+    Lost blocks:
+    A, 5 calibration blocks in B's memory when it crashed
+        23 29 35 41 53
+
+    Messages: 623 sent, 0 dropped, 0 repeated.
+
+    """
+  with_tool(() => expect run_command("", input: input) == CommandResult { stdout: expected })
+}
+
+test "a burst after a long cut gets its lender's room" with scenarios {
+  input = """
+    node A memory=40 disk=1
+    node B memory=40 disk=1 copies=2
+    node C memory=200 disk=1
+    neighbors A B
+    neighbors B C
+    burst B rate=4 at=0 for=30
+    cut C at=30 for=800
+    burst A rate=3 at=850 for=25
+    """
+  expected = """
+    195 blocks recorded, 167 written and 28 lost, by tick 924.
+
+    Node  Recorded  Written  Lost events  Lost calibration  Peak memory
+    A           75       75            0                 0        38/40
+    B          120       92           28                 0        40/40
+    C            0        0            0                 0      105/200
+
+    Where blocks waited:
+    Owner  Waited in  Stays  Mean ticks  Longest
+    A      A             93        12.6       45
+    A      B             19        38.8       48
+    B      B            150        20.4      128
+    B      A             50        52.5      127
+    B      C            101        74.1      127
+
+    Written blocks, by route:
+    A, 1 block straight to disk
+        0
+    A, 55 blocks via A
+        1-49 60 63-67
+    A, 19 blocks via A > B > A
+        50-59 61-62 68-74
+    B, 1 block straight to disk
+        0
+    B, 55 blocks via B
+        1-23 28-29 36-37 41-47 56-58 60-62 64-66 68-69 72-73 76-77 80 84 88 116-117 119
+    B, 36 blocks via B > A > B
+        24-27 30-35 38-40 48-55 59 63 67 71 75 91-92 95 99 103 107 111-112 115 118
+
+    Lost blocks:
+    B, 28 event blocks stranded on C, which didn't answer in time
+        70 74 78-79 81-83 85-87 89-90 93-94 96-98 100-102 104-106 108-110 113-114
+
+    Messages: 1,590 sent, 549 dropped, 0 repeated.
+
+    """
+  with_tool(() => expect run_command("", input: input) == CommandResult { stdout: expected })
+}
+
+test "the whole report for second copies under faults" with scenarios {
+  input = """
+    node A memory=60 disk=1 copies=2
+    node B memory=50 disk=1
+    node C memory=50 disk=1 copies=2
+    neighbors A B C
+    calibration B rate=1 every=3 at=0 for=60
+    burst A rate=4 at=0 for=20
+    burst C rate=12 at=24 for=6 priority=2
+    faults drop=10 repeat=20 delay=1 at=0 for=80
+    crash B at=45 for=1000000000
+    """
+  expected = """
+    172 blocks recorded, 132 written and 40 lost, by tick 1000000045.
+
+    Node  Recorded  Written  Lost events  Lost calibration  Peak memory
+    A           80       69           11                 0        59/60
+    B           20       15            0                 5        50/50
+    C           72       48           24                 0        50/50
+
+    Where blocks waited:
+    Owner  Waited in  Stays  Mean ticks  Longest
+    A      A             91        34.1      237
+    A      B             46        17.3       29
+    A      C             54        37.7      217
+    C      C             83        48.9      232
+    C      B             27         9.0       12
+    C      A             25       149.2      234
+
+    Written blocks, by route:
+    A, 1 block straight to disk
+        0
+    A, 56 blocks via A
+        1-48 51-54 76-79
+    A, 2 blocks via A > B > A
+        49-50
+    A, 6 blocks via A > B > C > A
+        55-60
+    A, 4 blocks via A > C > A
+        72-75
+    B, 15 blocks straight to disk
+        0-14
+    C, 1 block straight to disk
+        0
+    C, 35 blocks via C
+        1-30 37-39 50-51
+    C, 12 blocks via C > A > C
+        31 40-47 52-54
+
+    Lost blocks:
+    A, 11 event blocks in B's memory when it crashed
+        61-71
+    B, 5 calibration blocks recorded while it was down
+        15-19
+    C, 19 event blocks of priority 2 in B's memory when it crashed
+        32-36 48-49 60-71
+    C, 5 event blocks of priority 2 discarded by C
+        55-59
+
+    Messages: 1,832 sent, 107 dropped, 172 repeated.
+
+    """
+  with_tool(
+    () => expect run_command("--seed 5", input: input) == CommandResult { stdout: expected }
+  )
+}
+
+test "a misspelled option is refused" with scenarios {
+  input = """
+    # A misspelled option isn't ignored.
+    node A memory=8 disk=1
+    burst A rate=2 at=0 for=4 evry=2
+    """
+  with_tool(() => {
+    expect run_command("", input: input) == refusal("line 3: burst has no option evry=")
+  })
+}

@@ -10,19 +10,19 @@ fn Node.first_to_copy(self, owner: NodeId) -> Int {
 
 // How many blocks need a second copy.
 fn Node.lone_count(self) -> Int {
-  if @twins.lone.is_empty() { return 0 }
+  if @copies.twins.lone.is_empty() { return 0 }
   owners = [@settings.id] + @guest_owners()
-  @twins.lone.size()
-    - owners.sum(owner => owned_by(@twins.lone, owner, 0, @first_to_copy(owner)).count())
+  @copies.twins.lone.size()
+    - owners.sum(owner => owned_by(@copies.twins.lone, owner, 0, @first_to_copy(owner)).count())
 }
 
 // Up to `count` of those that were stored by that tick. Each owner's oldest go first, since they've
 // been at risk for longest.
 fn Node.blocks_to_copy(self, owners: [NodeId], count: Int, stored_by: Tick) -> List<BlockId> {
   var ids = List<BlockId>()
-  if @twins.lone.is_empty() { return ids }
+  if @copies.twins.lone.is_empty() { return ids }
   for owner in owners {
-    for id in owned_by(@twins.lone, owner, @first_to_copy(owner)) {
+    for id in owned_by(@copies.twins.lone, owner, @first_to_copy(owner)) {
       if ids.size >= count { return ids }
       if @held(id).stored_at > stored_by { break }
       if not @handoffs.has(id) { ids.push(id) }
@@ -35,11 +35,11 @@ fn Node.blocks_to_copy(self, owners: [NodeId], count: Int, stored_by: Tick) -> L
 // Notes where the other copy is, of each insured block that has just come in this Park.
 fn Node.meet_twins(edit self, sender: NodeId, park: Park) {
   for Location { id, host } in park.twins {
-    is_new = @memory.has(id) and not @twins.has(id)
-    has_twin_left = @twins.host_of(id) == sender and host != sender
-    if is_new and id.owner == @settings.id and host == sender { _ = @sent_back.add(id) }
+    is_new = @memory.has(id) and not @copies.twins.has(id)
+    has_twin_left = @copies.twins.host_of(id) == sender and host != sender
+    if is_new and id.owner == @settings.id and host == sender { _ = @copies.sent_back.add(id) }
     if is_new or has_twin_left {
-      @stirred_at = @now
+      @copies.stirred_at = @now
       @expect_twin(id, host)
       @owe_news(sender, id, @now)
     }
@@ -50,10 +50,10 @@ fn Node.meet_twins(edit self, sender: NodeId, park: Park) {
 // after a round trip, by when a copy that's on its way there has arrived.
 fn Node.expect_twin(edit self, id: BlockId, host: NodeId?) {
   if host is some(other) and other != @settings.id {
-    @twins.put(id, @memory.priority_of(id), Twin { host: other })
+    @copies.twins.put(id, @memory.priority_of(id), Twin { host: other })
     @owe_news(other, id, @now + @settings.round_trip)
   } else {
-    @twins.put(id, @memory.priority_of(id), none)
-    _ = @sent_back.remove(id)
+    @copies.twins.put(id, @memory.priority_of(id), none)
+    _ = @copies.sent_back.remove(id)
   }
 }

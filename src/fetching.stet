@@ -60,7 +60,7 @@ fn Node.take_reminder(edit self, from: NodeId) {
   if @journal.parked.is_empty() { @peers[from].silent_since = none }
 
   // The rule about a single crash supposes that no neighbor is ever short of room.
-  if @is_covered and @settings.neighbors.has(from) { @is_covered = false }
+  if @copies.is_covered and @settings.neighbors.has(from) { @copies.is_covered = false }
 }
 
 // Has a silent peer called at once. It still counts as silent until it answers.
@@ -94,14 +94,14 @@ fn Node.extend_call(edit self) {
 
   // The call lets a lender rely on these copies, so none of them is on its way out any longer.
   for number in upcoming {
-    if number <= last and @twins.has(@own_id(number)) { @end_handoff(@own_id(number)) }
+    if number <= last and @copies.twins.has(@own_id(number)) { @end_handoff(@own_id(number)) }
   }
 
   @journal.note_call(@settings.id, last + 1)
 }
 
 fn Node.keeps_with_twin(self, id: BlockId) -> Bool {
-  @twins.host_of(id) is not none and not @handoffs.has(id)
+  @copies.twins.host_of(id) is not none and not @handoffs.has(id)
 }
 
 fn Node.is_away(self, number: Int) -> Bool { not @memory.has(@own_id(number)) }
@@ -112,10 +112,10 @@ type Recording { at: Tick, first: Int }
 // The rule about a single crash supposes that the reserve holds what's recorded in four round
 // trips.
 fn Node.watch_pace(edit self, recorded: Int) {
-  if recorded == 0 or not @is_covered { return }
-  @recent.push_back(Recording { at: @now, first: @numbered - recorded })
-  while @recent[0].at <= @now - 4 * @settings.round_trip { _ = @recent.pop_front() }
-  @is_covered = @numbered - @recent[0].first <= @settings.reserve
+  if recorded == 0 or not @copies.is_covered { return }
+  @copies.recent.push_back(Recording { at: @now, first: @numbered - recorded })
+  while @copies.recent[0].at <= @now - 4 * @settings.round_trip { _ = @copies.recent.pop_front() }
+  @copies.is_covered = @numbered - @copies.recent[0].first <= @settings.reserve
 }
 
 // Blocks go on coming home while a crash holds up the disk. If they took up the reserve, a burst
@@ -123,7 +123,7 @@ fn Node.watch_pace(edit self, recorded: Int) {
 // which send them in every tick. But that keeps a lender's room, and a lost answer idles the disk,
 // which isn't worth it for a node that the rule about a single crash doesn't cover.
 fn Node.must_wait_away(self, id: BlockId) -> Bool {
-  @is_covered and not @memory.has(id) and @memory.free_slots() <= @settings.reserve
+  @copies.is_covered and not @memory.has(id) and @memory.free_slots() <= @settings.reserve
 }
 
 // The blocks that it has called for, and doesn't yet have.

@@ -18,7 +18,7 @@ fn Node.shared_with(
   owner: NodeId,
   first: Int,
 ) -> sorted.Members<BlockId> {
-  rising = owned_by(@twins.by_twin[twin][priority], owner, first)
+  rising = owned_by(@copies.twins.by_twin[twin][priority], owner, first)
   if @goes_first(owner, twin.host) { rising.descending() } else { rising }
 }
 
@@ -26,8 +26,8 @@ fn Node.shared_with(
 // can't count on the twin of a block that it has called, since the call lets that rely on this
 // copy.
 fn Node.first_twinned(self, priority: Priority, suits: fn(Twin) -> Bool) -> BlockId? {
-  suitable =
-    @twins.by_twin.keys().filter(twin => suits(twin) and @twins.by_twin[twin].has(priority))
+  suitable = @copies.twins.by_twin.keys()
+    .filter(twin => suits(twin) and @copies.twins.by_twin[twin].has(priority))
   if suitable.is_empty() { return none }
   for owner in @owners_in_turn() {
     first = if owner == @settings.id { @journal.called_below(owner) } else { 0 }
@@ -50,7 +50,7 @@ fn Node.pick_twinned(
   suits: fn(Twin) -> Bool,
 ) -> List<BlockId> {
   var ids = List<BlockId>()
-  for twin, by_priority in @twins.by_twin {
+  for twin, by_priority in @copies.twins.by_twin {
     if not suits(twin) { continue }
     start = ids.size
     for priority, _ in by_priority {
@@ -103,8 +103,8 @@ fn Node.relieve_crowding(edit self) {
   claim drops_nothing(old self, self)
   claim promises_nothing(old self, self)
 
-  if @twins.is_empty() {
-    @backlog.clear()
+  if @copies.twins.is_empty() {
+    @copies.backlog.clear()
     return
   }
 
@@ -113,14 +113,14 @@ fn Node.relieve_crowding(edit self) {
 
   // What's left of each tick's excess. Of those that are overdue, only the latest matters.
   (sent_off, excess) = (@sent_off(), @movable_excess())
-  for edit need in @backlog { need.slots = min(need.slots - sent_off, excess) }
-  @backlog.push(Need { at: @now, slots: excess })
+  for edit need in @copies.backlog { need.slots = min(need.slots - sent_off, excess) }
+  @copies.backlog.push(Need { at: @now, slots: excess })
   oldest = @overdue_need()?.at else 0
-  @backlog.retain(need => need.slots > 0 and need.at >= oldest)
+  @copies.backlog.retain(need => need.slots > 0 and need.at >= oldest)
 }
 
 fn Node.overdue_need(self) -> Need? {
-  @backlog.last_where(need => need.at <= @now - @settings.round_trip)
+  @copies.backlog.last_where(need => need.at <= @now - @settings.round_trip)
 }
 
 // How many of the blocks that had to leave a round trip ago have still found nowhere to go.
@@ -151,14 +151,14 @@ fn Node.make_room(edit self, borrower: NodeId, asked_for: Size) {
 
   // Room that's promised for copies is in the way too, and would be again if they never arrived.
   has_promised = @memory.promises.any(promise => promise.borrower != borrower)
-  if has_promised or not @twins.is_empty() { @short_at = @now }
-  if @twins.is_empty() { return }
+  if has_promised or not @copies.twins.is_empty() { @copies.short_at = @now }
+  if @copies.twins.is_empty() { return }
 
-  shortfall = asked_for - @lendable() - @yielding.size
+  shortfall = asked_for - @lendable() - @copies.yielding.size
   var ids = @blocks_to_yield(@guest_owners(), shortfall, except: borrower)
-  own_count = min(shortfall - ids.size, @sent_back.size())
+  own_count = min(shortfall - ids.size, @copies.sent_back.size())
   for id in @blocks_to_yield([@settings.id], own_count, except: borrower) {
-    if not @sent_back.remove(id) { _ = @sent_back.pop_last() }
+    if not @copies.sent_back.remove(id) { _ = @copies.sent_back.pop_last() }
     ids.push(id)
   }
 
@@ -171,10 +171,10 @@ fn Node.give_way(edit self, ids: [BlockId]) {
 
   var by_host = Map<NodeId, List<Block>>()
   for id in ids {
-    host = @twins.host_of(id) else panic("only a block with a twin gives way")
+    host = @copies.twins.host_of(id) else panic("only a block with a twin gives way")
     by_host.get_or_insert(host, []).push(@held(id).block)
     @handoffs[id] = @now
-    @yielding.add(id)
+    @copies.yielding.add(id)
   }
 
   for host, blocks in by_host {
@@ -185,9 +185,9 @@ fn Node.give_way(edit self, ids: [BlockId]) {
 
 // If no receipt has come, the host has to be told that this copy is staying after all.
 fn Node.expire_yields(edit self) {
-  if @yielding.is_empty() { return }
-  for id in @yielding.filter(id => not @handoffs.has(id)).keys() {
-    @yielding.swap_remove(id)
+  if @copies.yielding.is_empty() { return }
+  for id in @copies.yielding.filter(id => not @handoffs.has(id)).keys() {
+    @copies.yielding.swap_remove(id)
     @tell_twin(id)
   }
 }
@@ -198,7 +198,7 @@ fn Node.take_over(edit self, sender: NodeId, handover: Handover) {
   claim drops_nothing(old self, self)
   claim promises_nothing(old self, self)
 
-  edit partner = @partners.get_or_insert(sender, Partner {})
+  edit partner = @copies.partners.get_or_insert(sender, Partner {})
   partner.latest_news = max(partner.latest_news, handover.sent_at)
 
   var accepted = List<BlockId>()
@@ -208,12 +208,13 @@ fn Node.take_over(edit self, sender: NodeId, handover: Handover) {
 
     if @will_take_over(sender, block.id) and @store(block, sender, handover.sent_at) {
       accepted.push(block.id)
-      @stirred_at = @now
+      @copies.stirred_at = @now
       @end_handoff(block.id)
 
       // Any other twin may be the very copy that has moved to the sender, so it's checked again.
-      has_other = @twins.get(block.id) is some(twin) and twin.is_confirmed and twin.host != sender
-      @expect_twin(block.id, if has_other { @twins.host_of(block.id) } else { none })
+      has_other =
+        @copies.twins.get(block.id) is some(twin) and twin.is_confirmed and twin.host != sender
+      @expect_twin(block.id, if has_other { @copies.twins.host_of(block.id) } else { none })
     } else {
       @owe_news(sender, block.id, @now)
     }

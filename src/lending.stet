@@ -13,7 +13,7 @@ fn Node.lend(edit self, borrower: NodeId, asked_for: Size) {
 
   // Copies that are giving way will be gone by the time that the borrower's blocks arrive, so their
   // slots can stand in for as much of the room that the node is keeping free.
-  room = min(@lendable() + @yielding.size, @memory.free_slots())
+  room = min(@lendable() + @copies.yielding.size, @memory.free_slots())
   slots = min(asked_for, room) + @grant_wish(borrower, asked_for)
   if slots <= 0 { return }
   @memory.promise(Promise { borrower, made_at: @now, slots })
@@ -38,11 +38,15 @@ fn Node.take_wish(edit self, borrower: NodeId, needed: Size, spare: Size) {
   limit = max(2 * (needed + spare), (@lendable() + promised) / 2)
   unmet = max(limit - promised, 0)
   wished = min(unmet - needed, spare)
-  if wished > 0 { @wishes[borrower] = wished } else { _ = @wishes.swap_remove(borrower) }
+  if wished > 0 {
+    @copies.wishes[borrower] = wished
+  } else {
+    _ = @copies.wishes.swap_remove(borrower)
+  }
 
   // It may want the room for blocks that this node has given up, so it has to answer a call first.
   if @peers.get(borrower) is some(peer) and @has_lost_patience_with(peer) {
-    _ = @wishes.swap_remove(borrower)
+    _ = @copies.wishes.swap_remove(borrower)
     @end_pause(borrower)
   }
 
@@ -55,17 +59,22 @@ fn Node.lendable(self) -> Int { @memory.free_slots() - @headroom }
 // The room for second copies. It would only have to give way again if a neighbor were still waiting
 // to park blocks, or if the node's own were fetched into it.
 fn Node.spare_room(self) -> Int {
-  if @short_at is some(time) and @now - time <= @settings.round_trip { return 0 }
+  if @copies.short_at is some(time) and @now - time <= @settings.round_trip { return 0 }
   @lendable() - @wanted().size
 }
 
 // Returns how much room the borrower gets for second copies, beyond what it has asked for. It goes
 // on wishing for the rest, so that it needn't keep asking.
 fn Node.grant_wish(edit self, borrower: NodeId, asked_for: Size) -> Int {
-  wished = @wishes.get(borrower) else return 0
+  wished = @copies.wishes.get(borrower) else return 0
   room = @spare_room() - asked_for
   if room <= 0 { return 0 }
-  if wished > room { @wishes[borrower] = wished - room } else { _ = @wishes.swap_remove(borrower) }
+  if wished > room {
+    @copies.wishes[borrower] = wished - room
+  } else {
+    _ = @copies.wishes.swap_remove(borrower)
+  }
+
   min(wished, room)
 }
 
@@ -153,9 +162,12 @@ fn Node.answer(edit self, owner: NodeId, call: Call, needs_room: Bool) {
   }
 
   @journal.note_call(owner, call.below)
-  @stirred_at = @now
-  if not @moved_to.is_empty() {
-    @moved_to.remove_range(BlockId { owner, number: 0 }, BlockId { owner, number: call.settled })
+  @copies.stirred_at = @now
+  if not @copies.moved_to.is_empty() {
+    @copies.moved_to.remove_range(
+      BlockId { owner, number: 0 },
+      BlockId { owner, number: call.settled },
+    )
   }
 
   wanted = Set.of(call.wanted)

@@ -11,28 +11,32 @@ type Partner {
 }
 
 fn Node.owe_news(edit self, host: NodeId, id: BlockId, due: Tick) {
-  @partners.get_or_insert(host, Partner {}).untold[id] = due
+  @copies.partners.get_or_insert(host, Partner {}).untold[id] = due
 }
 
 fn Node.is_silent(self, host: NodeId) -> Bool {
-  @partners.get(host)?.silent_since is some(since) and @now - since > @settings.round_trip
+  @copies.partners.get(host)?.silent_since is some(since) and @now - since > @settings.round_trip
 }
 
 // Call this when the node lets go of a block that isn't settled, before it forgets the twin.
 fn Node.tell_twin(edit self, id: BlockId) {
-  if @twins.host_of(id) is some(host) { @owe_news(host, id, @now) }
+  if @copies.twins.host_of(id) is some(host) { @owe_news(host, id, @now) }
 }
 
 // A copy that's giving way counts as gone, so that nobody comes to rely on it.
 fn Node.own_copy(self, id: BlockId) -> Location {
   Location {
     id,
-    host: if @twins.has(id) and not @yielding.has(id) { @settings.id } else { @moved_to.get(id) },
+    host: if @copies.twins.has(id) and not @copies.yielding.has(id) {
+      @settings.id
+    } else {
+      @copies.moved_to.get(id)
+    },
   }
 }
 
 fn Node.take_news(edit self, from: NodeId, news: News) {
-  edit partner = @partners.get_or_insert(from, Partner {})
+  edit partner = @copies.partners.get_or_insert(from, Partner {})
   if news.sent_at < partner.latest_news { return }
   partner.latest_news = news.sent_at
   if news.replies_to is some(told_at) {
@@ -50,16 +54,16 @@ fn Node.take_news(edit self, from: NodeId, news: News) {
 // had.
 fn Node.learn(edit self, from: NodeId, location: Location) {
   Location { id, host } = location
-  twin = @twins.get(id)
+  twin = @copies.twins.get(id)
   if host == from {
-    if @twins.lone.has(id) or twin?.host == from {
-      @twins.put(id, @memory.priority_of(id), Twin { host: from, is_confirmed: true })
+    if @copies.twins.lone.has(id) or twin?.host == from {
+      @copies.twins.put(id, @memory.priority_of(id), Twin { host: from, is_confirmed: true })
     }
   } else if twin is some(known) and known.host == from {
     // Until its own check is answered, this news may be older than a copy that's on its way there.
-    if not known.is_confirmed and @partners[from].untold.has(id) { return }
-    if known.is_confirmed { @stirred_at = @now }
-    if @yielding.has(id) { @end_handoff(id) }
+    if not known.is_confirmed and @copies.partners[from].untold.has(id) { return }
+    if known.is_confirmed { @copies.stirred_at = @now }
+    if @copies.yielding.has(id) { @end_handoff(id) }
     @expect_twin(id, host)
   }
 }
@@ -72,7 +76,7 @@ fn Node.reply_to_news(edit self, mail: [Envelope]) {
   for envelope in mail {
     if envelope.message is :news(news)
         and news.replies_to is none
-        and news.sent_at == @partners[envelope.from].latest_news {
+        and news.sent_at == @copies.partners[envelope.from].latest_news {
       copies = news.copies.map(location => @own_copy(location.id))
       @send(envelope.from, :news(News { sent_at: @now, copies, replies_to: news.sent_at }))
     }
@@ -84,11 +88,11 @@ fn Node.send_news(edit self) {
   claim drops_nothing(old self, self)
   claim promises_nothing(old self, self)
 
-  for host in @partners.keys() {
+  for host in @copies.partners.keys() {
     is_silent = @is_silent(host)
     var copies = List<Location>()
     if not is_silent {
-      for id, due in @partners[host].untold {
+      for id, due in @copies.partners[host].untold {
         if due <= @now { copies.push(@own_copy(id)) }
       }
     }
@@ -100,14 +104,14 @@ fn Node.send_news(edit self) {
 }
 
 fn Node.await_reply(edit self, host: NodeId) {
-  edit partner = @partners.get_or_insert(host, Partner {})
+  edit partner = @copies.partners.get_or_insert(host, Partner {})
   partner.silent_since = partner.silent_since else @now
 }
 
 // A copy that was sent to a silent node may never have arrived, so the block needs another.
 fn Node.doubt_silent_partners(edit self) {
-  for host in @partners.keys() {
-    if @is_silent(host) and @twins.by_twin.get(Twin { host }) is some(unconfirmed) {
+  for host in @copies.partners.keys() {
+    if @is_silent(host) and @copies.twins.by_twin.get(Twin { host }) is some(unconfirmed) {
       for id in unconfirmed.values().flat_map(ids => ids.keys()) { @expect_twin(id, none) }
     }
   }
@@ -115,14 +119,16 @@ fn Node.doubt_silent_partners(edit self) {
 
 // A node repeats its asks and its news in every tick while there's something going on, and then
 // less and less often, since an owner or a partner may be gone for good.
-fn Node.next_review(self) -> Tick { @reviewed_at + 1 + (@reviewed_at - @stirred_at) / 4 }
+fn Node.next_review(self) -> Tick {
+  @copies.reviewed_at + 1 + (@copies.reviewed_at - @copies.stirred_at) / 4
+}
 
 fn Node.needs_review(self) -> Bool {
-  if @partners.is_empty() { return false }
+  if @copies.partners.is_empty() { return false }
   @lone_count() > 0
     or @excess() > 0
     or not @handoffs.is_empty()
-    or @partners.any(
+    or @copies.partners.any(
       (_, partner) => not partner.untold.is_empty() or partner.silent_since is not none
     )
 }
@@ -131,7 +137,7 @@ fn Node.review(edit self) {
   claim drops_nothing(old self, self)
   claim promises_nothing(old self, self)
 
-  @reviewed_at = @now
+  @copies.reviewed_at = @now
   @doubt_silent_partners()
   @ask_for_room()
   @send_news()

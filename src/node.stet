@@ -1,6 +1,6 @@
 // The rules that each computer follows. A node knows nothing of the simulation: it's given the
 // time and its input, and returns what it did.
-part copying, fetching, giving_way, guarantees, lending, news, parking, step_proof
+part copy_state, copying, fetching, giving_way, guarantees, lending, news, parking, step_proof
 
 import sorted { SortedMap, SortedSet }
 import ./blocks { Block, BlockId, NodeId, Priority, Tick }
@@ -59,21 +59,9 @@ pub type Node {
   pub readonly memory: Memory,
   peers: Map<NodeId, Peer>,
   handoffs: Map<BlockId, Tick> = Map(),  // blocks in memory that await a receipt, and since when
-  yielding: Set<BlockId> = Set(),  // those of them that are giving way, and not moving
-  backlog: List<Need> = [],  // how much of each recent tick's excess is still here, oldest first
-  twins: Twins = Twins(),
-  wishes: Map<NodeId, Size> = Map(),  // the spare room that each neighbor has asked for and not had
-  short_at: Tick? = none,             // when it last had too little room for a neighbor's parking
-  // its own blocks that came home as second copies
-  sent_back: SortedSet<BlockId> = SortedSet.new(),
-  partners: Map<NodeId, Partner> = Map(),
-  moved_to: SortedMap<BlockId, NodeId> = SortedMap.new(),  // where it has moved insured blocks
-  stirred_at: Tick = 0,  // when it last had work of its own, a call, or a change to its copies
-  reviewed_at: Tick = 0,
   headroom: Int = 0,
   needs: List<Need> = [],  // the recent ones that could still set the headroom, largest first
-  recent: Deque<Recording> = Deque(),  // those of the last four round trips, oldest first
-  is_covered: Bool,  // by the rule about a single crash, as far as it has seen
+  copies: CopyState,
   now: Tick = 0,
   numbered: Int = 0,
   actions: List<Action> = [],  // what it has done so far in this tick
@@ -95,7 +83,13 @@ pub fn Node.new(take settings: Settings, take journal: Journal = Journal {}) -> 
   }
 
   is_covered = settings.copies > 1 and settings.neighbors.size >= 2
-  Node { memory: Memory(settings.memory), settings, journal, peers, is_covered }
+  Node {
+    memory: Memory(settings.memory),
+    settings,
+    journal,
+    peers,
+    copies: CopyState { is_covered },
+  }
 }
 
 // Does one tick's work.
@@ -150,7 +144,7 @@ pub fn Node.step(edit self, input: Input) -> List<Action> {
   @numbered = input.numbered
   @plan_headroom(input.recorded.size)
   @watch_pace(input.recorded.size)
-  if @journal.ledger.next < @numbered { @stirred_at = @now }
+  if @journal.ledger.next < @numbered { @copies.stirred_at = @now }
 
   expired_before = @now - @settings.round_trip
   @memory.expire_promises(expired_before)
@@ -192,7 +186,7 @@ fn Node.collect_returns(edit self, mail: [Envelope]) -> List<Arrival> {
     }
   }
 
-  needs_room = not @twins.is_empty() and @needs_room(mail)
+  needs_room = not @copies.twins.is_empty() and @needs_room(mail)
   var returned = List<Arrival>()
   for done, envelope in mail {
     invariant every id: BlockId {
@@ -201,7 +195,7 @@ fn Node.collect_returns(edit self, mail: [Envelope]) -> List<Arrival> {
       }
     }
 
-    if edit @partners.get(envelope.from) is some(partner) { partner.silent_since = none }
+    if edit @copies.partners.get(envelope.from) is some(partner) { partner.silent_since = none }
     match envelope.message {
       :parked(receipt) => @take_receipt(envelope.from, receipt)
       :news(news) => @take_news(envelope.from, news)
@@ -282,27 +276,9 @@ fn Node.arrange_loans(edit self, mail: [Envelope]) {
     }
   }
 
-  if @has_met_insured_blocks() { @tend_copies(mail) } else { @ask_for_room() }
+  // A node with no copies to tend asks in every tick. One with any asks when it reviews them.
+  if @copies.needs_tending() { @tend_copies(mail) } else { @ask_for_room() }
   if @is_short_of_room(mail) { @remind_owners() }
-}
-
-// A node that has had nothing to do with second copies has none of their work to do. This has to
-// cover all that `tend_copies` keeps up to date, or what's left would be stale when they come
-// again.
-fn Node.has_met_insured_blocks(self) -> Bool {
-  not (@twins.is_empty() and @partners.is_empty() and @wishes.is_empty() and @backlog.is_empty())
-}
-
-fn Node.tend_copies(edit self, mail: [Envelope]) {
-  claim drops_nothing(old self, self)
-  claim if backs_promises(old @memory, old @actions, @now) {
-    backs_promises(@memory, @actions, @now)
-  }
-
-  @relieve_crowding()
-  for borrower in @wishes.keys() { @lend(borrower, 0) }
-  if @now >= @next_review() { @review() }
-  @reply_to_news(mail)
 }
 
 // Writes what the disk can take in a tick, from memory or from the blocks that have just arrived.
@@ -374,7 +350,7 @@ fn Node.admit(edit self, block: Block, edit search: Search) {
   discarded = @memory.admit(block, @now, @least_needed(edit search))
   if @memory.has(block.id) {
     @actions.push(:stored(block, @settings.id, none))
-    if block.is_insured { @twins.put(block.id, block.priority, none) }
+    if block.is_insured { @copies.twins.put(block.id, block.priority, none) }
   }
 
   if discarded is some(gone) {
@@ -387,8 +363,8 @@ fn Node.admit(edit self, block: Block, edit search: Search) {
 // Stores a block that came in an answer. It counts as lone, since the lender may not keep its copy.
 fn Node.take_back(edit self, arrival: Arrival) {
   Arrival { block, from } = arrival
-  if @store(block, from, none) and block.is_insured and not @twins.has(block.id) {
-    @twins.put(block.id, block.priority, none)
+  if @store(block, from, none) and block.is_insured and not @copies.twins.has(block.id) {
+    @copies.twins.put(block.id, block.priority, none)
   }
 }
 
@@ -423,14 +399,12 @@ fn Node.release(edit self, id: BlockId) {
 // Call this for each block that leaves the memory.
 fn Node.forget(edit self, id: BlockId) {
   @end_handoff(id)
-  @twins.remove(id)
-  _ = @moved_to.remove(id)
-  _ = @sent_back.remove(id)
+  @copies.forget(id)
 }
 
 fn Node.end_handoff(edit self, id: BlockId) {
   @handoffs.swap_remove(id)
-  @yielding.swap_remove(id)
+  @copies.yielding.swap_remove(id)
 }
 
 fn Node.send(edit self, to: NodeId, take message: Message) {

@@ -408,7 +408,7 @@ test "a node stops giving way to one that turns out to have no copy" {
   sent = messages_in(node.record(6, [:event, :event]))
   expect sent.has(handover(6)) and sent.has(:news(News { sent_at: 6, copies }))
   _ = node.hear(8, 2, :news(News { sent_at: 7, copies, replies_to: 6 }))
-  expect node.twins.lone.has(insured(0, 7).id) and node.numbers().has(7)
+  expect node.copies.twins.lone.has(insured(0, 7).id) and node.numbers().has(7)
 }
 
 // The order for discarding events that README.md gives, by a plain search of the lowest priority's.
@@ -432,7 +432,7 @@ fn Node.plain_twinned(self, tied: [BlockId], suits: fn(Twin) -> Bool) -> BlockId
   var offers = Map<(NodeId, Twin), BlockId>()
   for id in tied {
     is_called = id.owner == @settings.id and id.number < @journal.called_below(id.owner)
-    if not is_called and @twins.get(id) is some(twin) and suits(twin) {
+    if not is_called and @copies.twins.get(id) is some(twin) and suits(twin) {
       if @goes_first(id.owner, twin.host) or not offers.has((id.owner, twin)) {
         offers[(id.owner, twin)] = id
       }

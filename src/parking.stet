@@ -44,7 +44,12 @@ fn Node.ask_for_room(edit self) {
 
   // Room for a copy that could give way isn't needed, though it's wanted.
   excess = @excess()
-  yieldable = if @twins.is_empty() { 0 } else { @blocks_to_yield(@owners_in_turn(), excess).size }
+  yieldable = if @copies.twins.is_empty() {
+    0
+  } else {
+    @blocks_to_yield(@owners_in_turn(), excess).size
+  }
+
   (needed, spare) = (max(excess - yieldable, 0), @lone_count() + yieldable)
   if needed == 0 and spare == 0 { return }
   message: Message = if spare == 0 { :ask(needed) } else { :ask_with_spare(needed, spare) }
@@ -65,11 +70,15 @@ fn Node.hand_off(edit self, lender: NodeId, promised_at: Tick, slots: Size) {
   }
 
   for id in @blocks_to_move(lender, slots - park.blocks.size) {
-    if @twins.lone.has(id) { @add_copy(edit park, id, lender) } else { @add_move(edit park, id) }
+    if @copies.twins.lone.has(id) {
+      @add_copy(edit park, id, lender)
+    } else {
+      @add_move(edit park, id)
+    }
   }
 
   // The lender may have those already, while it lacks others that could make room instead.
-  if not @twins.is_empty() {
+  if not @copies.twins.is_empty() {
     for owner in @owners_in_turn() {
       count = min(slots - park.blocks.size, @excess())
       if count <= 0 { break }
@@ -87,7 +96,7 @@ fn Node.hand_off(edit self, lender: NodeId, promised_at: Tick, slots: Size) {
 }
 
 fn Node.add_move(edit self, edit park: Park, id: BlockId) {
-  @add_block(edit park, id, @twins.host_of(id))
+  @add_block(edit park, id, @copies.twins.host_of(id))
   @handoffs[id] = @now
 }
 
@@ -119,7 +128,7 @@ fn Node.blocks_to_move(self, lender: NodeId, slots: Int) -> List<BlockId> {
       if ids.size >= slots or leaving <= 0 { return ids }
       if @handoffs.has(entry.key) { continue }
       leaving -= 1
-      if @twins.host_of(entry.key) != lender { ids.push(entry.key) }
+      if @copies.twins.host_of(entry.key) != lender { ids.push(entry.key) }
     }
   }
 
@@ -155,10 +164,10 @@ fn Node.take_receipt(edit self, lender: NodeId, receipt: Receipt) {
 
   for id in receipt.accepted {
     if not @may_let_go(id, receipt.sent_at) { continue }
-    is_move = @twins.has(id) and @twins.host_of(id) != lender
+    is_move = @copies.twins.has(id) and @copies.twins.host_of(id) != lender
     @tell_twin(id)
     @release(id)
-    if is_move { _ = @moved_to.put(id, lender) }
+    if is_move { _ = @copies.moved_to.put(id, lender) }
   }
 }
 

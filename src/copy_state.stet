@@ -1,0 +1,62 @@
+// What a node keeps only for second copies, and the work that keeps it up to date.
+part of node
+
+// A crash wipes all of this.
+type CopyState {
+  twins: Twins = Twins(),  // has each insured block in memory
+  yielding: Set<BlockId> = Set(),  // the handoffs that are giving way, not moving
+  sent_back: SortedSet<BlockId> = SortedSet.new(),  // its own that came home as second copies
+  moved_to: SortedMap<BlockId, NodeId> = SortedMap.new(),  // where it has moved insured blocks
+  partners: Map<NodeId, Partner> = Map(),
+  wishes: Map<NodeId, Size> = Map(),  // the spare room that each neighbor has asked for and not had
+  backlog: List<Need> = [],  // how much of each recent tick's excess is still here, oldest first
+  short_at: Tick? = none,  // when it last had too little room for a neighbor's parking
+  stirred_at: Tick = 0,  // when it last had work of its own, a call, or a change to its copies
+  reviewed_at: Tick = 0,
+  recent: Deque<Recording> = Deque(),  // those of the last four round trips, oldest first
+  is_covered: Bool,                    // by the rule about a single crash, as far as it has seen
+}
+
+// Whether `tend_copies` has to run. Anything that it keeps up to date has to count here, or it
+// would be stale when insured blocks come again, and that can lose events. The pattern names every
+// field, so a new one won't compile until it's been given a place.
+fn CopyState.needs_tending(self) -> Bool {
+  CopyState {
+    twins,
+    partners,
+    wishes,
+    backlog,
+
+    // These are empty whenever `twins` is.
+    yielding: _,
+    sent_back: _,
+
+    // These only record what has happened, so they can't go stale.
+    moved_to: _,
+    short_at: _,
+    stirred_at: _,
+    reviewed_at: _,
+    recent: _,
+    is_covered: _,
+  } = self
+
+  not (twins.is_empty() and partners.is_empty() and wishes.is_empty() and backlog.is_empty())
+}
+
+fn CopyState.forget(edit self, id: BlockId) {
+  @twins.remove(id)
+  _ = @moved_to.remove(id)
+  _ = @sent_back.remove(id)
+}
+
+fn Node.tend_copies(edit self, mail: [Envelope]) {
+  claim drops_nothing(old self, self)
+  claim if backs_promises(old @memory, old @actions, @now) {
+    backs_promises(@memory, @actions, @now)
+  }
+
+  @relieve_crowding()
+  for borrower in @copies.wishes.keys() { @lend(borrower, 0) }
+  if @now >= @next_review() { @review() }
+  @reply_to_news(mail)
+}

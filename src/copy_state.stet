@@ -49,6 +49,16 @@ fn CopyState.forget(edit self, id: BlockId) {
   _ = @sent_back.remove(id)
 }
 
+// Forgets where it moved the blocks that their owner has settled.
+fn CopyState.forget_moves(edit self, owner: NodeId, settled: Int) {
+  if @moved_to.is_empty() { return }  // This shortcut only saves time.
+  @moved_to.remove_range(BlockId { owner, number: 0 }, BlockId { owner, number: settled })
+}
+
+// Ask this where the answer decides something. A bare `twins.is_empty()` is kept for shortcuts,
+// which are marked as such, and could go without changing what the node does.
+fn Node.holds_insured_blocks(self) -> Bool { not @copies.twins.is_empty() }
+
 fn Node.tend_copies(edit self, mail: [Envelope]) {
   claim drops_nothing(old self, self)
   claim if backs_promises(old @memory, old @actions, @now) {

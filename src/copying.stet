@@ -10,7 +10,7 @@ fn Node.first_to_copy(self, owner: NodeId) -> Int {
 
 // How many blocks need a second copy.
 fn Node.lone_count(self) -> Int {
-  if @copies.twins.lone.is_empty() { return 0 }
+  if @copies.twins.lone.is_empty() { return 0 }  // This shortcut only saves time.
   owners = [@settings.id] + @guest_owners()
   @copies.twins.lone.size()
     - owners.sum(owner => owned_by(@copies.twins.lone, owner, 0, @first_to_copy(owner)).count())
@@ -20,7 +20,7 @@ fn Node.lone_count(self) -> Int {
 // been at risk for longest.
 fn Node.blocks_to_copy(self, owners: [NodeId], count: Int, stored_by: Tick) -> List<BlockId> {
   var ids = List<BlockId>()
-  if @copies.twins.lone.is_empty() { return ids }
+  if @copies.twins.lone.is_empty() { return ids }  // This shortcut only saves time.
   for owner in owners {
     for id in owned_by(@copies.twins.lone, owner, @first_to_copy(owner)) {
       if ids.size >= count { return ids }

@@ -28,7 +28,7 @@ fn Node.shared_with(
 fn Node.first_twinned(self, priority: Priority, suits: fn(Twin) -> Bool) -> BlockId? {
   suitable = @copies.twins.by_twin.keys()
     .filter(twin => suits(twin) and @copies.twins.by_twin[twin].has(priority))
-  if suitable.is_empty() { return none }
+  if suitable.is_empty() { return none }  // This shortcut only saves time.
   for owner in @owners_in_turn() {
     first = if owner == @settings.id { @journal.called_below(owner) } else { 0 }
     firsts = suitable.filter_map(
@@ -97,13 +97,20 @@ fn Node.blocks_to_yield(
   ids
 }
 
+// How many blocks could give way, up to `count`.
+fn Node.yieldable_count(self, count: Int) -> Int {
+  if @copies.twins.is_empty() { return 0 }  // This shortcut only saves time.
+  @blocks_to_yield(@owners_in_turn(), count).size
+}
+
 // A crowded node would rather move its copies, so it gives its neighbors a round trip to promise
 // room. But there's no time for that once guests have taken half of the room that it wants free.
 fn Node.relieve_crowding(edit self) {
   claim drops_nothing(old self, self)
   claim promises_nothing(old self, self)
 
-  if @copies.twins.is_empty() {
+  // The wait for room starts afresh with the next insured block.
+  if not @holds_insured_blocks() {
     @copies.backlog.clear()
     return
   }
@@ -151,9 +158,9 @@ fn Node.make_room(edit self, borrower: NodeId, asked_for: Size) {
 
   // Room that's promised for copies is in the way too, and would be again if they never arrived.
   has_promised = @memory.promises.any(promise => promise.borrower != borrower)
-  if has_promised or not @copies.twins.is_empty() { @copies.short_at = @now }
-  if @copies.twins.is_empty() { return }
+  if has_promised or @holds_insured_blocks() { @copies.short_at = @now }
 
+  if @copies.twins.is_empty() { return }  // This shortcut only saves time.
   shortfall = asked_for - @lendable() - @copies.yielding.size
   var ids = @blocks_to_yield(@guest_owners(), shortfall, except: borrower)
   own_count = min(shortfall - ids.size, @copies.sent_back.size())
@@ -185,7 +192,7 @@ fn Node.give_way(edit self, ids: [BlockId]) {
 
 // If no receipt has come, the host has to be told that this copy is staying after all.
 fn Node.expire_yields(edit self) {
-  if @copies.yielding.is_empty() { return }
+  if @copies.yielding.is_empty() { return }  // This shortcut only saves time.
   for id in @copies.yielding.filter(id => not @handoffs.has(id)).keys() {
     @copies.yielding.swap_remove(id)
     @tell_twin(id)

@@ -134,11 +134,11 @@ fn Node.is_short_of_room(self, mail: [Envelope]) -> Bool {
 
 // Whether second copies are in the way of its own blocks, or of those that a neighbor has to park.
 fn Node.needs_room(self, mail: [Envelope]) -> Bool {
-  @excess() > 0
-    or mail.any(
-      envelope => envelope.message is :ask(slots) | :ask_with_spare(slots, _)
-        and slots > max(@lendable(), 0)
-    )
+  @holds_insured_blocks() and (@excess() > 0 or mail.any(envelope => @asks_too_much(envelope)))
+}
+
+fn Node.asks_too_much(self, envelope: Envelope) -> Bool {
+  envelope.message is :ask(slots) | :ask_with_spare(slots, _) and slots > max(@lendable(), 0)
 }
 
 // A guest may have been settled while this node was out of reach. Only a call will free it, and
@@ -163,12 +163,7 @@ fn Node.answer(edit self, owner: NodeId, call: Call, needs_room: Bool) {
 
   @journal.note_call(owner, call.below)
   @copies.stirred_at = @now
-  if not @copies.moved_to.is_empty() {
-    @copies.moved_to.remove_range(
-      BlockId { owner, number: 0 },
-      BlockId { owner, number: call.settled },
-    )
-  }
+  @copies.forget_moves(owner, call.settled)
 
   wanted = Set.of(call.wanted)
   var blocks = List<Block>(), kept = List<Int>()

@@ -123,6 +123,7 @@ fn Node.next_review(self) -> Tick {
   @copies.reviewed_at + 1 + (@copies.reviewed_at - @copies.stirred_at) / 4
 }
 
+// Whether to wake for a review. A node with no partners waits for mail, even if it's crowded.
 fn Node.needs_review(self) -> Bool {
   if @copies.partners.is_empty() { return false }
   @lone_count() > 0

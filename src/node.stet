@@ -186,7 +186,7 @@ fn Node.collect_returns(edit self, mail: [Envelope]) -> List<Arrival> {
     }
   }
 
-  needs_room = not @copies.twins.is_empty() and @needs_room(mail)
+  needs_room = @needs_room(mail)
   var returned = List<Arrival>()
   for done, envelope in mail {
     invariant every id: BlockId {

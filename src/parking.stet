@@ -44,12 +44,7 @@ fn Node.ask_for_room(edit self) {
 
   // Room for a copy that could give way isn't needed, though it's wanted.
   excess = @excess()
-  yieldable = if @copies.twins.is_empty() {
-    0
-  } else {
-    @blocks_to_yield(@owners_in_turn(), excess).size
-  }
-
+  yieldable = @yieldable_count(excess)
   (needed, spare) = (max(excess - yieldable, 0), @lone_count() + yieldable)
   if needed == 0 and spare == 0 { return }
   message: Message = if spare == 0 { :ask(needed) } else { :ask_with_spare(needed, spare) }
@@ -78,21 +73,24 @@ fn Node.hand_off(edit self, lender: NodeId, promised_at: Tick, slots: Size) {
   }
 
   // The lender may have those already, while it lacks others that could make room instead.
-  if not @copies.twins.is_empty() {
-    for owner in @owners_in_turn() {
-      count = min(slots - park.blocks.size, @excess())
-      if count <= 0 { break }
-      for id in @pick_twinned(owner, @first_movable(owner), count, twin => twin.host != lender) {
-        @add_move(edit park, id)
-      }
-    }
-  }
+  @add_twinned(edit park, lender, slots)
 
   for id in @blocks_to_copy([@settings.id] + @guest_owners(), slots - park.blocks.size, @now) {
     @add_copy(edit park, id, lender)
   }
 
   @send(lender, :park(park))
+}
+
+fn Node.add_twinned(edit self, edit park: Park, lender: NodeId, slots: Size) {
+  if @copies.twins.is_empty() { return }  // This shortcut only saves time.
+  for owner in @owners_in_turn() {
+    count = min(slots - park.blocks.size, @excess())
+    if count <= 0 { break }
+    for id in @pick_twinned(owner, @first_movable(owner), count, twin => twin.host != lender) {
+      @add_move(edit park, id)
+    }
+  }
 }
 
 fn Node.add_move(edit self, edit park: Park, id: BlockId) {

@@ -37,7 +37,7 @@ pub fn Twins.put(edit self, id: BlockId, priority: Priority, twin: Twin?) {
 }
 
 pub fn Twins.remove(edit self, id: BlockId) {
-  if @is_empty() { return }
+  if @is_empty() { return }  // This shortcut only saves time.
   if @by_block.swap_remove(id) is some(Filed { twin, priority }) {
     edit by_priority = @by_twin[twin]
     _ = by_priority[priority].remove(id)

@@ -13,8 +13,7 @@ type CopyState {
   short_at: Tick? = none,  // when it last had too little room for a neighbor's parking
   stirred_at: Tick = 0,  // when it last had work of its own, a call, or a change to its copies
   reviewed_at: Tick = 0,
-  recent: Deque<Recording> = Deque(),  // those of the last four round trips, oldest first
-  is_covered: Bool,                    // by the rule about a single crash, as far as it has seen
+  watch: ReserveWatch = ReserveWatch {},
 }
 
 // Whether `tend_copies` has to run. Anything that it keeps up to date has to count here, or it
@@ -36,8 +35,7 @@ fn CopyState.needs_tending(self) -> Bool {
     short_at: _,
     stirred_at: _,
     reviewed_at: _,
-    recent: _,
-    is_covered: _,
+    watch: _,
   } = self
 
   not (twins.is_empty() and partners.is_empty() and wishes.is_empty() and backlog.is_empty())

@@ -58,9 +58,7 @@ fn Node.take_answer(edit self, from: NodeId, answer: Answer) {
 // While it has blocks parked, the node doesn't pause between calls, and its patience runs on.
 fn Node.take_reminder(edit self, from: NodeId) {
   if @journal.parked.is_empty() { @peers[from].silent_since = none }
-
-  // The rule about a single crash supposes that no neighbor is ever short of room.
-  if @copies.is_covered and @settings.neighbors.has(from) { @copies.is_covered = false }
+  @watch_reminder(from)
 }
 
 // Has a silent peer called at once. It still counts as silent until it answers.
@@ -105,26 +103,6 @@ fn Node.keeps_with_twin(self, id: BlockId) -> Bool {
 }
 
 fn Node.is_away(self, number: Int) -> Bool { not @memory.has(@own_id(number)) }
-
-// A tick in which the detector recorded blocks, and the number of the first.
-type Recording { at: Tick, first: Int }
-
-// The rule about a single crash supposes that the reserve holds what's recorded in four round
-// trips.
-fn Node.watch_pace(edit self, recorded: Int) {
-  if recorded == 0 or not @copies.is_covered { return }
-  @copies.recent.push_back(Recording { at: @now, first: @numbered - recorded })
-  while @copies.recent[0].at <= @now - 4 * @settings.round_trip { _ = @copies.recent.pop_front() }
-  @copies.is_covered = @numbered - @copies.recent[0].first <= @settings.reserve
-}
-
-// Blocks go on coming home while a crash holds up the disk. If they took up the reserve, a burst
-// could displace an event whose other copy that crash has wiped. So they stay with their lenders,
-// which send them in every tick. But that keeps a lender's room, and a lost answer idles the disk,
-// which isn't worth it for a node that the rule about a single crash doesn't cover.
-fn Node.must_wait_away(self, id: BlockId) -> Bool {
-  @copies.is_covered and not @memory.has(id) and @memory.free_slots() <= @settings.reserve
-}
 
 // The blocks that it has called for, and doesn't yet have.
 fn Node.wanted(self) -> List<Int> {

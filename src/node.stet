@@ -1,6 +1,15 @@
 // The rules that each computer follows. A node knows nothing of the simulation: it's given the
 // time and its input, and returns what it did.
-part copy_state, copying, fetching, giving_way, guarantees, lending, news, parking, step_proof
+part copy_state
+part copying
+part fetching
+part giving_way
+part guarantees
+part lending
+part news
+part parking
+part reserve_watch
+part step_proof
 
 import sorted { SortedMap, SortedSet }
 import ./blocks { Block, BlockId, NodeId, Priority, Tick }
@@ -61,7 +70,7 @@ pub type Node {
   handoffs: Map<BlockId, Tick> = Map(),  // blocks in memory that await a receipt, and since when
   headroom: Int = 0,
   needs: List<Need> = [],  // the recent ones that could still set the headroom, largest first
-  copies: CopyState,
+  copies: CopyState = CopyState {},
   now: Tick = 0,
   numbered: Int = 0,
   actions: List<Action> = [],  // what it has done so far in this tick
@@ -82,14 +91,7 @@ pub fn Node.new(take settings: Settings, take journal: Journal = Journal {}) -> 
     if id != settings.id { peers[id] = Peer {} }
   }
 
-  is_covered = settings.copies > 1 and settings.neighbors.size >= 2
-  Node {
-    memory: Memory(settings.memory),
-    settings,
-    journal,
-    peers,
-    copies: CopyState { is_covered },
-  }
+  Node { memory: Memory(settings.memory), settings, journal, peers }
 }
 
 // Does one tick's work.

@@ -41,6 +41,10 @@ fn CopyState.needs_tending(self) -> Bool {
   not (twins.is_empty() and partners.is_empty() and wishes.is_empty() and backlog.is_empty())
 }
 
+fn CopyState.set_wish(edit self, borrower: NodeId, slots: Int) {
+  if slots > 0 { @wishes[borrower] = slots } else { _ = @wishes.swap_remove(borrower) }
+}
+
 fn CopyState.forget(edit self, id: BlockId) {
   @twins.remove(id)
   _ = @moved_to.remove(id)

@@ -8,12 +8,26 @@ part of node
 // What an owner knows about another node, from that node's latest answer.
 type Peer {
   below: Int = 0,
-  holding: Set<Int> = Set(),  // all that it has of the blocks under `below`
-  called_at: Tick = 0,
+  holding: Set<Int> = Set(),   // all that it has of the blocks under `below`
   silent_since: Tick? = none,  // when it was first called after it last answered
+  paused_until: Tick? = none,  // when to call it again, unless that's urgent
 }
 
 fn Peer.may_hold(self, number: Int) -> Bool { number >= @below or @holding.has(number) }
+
+// A silent peer is called less and less often.
+fn Peer.pause(edit self, called_at: Tick) {
+  @paused_until = @silent_since.map(since => next_try(called_at, since))
+}
+
+// Has the peer called at once. It still counts as silent, so the owner's patience runs on.
+fn Peer.end_pause(edit self) { @paused_until = none }
+
+// The same, but the owner's patience starts afresh too.
+fn Peer.end_silence(edit self) {
+  @silent_since = none
+  @end_pause()
+}
 
 // How many blocks ahead of the disk to fetch: enough to keep it busy, with room left for a burst.
 fn Node.fetch_window(self) -> Int {
@@ -23,7 +37,7 @@ fn Node.fetch_window(self) -> Int {
 fn Node.note_parked(edit self, number: Int) {
   // A peer may have come back since it was last called, so each new loan starts the wait afresh.
   if @journal.parked.is_empty() {
-    for _, edit peer in @peers { peer.silent_since = none }
+    for _, edit peer in @peers { peer.end_silence() }
   }
 
   _ = @journal.parked.add(number)
@@ -48,7 +62,7 @@ fn Node.has_lost_patience_with(self, peer: Peer) -> Bool {
 
 fn Node.take_answer(edit self, from: NodeId, answer: Answer) {
   edit peer = @peers[from]
-  peer.silent_since = none
+  peer.end_silence()
   if answer.below < peer.below { return }
   peer.below = answer.below
   peer.holding = Set.of(answer.blocks.map(block => block.id.number))
@@ -57,14 +71,8 @@ fn Node.take_answer(edit self, from: NodeId, answer: Answer) {
 
 // While it has blocks parked, the node doesn't pause between calls, and its patience runs on.
 fn Node.take_reminder(edit self, from: NodeId) {
-  if @journal.parked.is_empty() { @peers[from].silent_since = none }
+  if @journal.parked.is_empty() { @peers[from].end_silence() }
   @watch_reminder(from)
-}
-
-// Has a silent peer called at once. It still counts as silent until it answers.
-fn Node.end_pause(edit self, id: NodeId) {
-  edit peer = @peers[id]
-  if peer.silent_since is some(since) { peer.called_at = since }
 }
 
 // Extends the call to the last block that the disk will soon need and that isn't here. A crowded
@@ -116,15 +124,15 @@ fn Node.wanted(self) -> List<Int> {
 // clears away the spare copies that lost receipts leave behind.
 fn Node.next_call(self, peer: Peer) -> Tick? {
   if peer.below >= @journal.called_below(@settings.id) and peer.holding.is_empty() { return none }
-  since = peer.silent_since else return @now
+  paused_until = peer.paused_until else return @now
+  if @is_call_urgent() { @now } else { paused_until }
+}
 
-  // A silent peer is called less and less often, unless a block depends on its answer, or this node
-  // needs the room that the call may free. Either ends once its own blocks are settled. Guests
-  // alone can keep it crowded for as long as their owners are gone.
-  has_backlog = @journal.ledger.next < @numbered
-  is_urgent = not @journal.parked.is_empty() or (has_backlog and @excess() > 0)
-  pause = if is_urgent { 0 } else { (peer.called_at - since) / 4 }
-  peer.called_at + 1 + pause
+// There's no pause if a block depends on the answer, or if this node needs the room that the call
+// may free. Either ends once its own blocks are settled. Guests alone can keep it crowded for as
+// long as their owners are gone.
+fn Node.is_call_urgent(self) -> Bool {
+  not @journal.parked.is_empty() or (@journal.ledger.next < @numbered and @excess() > 0)
 }
 
 // Each peer that has to be called, and when. Most nodes never borrow, and skip the search.
@@ -149,8 +157,8 @@ fn Node.call_peers(edit self) {
   is_tidying = @settings.copies > 1 and wanted.is_empty() and not @journal.parked.is_empty()
   for (id, _) in due {
     edit peer = @peers[id]
-    peer.called_at = @now
     if not is_tidying { peer.silent_since = peer.silent_since else @now }
+    peer.pause(@now)
     @send(id, :call(Call { below, wanted, settled: @journal.ledger.next }))
   }
 }

@@ -37,18 +37,12 @@ fn Node.take_wish(edit self, borrower: NodeId, needed: Size, spare: Size) {
 
   limit = max(2 * (needed + spare), (@lendable() + promised) / 2)
   unmet = max(limit - promised, 0)
-  wished = min(unmet - needed, spare)
-  if wished > 0 {
-    @copies.wishes[borrower] = wished
-  } else {
-    _ = @copies.wishes.swap_remove(borrower)
-  }
 
-  // It may want the room for blocks that this node has given up, so it has to answer a call first.
-  if @peers.get(borrower) is some(peer) and @has_lost_patience_with(peer) {
-    _ = @copies.wishes.swap_remove(borrower)
-    @end_pause(borrower)
-  }
+  // A silent borrower may want the room for blocks that this node has given up, so it has to answer
+  // a call first.
+  has_lost_patience = @peers.get(borrower) is some(peer) and @has_lost_patience_with(peer)
+  @copies.set_wish(borrower, if has_lost_patience { 0 } else { min(unmet - needed, spare) })
+  if has_lost_patience { @peers[borrower].end_pause() }
 
   // A wish alone waits until the others' parking has been seen to.
   if needed > 0 { @lend(borrower, min(needed, unmet)) }
@@ -69,12 +63,7 @@ fn Node.grant_wish(edit self, borrower: NodeId, asked_for: Size) -> Int {
   wished = @copies.wishes.get(borrower) else return 0
   room = @spare_room() - asked_for
   if room <= 0 { return 0 }
-  if wished > room {
-    @copies.wishes[borrower] = wished - room
-  } else {
-    _ = @copies.wishes.swap_remove(borrower)
-  }
-
+  @copies.set_wish(borrower, wished - room)
   min(wished, room)
 }
 

@@ -119,9 +119,7 @@ fn Node.doubt_silent_partners(edit self) {
 
 // A node repeats its asks and its news in every tick while there's something going on, and then
 // less and less often, since an owner or a partner may be gone for good.
-fn Node.next_review(self) -> Tick {
-  @copies.reviewed_at + 1 + (@copies.reviewed_at - @copies.stirred_at) / 4
-}
+fn Node.next_review(self) -> Tick { next_try(@copies.reviewed_at, @copies.stirred_at) }
 
 // Whether to wake for a review. A node with no partners waits for mail, even if it's crowded.
 fn Node.needs_review(self) -> Bool {

@@ -16,6 +16,7 @@ import ./blocks { Block, BlockId, NodeId, Priority, Tick }
 import ./ledger { Ledger, LossReason, Outcome, says }
 import ./memory { Capacity, Memory, Promise, Slot, is_full_of_better }
 import ./messages { Answer, Call, Envelope, Handover, Location, Message, News, Park, Receipt }
+import ./retries { next_try }
 import ./twins { Twin, Twins, owned_by }
 
 pub data Settings {

@@ -9,8 +9,8 @@ type CopyState {
   moved_to: SortedMap<BlockId, NodeId> = SortedMap.new(),  // where it has moved insured blocks
   partners: Map<NodeId, Partner> = Map(),
   wishes: Map<NodeId, Size> = Map(),  // the spare room that each neighbor has asked for and not had
-  backlog: List<Need> = [],  // how much of each recent tick's excess is still here, oldest first
-  short_at: Tick? = none,  // when it last had too little room for a neighbor's parking
+  leftovers: List<Leftover> = [],  // oldest first
+  hindered_parking_at: Tick? = none,  // when copies were last in a borrower's way
   stirred_at: Tick = 0,  // when it last had work of its own, a call, or a change to its copies
   reviewed_at: Tick = 0,
   watch: ReserveWatch = ReserveWatch {},
@@ -24,7 +24,7 @@ fn CopyState.needs_tending(self) -> Bool {
     twins,
     partners,
     wishes,
-    backlog,
+    leftovers,
 
     // These are empty whenever `twins` is.
     yielding: _,
@@ -32,13 +32,13 @@ fn CopyState.needs_tending(self) -> Bool {
 
     // These only record what has happened, so they can't go stale.
     moved_to: _,
-    short_at: _,
+    hindered_parking_at: _,
     stirred_at: _,
     reviewed_at: _,
     watch: _,
   } = self
 
-  not (twins.is_empty() and partners.is_empty() and wishes.is_empty() and backlog.is_empty())
+  not (twins.is_empty() and partners.is_empty() and wishes.is_empty() and leftovers.is_empty())
 }
 
 fn CopyState.set_wish(edit self, borrower: NodeId, slots: Int) {
@@ -68,7 +68,7 @@ fn Node.tend_copies(edit self, mail: [Envelope]) {
   }
 
   @relieve_crowding()
-  for borrower in @copies.wishes.keys() { @lend(borrower, 0) }
+  @grant_wishes()
   if @now >= @next_review() { @review() }
   @reply_to_news(mail)
 }

@@ -132,7 +132,7 @@ fn Node.next_call(self, peer: Peer) -> Tick? {
 // may free. Either ends once its own blocks are settled. Guests alone can keep it crowded for as
 // long as their owners are gone.
 fn Node.is_call_urgent(self) -> Bool {
-  not @journal.parked.is_empty() or (@journal.ledger.next < @numbered and @excess() > 0)
+  not @journal.parked.is_empty() or (@has_unsettled_blocks() and @excess() > 0)
 }
 
 // Each peer that has to be called, and when. Most nodes never borrow, and skip the search.

@@ -111,29 +111,38 @@ fn Node.relieve_crowding(edit self) {
 
   // The wait for room starts afresh with the next insured block.
   if not @holds_insured_blocks() {
-    @copies.backlog.clear()
+    @copies.leftovers.clear()
     return
   }
 
   @give_way(@blocks_to_yield(@guest_owners(), @excess() - @headroom / 2))
   @give_way(@blocks_to_yield(@owners_in_turn(), min(@overdue(), @movable_excess())))
-
-  // What's left of each tick's excess. Of those that are overdue, only the latest matters.
-  (sent_off, excess) = (@sent_off(), @movable_excess())
-  for edit need in @copies.backlog { need.slots = min(need.slots - sent_off, excess) }
-  @copies.backlog.push(Need { at: @now, slots: excess })
-  oldest = @overdue_need()?.at else 0
-  @copies.backlog.retain(need => need.slots > 0 and need.at >= oldest)
+  @update_leftovers()
 }
 
-fn Node.overdue_need(self) -> Need? {
-  @copies.backlog.last_where(need => need.at <= @now - @settings.round_trip)
+// How many of the blocks that had to leave at that tick are still here.
+type Leftover { since: Tick, blocks: Int }
+
+// Of the leftovers that are overdue, only the latest matters.
+fn Node.update_leftovers(edit self) {
+  (sent_off, excess) = (@sent_off(), @movable_excess())
+  for edit leftover in @copies.leftovers {
+    leftover.blocks = min(leftover.blocks - sent_off, excess)
+  }
+
+  @copies.leftovers.push(Leftover { since: @now, blocks: excess })
+  oldest = @overdue_leftover()?.since else 0
+  @copies.leftovers.retain(leftover => leftover.blocks > 0 and leftover.since >= oldest)
+}
+
+fn Node.overdue_leftover(self) -> Leftover? {
+  @copies.leftovers.last_where(leftover => leftover.since <= @now - @settings.round_trip)
 }
 
 // How many of the blocks that had to leave a round trip ago have still found nowhere to go.
 fn Node.overdue(self) -> Int {
-  need = @overdue_need() else return 0
-  max(need.slots - @sent_off(), 0)
+  leftover = @overdue_leftover() else return 0
+  max(leftover.blocks - @sent_off(), 0)
 }
 
 // How many blocks it has begun to hand off in this tick.
@@ -158,7 +167,7 @@ fn Node.make_room(edit self, borrower: NodeId, asked_for: Size) {
 
   // Room that's promised for copies is in the way too, and would be again if they never arrived.
   has_promised = @memory.promises.any(promise => promise.borrower != borrower)
-  if has_promised or @holds_insured_blocks() { @copies.short_at = @now }
+  if has_promised or @holds_insured_blocks() { @copies.hindered_parking_at = @now }
 
   if @copies.twins.is_empty() { return }  // This shortcut only saves time.
   shortfall = asked_for - @lendable() - @copies.yielding.size

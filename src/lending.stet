@@ -14,7 +14,25 @@ fn Node.lend(edit self, borrower: NodeId, asked_for: Size) {
   // Copies that are giving way will be gone by the time that the borrower's blocks arrive, so their
   // slots can stand in for as much of the room that the node is keeping free.
   room = min(@lendable() + @copies.yielding.size, @memory.free_slots())
-  slots = min(asked_for, room) + @grant_wish(borrower, asked_for)
+  @promise_room(borrower, min(asked_for, room) + @use_wish(borrower, asked_for))
+}
+
+// Promises the spare room that neighbors have wished for, as far as there is any.
+fn Node.grant_wishes(edit self) {
+  claim drops_nothing(old self, self)
+  claim if backs_promises(old @memory, old @actions, @now) {
+    backs_promises(@memory, @actions, @now)
+  }
+
+  for borrower in @copies.wishes.keys() { @promise_room(borrower, @use_wish(borrower)) }
+}
+
+fn Node.promise_room(edit self, borrower: NodeId, slots: Int) {
+  claim drops_nothing(old self, self)
+  claim if backs_promises(old @memory, old @actions, @now) {
+    backs_promises(@memory, @actions, @now)
+  }
+
   if slots <= 0 { return }
   @memory.promise(Promise { borrower, made_at: @now, slots })
   @send(borrower, :promise(@now, slots))
@@ -53,13 +71,13 @@ fn Node.lendable(self) -> Int { @memory.free_slots() - @headroom }
 // The room for second copies. It would only have to give way again if a neighbor were still waiting
 // to park blocks, or if the node's own were fetched into it.
 fn Node.spare_room(self) -> Int {
-  if @copies.short_at is some(time) and @now - time <= @settings.round_trip { return 0 }
+  if @copies.hindered_parking_at is some(time) and @now - time <= @settings.round_trip { return 0 }
   @lendable() - @wanted().size
 }
 
 // Returns how much room the borrower gets for second copies, beyond what it has asked for. It goes
 // on wishing for the rest, so that it needn't keep asking.
-fn Node.grant_wish(edit self, borrower: NodeId, asked_for: Size) -> Int {
+fn Node.use_wish(edit self, borrower: NodeId, asked_for: Size = 0) -> Int {
   wished = @copies.wishes.get(borrower) else return 0
   room = @spare_room() - asked_for
   if room <= 0 { return 0 }
@@ -114,19 +132,20 @@ fn Node.refuses(self, id: BlockId) -> Bool {
   id.number < @journal.called_below(id.owner)
 }
 
-// Whether the node needs room itself, or has been asked for some and has none left to lend.
-fn Node.is_short_of_room(self, mail: [Envelope]) -> Bool {
+// Whether the node is crowded, or has been asked for room and has none left to lend.
+fn Node.should_remind_owners(self, mail: [Envelope]) -> Bool {
   @excess() > 0
     or (@memory.free_slots() <= @headroom
       and mail.any(envelope => envelope.message is :ask(_) | :ask_with_spare(_, _)))
 }
 
 // Whether second copies are in the way of its own blocks, or of those that a neighbor has to park.
-fn Node.needs_room(self, mail: [Envelope]) -> Bool {
-  @holds_insured_blocks() and (@excess() > 0 or mail.any(envelope => @asks_too_much(envelope)))
+fn Node.are_copies_in_the_way(self, mail: [Envelope]) -> Bool {
+  @holds_insured_blocks()
+    and (@excess() > 0 or mail.any(envelope => @asks_beyond_lendable(envelope)))
 }
 
-fn Node.asks_too_much(self, envelope: Envelope) -> Bool {
+fn Node.asks_beyond_lendable(self, envelope: Envelope) -> Bool {
   envelope.message is :ask(slots) | :ask_with_spare(slots, _) and slots > max(@lendable(), 0)
 }
 
@@ -141,7 +160,7 @@ fn Node.remind_owners(edit self) {
 
 // The node keeps what it sends, until a later call no longer wants it. It keeps an insured block
 // until that's settled, as the second copy of the one that its owner has, unless it needs the room.
-fn Node.answer(edit self, owner: NodeId, call: Call, needs_room: Bool) {
+fn Node.answer(edit self, owner: NodeId, call: Call, are_copies_in_the_way: Bool) {
   claim only_releases(old self, self)
   claim every id: BlockId {
     if @actions.has(:released(id)) {
@@ -163,7 +182,7 @@ fn Node.answer(edit self, owner: NodeId, call: Call, needs_room: Bool) {
       blocks.push(block)
     } else if not block.is_insured or block.id.number < call.settled {
       @release(block.id)
-    } else if needs_room {
+    } else if are_copies_in_the_way {
       @tell_twin(block.id)
       @release(block.id)
     } else {

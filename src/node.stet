@@ -69,8 +69,8 @@ pub type Node {
   pub readonly memory: Memory,
   peers: Map<NodeId, Peer>,
   handoffs: Map<BlockId, Tick> = Map(),  // blocks in memory that await a receipt, and since when
-  headroom: Int = 0,
-  needs: List<Need> = [],  // the recent ones that could still set the headroom, largest first
+  headroom: Int = 0,  // the room that it's trying to keep free: its reserve, or more in a burst
+  headroom_needs: List<HeadroomNeed> = [],  // those that could still set it, largest first
   copies: CopyState = CopyState {},
   now: Tick = 0,
   numbered: Int = 0,
@@ -147,7 +147,7 @@ pub fn Node.step(edit self, input: Input) -> List<Action> {
   @numbered = input.numbered
   @plan_headroom(input.recorded.size)
   @watch_pace(input.recorded.size)
-  if @journal.ledger.next < @numbered { @copies.stirred_at = @now }
+  if @has_unsettled_blocks() { @copies.stirred_at = @now }
 
   expired_before = @now - @settings.round_trip
   @memory.expire_promises(expired_before)
@@ -163,7 +163,7 @@ pub fn Node.step(edit self, input: Input) -> List<Action> {
 
 // The next tick at which the node has work to do even if nothing arrives.
 pub fn Node.wake_time(self) -> Tick? {
-  if @journal.ledger.next < @numbered { return @now + 1 }
+  if @has_unsettled_blocks() { return @now + 1 }
   var times = @planned_calls().map(((_, time)) => time)
   if @memory.promises.first() is some(oldest) {
     times.push(oldest.made_at + @settings.round_trip + 1)
@@ -189,7 +189,7 @@ fn Node.collect_returns(edit self, mail: [Envelope]) -> List<Arrival> {
     }
   }
 
-  needs_room = @needs_room(mail)
+  are_copies_in_the_way = @are_copies_in_the_way(mail)
   var returned = List<Arrival>()
   for done, envelope in mail {
     invariant every id: BlockId {
@@ -202,7 +202,7 @@ fn Node.collect_returns(edit self, mail: [Envelope]) -> List<Arrival> {
     match envelope.message {
       :parked(receipt) => @take_receipt(envelope.from, receipt)
       :news(news) => @take_news(envelope.from, news)
-      :call(call) => @answer(envelope.from, call, needs_room)
+      :call(call) => @answer(envelope.from, call, are_copies_in_the_way)
       :answer(answer) => {
         @take_answer(envelope.from, answer)
         returned.append(answer.blocks.map(block => Arrival { block, from: envelope.from }))
@@ -281,7 +281,7 @@ fn Node.arrange_loans(edit self, mail: [Envelope]) {
 
   // A node with no copies to tend asks in every tick. One with any asks when it reviews them.
   if @copies.needs_tending() { @tend_copies(mail) } else { @ask_for_room() }
-  if @is_short_of_room(mail) { @remind_owners() }
+  if @should_remind_owners(mail) { @remind_owners() }
 }
 
 // Writes what the disk can take in a tick, from memory or from the blocks that have just arrived.
@@ -304,7 +304,7 @@ fn Node.write_in_sequence(edit self, in_hand: Map<BlockId, Arrival>) {
   claim discards_nothing(old self, self)
 
   var disk_left = @settings.disk
-  while @journal.ledger.next < @numbered {
+  while @has_unsettled_blocks() {
     invariant reports_settled(old self, self)  // The proof is slow without this.
     invariant is_own_work(old self, self)
     invariant every other: BlockId {
@@ -337,6 +337,8 @@ fn Node.settle(edit self, id: BlockId, outcome: Outcome) {
 }
 
 fn Node.own_id(self, number: Int) -> BlockId { BlockId { owner: @settings.id, number } }
+
+fn Node.has_unsettled_blocks(self) -> Bool { @journal.ledger.next < @numbered }
 
 fn Node.is_settled(self, id: BlockId) -> Bool {
   id.owner == @settings.id and id.number < @journal.ledger.next

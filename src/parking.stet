@@ -7,22 +7,22 @@ fn Node.excess(self) -> Int {
 }
 
 // The free room that one tick's new blocks called for.
-type Need { at: Tick, slots: Int }
+type HeadroomNeed { at: Tick, slots: Int }
 
 // The room to keep free is the most that the node has needed in the last round trip, so that it
 // still uses a promise that arrives between two pulses of a burst.
 fn Node.plan_headroom(edit self, recorded: Int) {
-  slots = @room_needed(recorded)
+  slots = @headroom_needed(recorded)
   oldest = @now - @settings.round_trip
-  @needs.retain(need => need.at >= oldest and need.slots > slots)
-  @needs.push(Need { at: @now, slots })
-  @headroom = @needs[0].slots
+  @headroom_needs.retain(need => need.at >= oldest and need.slots > slots)
+  @headroom_needs.push(HeadroomNeed { at: @now, slots })
+  @headroom = @headroom_needs[0].slots
 }
 
 // A block's slot is only freed two round trips after the node asks for room, so in a fast burst it
 // needs enough for what will pile up in the meantime. While it's calling blocks home, those keep
 // the disk busy, and every new block piles up.
-fn Node.room_needed(self, recorded: Int) -> Int {
+fn Node.headroom_needed(self, recorded: Int) -> Int {
   is_fetching = @journal.ledger.next < @journal.called_below(@settings.id)
   growth = if is_fetching { recorded } else { recorded - @settings.disk }
   var slots = max(@settings.reserve, growth * 2 * @settings.round_trip)

@@ -104,7 +104,7 @@ can make a small scenario costly:
   computer of its group for it, since it may have been pushed any number of hops. One that has
   answered never accepts that block afterward, so a block that's on the move can't be missed. It's
   lost once each has said no, or has been silent for too long.
-- **Discard** (src/memory.stet). If a new block finds every slot full, a calibration block goes. If
+- **Discard** (src/discarding.stet). If a new block finds every slot full, a calibration block goes. If
   there's none, an event block does. Either way, it has the lowest priority of its kind. Of event
   blocks that tie, it's one that's been sent off, or else a guest, or else the node's own newest.
 

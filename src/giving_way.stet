@@ -22,24 +22,6 @@ fn Node.shared_with(
   if @goes_first(owner, twin.host) { rising.descending() } else { rising }
 }
 
-// The first block to part with, of those that have this priority and a suitable twin. An owner
-// can't count on the twin of a block that it has called, since the call lets that rely on this
-// copy.
-fn Node.first_twinned(self, priority: Priority, suits: fn(Twin) -> Bool) -> BlockId? {
-  suitable = @copies.twins.by_twin.keys()
-    .filter(twin => suits(twin) and @copies.twins.by_twin[twin].has(priority))
-  if suitable.is_empty() { return none }  // This shortcut only saves time.
-  for owner in @owners_in_turn() {
-    first = if owner == @settings.id { @journal.called_below(owner) } else { 0 }
-    firsts = suitable.filter_map(
-      twin => @shared_with(twin, priority, owner, first).first().map(id => copy id)
-    )
-    if firsts.max() is some(id) { return id }
-  }
-
-  none
-}
-
 // Up to `count` of an owner's blocks, from `first` on, that have a suitable twin and aren't
 // leaving.
 fn Node.pick_twinned(

@@ -66,8 +66,6 @@ fn Node.take_wish(edit self, borrower: NodeId, needed: Size, spare: Size) {
   if needed > 0 { @lend(borrower, min(needed, unmet)) }
 }
 
-fn Node.lendable(self) -> Int { @memory.free_slots() - @headroom }
-
 // The room for second copies. It would only have to give way again if a neighbor were still waiting
 // to park blocks, or if the node's own were fetched into it.
 fn Node.spare_room(self) -> Int {

@@ -1,4 +1,4 @@
-// One computer's memory, counted in slots of one block each, and the rule for what to discard.
+// One computer's memory, counted in slots of one block each.
 import sorted { SortedMap }
 import ./blocks { Block, BlockId, NodeId, Priority, Tick }
 import ./lineup { Lineup }
@@ -219,6 +219,7 @@ pub fn Memory.newest_of(self, owner: NodeId, priority: Priority) -> BlockId? {
 // block that it discarded, which may be the new one. That's a calibration block if there is one,
 // and it has the lowest priority of its kind. Among event blocks that tie, it's `least_needed`,
 // which the caller picks from those in memory, or else the one with the highest id.
+// discarding.stet gives the whole order.
 pub fn Memory.admit(edit self, block: Block, now: Tick, least_needed: BlockId?) -> Block? {
   require not @has(block.id)
 

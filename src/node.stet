@@ -2,9 +2,11 @@
 // time and its input, and returns what it did.
 part copy_state
 part copying
+part discarding
 part fetching
 part giving_way
 part guarantees
+part headroom
 part lending
 part news
 part parking
@@ -344,27 +346,6 @@ fn Node.is_settled(self, id: BlockId) -> Bool {
   id.owner == @settings.id and id.number < @journal.ledger.next
 }
 
-fn Node.admit(edit self, block: Block, edit search: Search) {
-  claim settles_nothing(old self, self)
-  claim is_own_work(old self, self)
-  claim accounts_for(@memory, @actions, block)
-  claim stays_excused(old self, self)
-  claim discard_count(@actions) <= discard_count(old @actions) + 1
-
-  // allow(slow-guard): checking that the block is new is one binary search
-  discarded = @memory.admit(block, @now, @least_needed(edit search))
-  if @memory.has(block.id) {
-    @actions.push(:stored(block, @settings.id, none))
-    if block.is_insured { @copies.twins.put(block.id, block.priority, none) }
-  }
-
-  if discarded is some(gone) {
-    @tell_twin(gone.id)
-    @forget(gone.id)
-    @actions.push(:discarded(gone))
-  }
-}
-
 // Stores a block that came in an answer. It counts as lone, since the lender may not keep its copy.
 fn Node.take_back(edit self, arrival: Arrival) {
   Arrival { block, from } = arrival
@@ -427,3 +408,22 @@ fn Node.blocks_of(
     .at_least(BlockId { owner, number: first })
     .less_than(BlockId { owner, number: end })
 }
+
+fn Node.held(self, id: BlockId) -> Slot {
+  @memory.slots.get(id) else panic("a block that's picked is in memory")
+}
+
+// The other nodes that have blocks here.
+fn Node.guest_owners(self) -> List<NodeId> {
+  var owners = List<NodeId>(), rest = @memory.slots.iter()
+  while rest.next() is some(entry) {
+    owner = entry.key.owner
+    if owner != @settings.id { owners.push(owner) }
+    rest = rest.at_least(BlockId { owner: owner + 1, number: 0 })
+  }
+
+  owners
+}
+
+// A crowded lender recalls its loans before it parks any blocks of its own.
+fn Node.owners_in_turn(self) -> List<NodeId> { @guest_owners() + [@settings.id] }

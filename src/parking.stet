@@ -1,41 +1,6 @@
 // The rules for a crowded node: asking its neighbors for room, and moving blocks there.
 part of node
 
-// How many blocks have to leave, beyond those that are already on their way.
-fn Node.excess(self) -> Int {
-  @memory.slots.size - @handoffs.size - (@settings.memory - @headroom)
-}
-
-// The free room that one tick's new blocks called for.
-type HeadroomNeed { at: Tick, slots: Int }
-
-// The room to keep free is the most that the node has needed in the last round trip, so that it
-// still uses a promise that arrives between two pulses of a burst.
-fn Node.plan_headroom(edit self, recorded: Int) {
-  slots = @headroom_needed(recorded)
-  oldest = @now - @settings.round_trip
-  @headroom_needs.retain(need => need.at >= oldest and need.slots > slots)
-  @headroom_needs.push(HeadroomNeed { at: @now, slots })
-  @headroom = @headroom_needs[0].slots
-}
-
-// A block's slot is only freed two round trips after the node asks for room, so in a fast burst it
-// needs enough for what will pile up in the meantime. While it's calling blocks home, those keep
-// the disk busy, and every new block piles up.
-fn Node.headroom_needed(self, recorded: Int) -> Int {
-  is_fetching = @journal.ledger.next < @journal.called_below(@settings.id)
-  growth = if is_fetching { recorded } else { recorded - @settings.disk }
-  var slots = max(@settings.reserve, growth * 2 * @settings.round_trip)
-
-  // It may begin to call at the end of this tick. Then a tick's worth of the disk's blocks come
-  // home before it can use any room that it asks for in the next, so it has to allow for them now.
-  if growth > 0 and not is_fetching and not @journal.parked.is_empty() {
-    slots = max(slots, growth * (@settings.round_trip + 1) + @settings.disk)
-  }
-
-  min(slots, @settings.memory)
-}
-
 // It asks again in every tick, so a lost message needs no timer. Asking for too much does no harm,
 // since the reply to each promise gives back what isn't used.
 fn Node.ask_for_room(edit self) {
@@ -110,13 +75,6 @@ fn Node.add_block(edit self, edit park: Park, id: BlockId, twin_host: NodeId?) {
   if id.owner == @settings.id { @note_parked(id.number) }
 }
 
-fn Node.held(self, id: BlockId) -> Slot {
-  @memory.slots.get(id) else panic("a block that's picked is in memory")
-}
-
-// A crowded lender recalls its loans before it parks any blocks of its own.
-fn Node.owners_in_turn(self) -> List<NodeId> { @guest_owners() + [@settings.id] }
-
 // Of the blocks that have to leave, up to `slots` that this lender lacks. Each owner's newest go
 // first, since its disk needs those last. The lender may be a guest's owner.
 fn Node.blocks_to_move(self, lender: NodeId, slots: Int) -> List<BlockId> {
@@ -138,18 +96,6 @@ fn Node.blocks_to_move(self, lender: NodeId, slots: Int) -> List<BlockId> {
 fn Node.first_movable(self, owner: NodeId) -> Int {
   called = @journal.called_below(owner)
   if owner == @settings.id { max(called, @journal.ledger.next + @fetch_window()) } else { called }
-}
-
-// The other nodes that have blocks here.
-fn Node.guest_owners(self) -> List<NodeId> {
-  var owners = List<NodeId>(), rest = @memory.slots.iter()
-  while rest.next() is some(entry) {
-    owner = entry.key.owner
-    if owner != @settings.id { owners.push(owner) }
-    rest = rest.at_least(BlockId { owner: owner + 1, number: 0 })
-  }
-
-  owners
 }
 
 fn Node.take_receipt(edit self, lender: NodeId, receipt: Receipt) {
@@ -181,37 +127,4 @@ fn Node.may_let_go(self, id: BlockId, sent_at: Tick) -> Bool {
 
   // If a call has covered it, the lender has been told that it can drop its copy.
   not (id.owner == @settings.id and id.number < @journal.called_below(id.owner))
-}
-
-// How far one tick's discards have looked through the handoffs, for a block of that priority.
-type Search { priority: Priority = 0, passed: Size = 0 }
-
-// The block to give up if an event block has to be discarded, of those that have the lowest
-// priority. One that has a twin or has been sent off will probably survive anyway. After those, the
-// guests go before the node's own blocks.
-fn Node.least_needed(self, edit search: Search) -> BlockId? {
-  priority = try @memory.priority_at_risk()
-  if @first_twinned(priority, twin => twin.is_confirmed and not @is_silent(twin.host)) is some(id) {
-    return id
-  }
-
-  @first_sent_off(priority, edit search)
-    else @first_twinned(priority, _ => true)
-    else @guest_owners()
-      .filter_map(owner => @memory.newest_of(owner, priority))
-      .first()
-      .map(id => copy id)
-}
-
-// The handoffs that a search has passed have a higher priority, so discards leave them where they
-// are, and the next search can go on from there.
-fn Node.first_sent_off(self, priority: Priority, edit search: Search) -> BlockId? {
-  if search.priority != priority { search = Search { priority } }
-  while search.passed < @handoffs.size {
-    id = @handoffs.key_at(search.passed)
-    if @memory.priority_of(id) == priority { return id }
-    search.passed += 1
-  }
-
-  none
 }

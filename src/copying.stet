@@ -32,6 +32,28 @@ fn Node.blocks_to_copy(self, owners: [NodeId], count: Int, stored_by: Tick) -> L
   ids
 }
 
+// Copies its own blocks that have been here for a round trip. They go before the blocks that have
+// to leave, or its newest would keep taking the room that it asked for to copy older ones. But room
+// is left for any that are overdue to leave.
+fn Node.copy_old_blocks(edit self, edit load: Load) {
+  stored_by = @now - @settings.round_trip
+  for id in @blocks_to_copy([@settings.id], load.room() - @overdue(), stored_by) {
+    @add_copy(edit load, id)
+  }
+}
+
+// Fills what's left of a promise with copies of any lone blocks, its own first.
+fn Node.copy_other_blocks(edit self, edit load: Load) {
+  for id in @blocks_to_copy([@settings.id] + @guest_owners(), load.room(), @now) {
+    @add_copy(edit load, id)
+  }
+}
+
+fn Node.add_copy(edit self, edit load: Load, id: BlockId) {
+  @add_block(edit load, id, @settings.id)
+  @expect_twin(id, load.lender)
+}
+
 // Notes where the other copy is, of each insured block that has just come in this Park.
 fn Node.meet_twins(edit self, sender: NodeId, park: Park) {
   for Location { id, host } in park.twins {

@@ -16,63 +16,31 @@ fn Node.ask_for_room(edit self) {
   for neighbor in copy @settings.neighbors { @send(neighbor, message) }
 }
 
-// The node keeps each block that it moves until it has a receipt for it. A lone block is copied
-// first, and can then move to the next lender or give way, even in the same tick.
+// The Park that's being filled for a lender's promise of this many slots.
+type Load { lender: NodeId, slots: Size, park: Park }
+
+fn Load.room(self) -> Int { @slots - @park.blocks.size }
+
+// Uses a promise. Each pass gets the room that the earlier ones have left, and without second
+// copies only `move_excess` finds any blocks.
 fn Node.hand_off(edit self, lender: NodeId, promised_at: Tick, slots: Size) {
   claim drops_nothing(old self, self)
   claim promises_nothing(old self, self)
 
-  var park = Park { promised_at, sent_at: @now, blocks: [] }
-
-  // Its newest blocks mustn't keep taking the room that it asked for to copy older ones.
-  for id in @blocks_to_copy([@settings.id], slots - @overdue(), @now - @settings.round_trip) {
-    @add_copy(edit park, id, lender)
-  }
-
-  for id in @blocks_to_move(lender, slots - park.blocks.size) {
-    if @copies.twins.lone.has(id) {
-      @add_copy(edit park, id, lender)
-    } else {
-      @add_move(edit park, id)
-    }
-  }
-
-  // The lender may have those already, while it lacks others that could make room instead.
-  @add_twinned(edit park, lender, slots)
-
-  for id in @blocks_to_copy([@settings.id] + @guest_owners(), slots - park.blocks.size, @now) {
-    @add_copy(edit park, id, lender)
-  }
-
-  @send(lender, :park(park))
+  var load = Load { lender, slots, park: Park { promised_at, sent_at: @now, blocks: [] } }
+  @copy_old_blocks(edit load)
+  @move_excess(edit load)
+  @move_substitutes(edit load)
+  @copy_other_blocks(edit load)
+  @send(lender, :park(load.park))
 }
 
-fn Node.add_twinned(edit self, edit park: Park, lender: NodeId, slots: Size) {
-  if @copies.twins.is_empty() { return }  // This shortcut only saves time.
-  for owner in @owners_in_turn() {
-    count = min(slots - park.blocks.size, @excess())
-    if count <= 0 { break }
-    for id in @pick_twinned(owner, @first_movable(owner), count, twin => twin.host != lender) {
-      @add_move(edit park, id)
-    }
+// Sends the blocks that have to leave. A lone block is copied first, and can then move to the next
+// lender or give way, even in the same tick.
+fn Node.move_excess(edit self, edit load: Load) {
+  for id in @blocks_to_move(load.lender, load.room()) {
+    if @copies.twins.lone.has(id) { @add_copy(edit load, id) } else { @add_move(edit load, id) }
   }
-}
-
-fn Node.add_move(edit self, edit park: Park, id: BlockId) {
-  @add_block(edit park, id, @copies.twins.host_of(id))
-  @handoffs[id] = @now
-}
-
-fn Node.add_copy(edit self, edit park: Park, id: BlockId, lender: NodeId) {
-  @add_block(edit park, id, @settings.id)
-  @expect_twin(id, lender)
-}
-
-fn Node.add_block(edit self, edit park: Park, id: BlockId, twin_host: NodeId?) {
-  block = @held(id).block
-  park.blocks.push(block)
-  if block.is_insured { park.twins.push(Location { id, host: twin_host }) }
-  if id.owner == @settings.id { @note_parked(id.number) }
 }
 
 // Of the blocks that have to leave, up to `slots` that this lender lacks. Each owner's newest go
@@ -89,6 +57,31 @@ fn Node.blocks_to_move(self, lender: NodeId, slots: Int) -> List<BlockId> {
   }
 
   ids
+}
+
+// The lender may already have some of the blocks that have to leave. Others that it lacks, and that
+// have a twin elsewhere, can make the room instead.
+fn Node.move_substitutes(edit self, edit load: Load) {
+  if @copies.twins.is_empty() { return }  // This shortcut only saves time.
+  for owner in @owners_in_turn() {
+    count = min(load.room(), @excess())
+    if count <= 0 { break }
+    ids = @pick_twinned(owner, @first_movable(owner), count, twin => twin.host != load.lender)
+    for id in ids { @add_move(edit load, id) }
+  }
+}
+
+// The node keeps each block that it moves until it has a receipt for it.
+fn Node.add_move(edit self, edit load: Load, id: BlockId) {
+  @add_block(edit load, id, @copies.twins.host_of(id))
+  @handoffs[id] = @now
+}
+
+fn Node.add_block(edit self, edit load: Load, id: BlockId, twin_host: NodeId?) {
+  block = @held(id).block
+  load.park.blocks.push(block)
+  if block.is_insured { load.park.twins.push(Location { id, host: twin_host }) }
+  if id.owner == @settings.id { @note_parked(id.number) }
 }
 
 // No other node will accept a block that has been called, and an owner keeps those that its disk

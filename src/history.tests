@@ -1,18 +1,7 @@
 import random
 import ./blocks { Block }
+import ./nights { history_of, lost_total }
 import ./node { Action }
-import ./scenario
-import ./world { World }
-
-fn history_of(text: Str) -> History {
-  var world = World(scenario.parse(text))
-  var history = History(world.machines.size)
-  while world.step() is some(happenings) {
-    for happening in happenings { history.add(happening) }
-  }
-
-  history
-}
 
 fn only(first: Int, last: Int) -> Numbers {
   Numbers { runs: [(first, last)], count: last - first + 1 }
@@ -303,10 +292,6 @@ test "a recalled block that comes home is written, even if its owner has just ca
     burst B rate=6 at=21 for=8
     """).accounts[0]
   expect account.written_count() == 52
-}
-
-fn lost_total(text: Str) -> Int {
-  history_of(text).accounts.sum(account => account.lost.values().sum(numbers => numbers.count))
 }
 
 test "blocks that were given up don't crowd out a burst long after the cut has ended" {

@@ -1,8 +1,7 @@
 import ./blocks { Kind }
 import ./ledger { Record }
 import ./made_up
-import ./scenario
-import ./world { World }
+import ./nights { watch }
 
 fn block(owner: NodeId, number: Int, kind: Kind = :event) -> Block {
   Block { id: BlockId { owner, number }, kind, recorded_at: 0 }
@@ -465,9 +464,8 @@ test "ties go in the usual order, in any state that a node gets into" {
     made_up.with_copies(made_up.scenario_text(shape), shape)
   }
 
-  var world = World(scenario.parse(made_up.with_priorities(text, shape)))
-  while world.step() is not none and world.now < 70 {
-    if world.now % 7 != shape % 7 { continue }
+  _ = watch(made_up.with_priorities(text, shape), (world, _) => {
+    if world.now % 7 != shape % 7 { return }
     for machine in world.machines { check_flood(machine.node) }
-  }
+  }, until: 69)
 }

@@ -1,20 +1,17 @@
 // Plays whole nights with `copies=2`, and looks at where the copies are.
 import random { Rng }
-import ./blocks { Block, BlockId, Kind, Tick }
-import ./history { History }
+import ./blocks { Block, BlockId, Tick }
 import ./made_up
-import ./scenario
-import ./tracing
-import ./world { World }
+import ./nights { count_in_trace, history_of, lost_counts, lost_total, play, watch }
+import ./world { Machine }
 
 // The names of the computers that have each block when that tick ends, such as "A B".
 fn holders_at(text: Str, end: Tick) -> Map<BlockId, Text> {
-  var world = World(scenario.parse(text)), holders = Map<BlockId, List<Text>>()
-  var machines = copy world.machines
-  while world.step() is not none and world.now <= end { machines = world.machines }
+  var machines = List<Machine>(), holders = Map<BlockId, List<Text>>()
+  run = watch(text, (world, _) => { machines = world.machines }, until: end)
   for id, machine in machines {
     for block in machine.node.memory.slots.keys() {
-      holders.get_or_insert(block, []).push(world.scenario.computers[id].name)
+      holders.get_or_insert(block, []).push(run.world.scenario.computers[id].name)
     }
   }
 
@@ -29,15 +26,6 @@ fn places_at(text: Str, end: Tick, first: Int, last: Int) -> List<Text> {
     i => holders.get(BlockId { owner: 0, number: first + i }) else "",
   )
   Set.of(places).keys().sorted().map(place => copy place)
-}
-
-fn history_of(text: Str) -> History {
-  var world = World(scenario.parse(text)), history = History(world.machines.size)
-  while world.step() is some(happenings) {
-    for happening in happenings { history.add(happening) }
-  }
-
-  history
 }
 
 // A's burst leaves a backlog of 60 blocks, which fits in its own memory.
@@ -112,9 +100,7 @@ test "a block gets its second copy once there's room, even while its owner is go
 
 test "a long outage costs few messages, whatever is left without a second copy" {
   outage = each("crash A", "crash B", "crash C", "cut A", "cut B", "cut C")
-  var world = World(scenario.parse("{chain}\n{outage} at=100 for=1000000000"))
-  while world.step() is not none {}
-  expect world.network.sent < 10_000
+  expect play("{chain}\n{outage} at=100 for=1000000000").world.network.sent < 10_000
 }
 
 // B has the second copy of each of A's blocks when its own burst comes.
@@ -126,15 +112,6 @@ const recall = """
   burst B rate=6 at=10 for=30
   """
 
-fn count_of(text: Str, phrase: Str) -> Int {
-  var world = World(scenario.parse(text)), count = 0
-  while world.step() is some(happenings) {
-    count += happenings.count(happening => tracing.line(world.scenario, happening).contains(phrase))
-  }
-
-  count
-}
-
 test "a recall moves a second copy to a neighbor that lacks the block" {
   night = "{recall}\nnode C memory=200 disk=1\nneighbors B C"
   expect has_two_copies(night, each(8..60), 60, 99)
@@ -143,7 +120,7 @@ test "a recall moves a second copy to a neighbor that lacks the block" {
 
 test "with no such neighbor, a block goes down to one copy, and nothing is discarded" {
   // B's own backlog peaks at 150 blocks, which is all that it will hold, and then shrinks.
-  expect places_at(recall, 42, 60, 94) == ["A"] and count_of(recall, "discards") == 0
+  expect places_at(recall, 42, 60, 94) == ["A"] and count_in_trace(recall, "discards") == 0
   expect history_of(recall).accounts[1].written.keys() == [[], [1]]
   expect has_two_copies(recall, 80, 85, 99)
 }
@@ -187,10 +164,6 @@ test "an owner's own copy yields to a neighbor's parking only if it came back as
   expect places_at(night, end - 122, end - 100, end) == places.map(place => copy place)
 }
 
-fn lost_counts(text: Str, kind: Kind) -> List<Int> {
-  history_of(text).accounts.map(account => account.lost_count(kind))
-}
-
 test "a copy that can't give way goes after calibration, but before an event that has no other" {
   // At tick 40, B has 25 of D's parked blocks, 20 second copies of A's and 5 calibration blocks.
   night = """
@@ -206,7 +179,7 @@ test "a copy that can't give way goes after calibration, but before an event tha
     burst B rate=71 at={each(40, 41)} for=1
     """
   expect lost_counts(night, :event) == [0, 0, 0] and lost_counts(night, :calibration)[2] >= 4
-  expect count_of(night, "B discards A:") >= 10
+  expect count_in_trace(night, "B discards A:") >= 10
 }
 
 test "two holders that are cut off and both overflow discard different blocks" {
@@ -219,7 +192,8 @@ test "two holders that are cut off and both overflow discard different blocks" {
     burst A rate=66 at=45 for=1
     burst B rate=66 at=45 for=1
     """
-  expect count_of(night, "A discards A:") >= 20 and count_of(night, "B discards A:") >= 20
+  expect count_in_trace(night, "A discards A:") >= 20
+    and count_in_trace(night, "B discards A:") >= 20
   expect lost_counts(night, :event) == [0, 0]
 }
 
@@ -227,11 +201,6 @@ test "a copy that was discarded during a cut is made again afterward" {
   night = "{roomy.replace("A B C", "A B")}\ncut B at=25 for=15\nburst B rate=201 at=26 for=1"
   later = "{night}\nneighbors A C\ncrash C at=0 for=25"
   expect places_at(night, 39, 60, 79) == ["A"] and has_two_copies(later, 46, 60, 79)
-}
-
-fn lost_total(text: Str) -> Int {
-  history_of(text).accounts
-    .sum(account => account.lost_count(:event) + account.lost_count(:calibration))
 }
 
 test "a lone burst loses nothing and is written as soon, with room next door for just one copy" {
@@ -354,8 +323,8 @@ test "a single crash costs no event that was recorded more than four round trips
 }
 
 fn expect_two_copies_in_time(night: Night) {
-  var world = World(scenario.parse(night.text)), waiting = Set<Block>()
-  while world.step() is some(happenings) {
+  var waiting = Set<Block>()
+  _ = watch(night.text, (world, happenings) => {
     for happening in happenings {
       if happening.change is :recorded(block) and block.kind == :event { waiting.add(block) }
       if happening.change is :acted(:wrote(block, _)) { waiting.swap_remove(block) }
@@ -370,7 +339,7 @@ fn expect_two_copies_in_time(night: Night) {
       expect copies >= 2
         and (copies == 2 or block.id.number < called or world.now < 80 + 4 * night.round_trip)
     }
-  }
+  })
 
   expect waiting.is_empty()
 }
@@ -428,7 +397,7 @@ test "with priorities, a single crash still costs no old event, even as a pulse 
     burst A rate={rate} at=0 for=20
     burst A rate=60 at=30 for=1 priority=1
     """
-  expect (count_of(night, "A discards") > 0) == displaces and lost_total(night) == 0
+  expect (count_in_trace(night, "A discards") > 0) == displaces and lost_total(night) == 0
 
   at = each(25..45)
   account = history_of("{night}\ncrash {each("A", "B", "C")} at={at} for=5").accounts[0]
@@ -496,17 +465,17 @@ test "the reserve is free from four round trips after a burst, whichever compute
   reserve = (events + calibration) * 8 * latency
   room = disk * 4 * latency + [0, 1, 2, 10, 40][rng.below(5)]
   quiet_from = length + 8 * latency
-  var world = World(scenario.parse("""
+  night = """
     node A memory={reserve + room} disk={disk} reserve={reserve} copies=2
     {two_roomy_lenders}
     timing latency={latency}
     burst A rate={events} at=0 for={length}
     calibration A rate={calibration} every={rng.between(1, 5)} at=0 for={length}
     crash {["A", "B", "C"][rng.below(3)]} at={quiet_from + rng.below(30)} for={rng.between(1, 40)}
-    """))
-  while world.step() is not none {
+    """
+  _ = watch(night, (world, _) => {
     expect world.now < quiet_from or world.machines[0].node.memory.slots.size <= room
-  }
+  })
 }
 
 test "blocks that were given up during a cut don't take the promises that a new burst needs" {

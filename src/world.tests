@@ -1,27 +1,20 @@
 import codec
 import sha256
 import ./audit { Audit }
-import ./history { History }
 import ./ledger { Record }
 import ./made_up
+import ./nights { lost_counts, play, watch }
 import ./plain_groups
-import ./report
 import ./report_audit
 import ./schedule_audit
 import ./tracing
-
-fn play(text: Str) -> World {
-  var world = World(scenario.parse(text))
-  while world.step() is not none {}
-  world
-}
 
 fn World.records(self, id: NodeId) -> List<Record> { @machines[id].node.journal.ledger.records }
 
 fn written(first: Int, end: Int) -> Record { Record { first, end, outcome: :written } }
 
 test "a burst that fits in memory is all written" {
-  world = play("node A memory=8 disk=1\nburst A rate=3 at=5 for=4")
+  world = play("node A memory=8 disk=1\nburst A rate=3 at=5 for=4").world
   expect world.records(0) == [written(0, 12)]
   expect world.machines[0].peak_slots == 8 and world.now == 16
 }
@@ -34,27 +27,28 @@ test "peak memory includes promised room, even if it's never used" {
     neighbors A B
     burst A rate=9 at=0 for=1
     cut B at=1 for=99
-    """)
+    """).world
   expect world.machines[1].peak_slots == 8
 }
 
 test "quiet ticks are skipped" {
-  world = play("node A memory=1 disk=1\ncalibration A rate=1 every=100000000 at=0 for=1000000000")
+  world =
+    play("node A memory=1 disk=1\ncalibration A rate=1 every=100000000 at=0 for=1000000000").world
   expect world.records(0) == [written(0, 10)] and world.now == 900_000_000
 }
 
 test "sources that fire together are numbered in the order of their lines" {
-  var world = World(scenario.parse("""
+  night = """
     node A memory=8 disk=2
     calibration A rate=1 at=0 for=2
     burst A rate=1 at=1 for=1
-    """))
+    """
   var kinds = List<blocks.Kind>()
-  while world.step() is some(happenings) {
+  _ = watch(night, (_, happenings) => {
     for happening in happenings {
       if happening.change is :acted(:wrote(block, _)) { kinds.push(block.kind) }
     }
-  }
+  })
 
   expect kinds == [:calibration, :calibration, :event]
 }
@@ -66,7 +60,7 @@ test "a node is down until the last of its overlapping crashes is over" {
     burst A rate=1 at=0 for=12
     crash A {second}
     crash A at=2 for=3
-    """)
+    """).world
   missed = Record { first: 2, end: 10, outcome: :lost(:never_parked) }
   expect world.records(0) == [written(0, 2), missed, written(10, 12)]
 }
@@ -78,7 +72,7 @@ test "stranded blocks are cleared away after a long cut, with few calls" {
     neighbors A B
     burst A rate=4 at=0 for=20
     cut B at=25 for=1000000000
-    """)
+    """).world
   expect world.machines[1].node.memory.slots.is_empty() and world.network.sent < 500
 }
 
@@ -87,33 +81,30 @@ const bad_night_example: [u8] = embed "../examples/bad-night.txt"
 
 // Plays a scenario, checks every rule on the way, and returns the report.
 fn audited_report(text: Str, seed: u64) -> Text {
-  var world = World(scenario.parse(text), seed)
-  var audit = Audit(world.machines.size), history = History(world.machines.size)
-  var run = List<Happening>(), previous = -1
-  while world.agenda.first() is some(entry) {
-    mail = entry.value.mail
-    happenings = world.step() else panic("something is due")
+  var audit = Audit(scenario.parse(text).computers.size)
+  var all_happenings = List<Happening>(), previous = -1, mail = List<Envelope>()
+  run = watch(text, (world, happenings) => {
     audit.check_tick(world, world.now, mail, happenings)
-    for happening in happenings { history.add(happening) }
-    run.append(happenings)
+    all_happenings.extend(happenings)
     expect previous < world.now < 1_000_000  // Every run ends.
     previous = world.now
-  }
+    mail = world.agenda.first()?.value.mail else []  // for the next tick
+  }, seed)
 
   // A block moves only between neighbors, except when it's called home.
-  for owner, account in history.accounts {
+  for owner, account in run.history.accounts {
     for route, _ in account.written {
       for hop in 1..route.size {
         expect route[hop] == owner
-          or world.scenario.settings(route[hop - 1]).neighbors.has(route[hop])
+          or run.world.scenario.settings(route[hop - 1]).neighbors.has(route[hop])
       }
     }
   }
 
-  printed = report.describe(world, history)
-  schedule_audit.check(world.scenario, run)
-  audit.check_end(world)
-  report_audit.check(printed, audit, world)
+  printed = run.report()
+  schedule_audit.check(run.world.scenario, all_happenings)
+  audit.check_end(run.world)
+  report_audit.check(printed, audit, run.world)
   printed
 }
 
@@ -181,14 +172,14 @@ test "holders that are crowded together never rely on each other, whatever their
 
 // Plays a night to its end, and gives up as soon as it's clear that its cost follows the clock.
 fn expect_early_end(text: Str) -> World {
-  var world = World(scenario.parse(text)), busy_ticks = 0
-  while world.step() is not none {
+  var busy_ticks = 0
+  run = watch(text, (world, _) => {
     busy_ticks += 1
     expect busy_ticks < 10_000 and world.network.sent < 50_000
-  }
+  })
 
-  expect world.machines.all(machine => machine.node.memory.slots.is_empty())
-  world
+  expect run.world.machines.all(machine => machine.node.memory.slots.is_empty())
+  run.world
 }
 
 test "a lender that's left crowded by its guests doesn't call in every tick of an outage" {
@@ -265,18 +256,16 @@ fn alone(text: Str, names: [Text]) -> Text {
 
 // What the trace and the report say about these computers, without the tables' padding.
 fn said_of(text: Str, names: [Text]) -> List<Text> {
-  var world = World(scenario.parse(text)), history = History(world.machines.size)
   var said = List<Text>()
-  while world.step() is some(happenings) {
+  run = watch(text, (world, happenings) => {
     for happening in happenings {
-      history.add(happening)
       if names.has(world.scenario.computers[happening.node].name) {
         said.push(tracing.line(world.scenario, happening))
       }
     }
-  }
+  })
 
-  for line in report.describe(world, history).replace("\n    ", " ").lines() {
+  for line in run.report().replace("\n    ", " ").lines() {
     words = line.words().list()
     if words.first() is some(first) and names.has(first.trim_suffix(",")) {
       said.push(words.join(" "))
@@ -333,32 +322,19 @@ test "without copies=2, the trace and the report are what they were before secon
 test "second copies save most of the events that the bad night loses, over seeds 1 to 20" {
   set_time_limit(120s)
   (insured, expected) = each(("east  memory=400", 266), ("memory=400", 854))
-  night = scenario.parse(bad_night_example.utf8_lossy().replace(insured, "{insured} copies=2"))
+  night = bad_night_example.utf8_lossy().replace(insured, "{insured} copies=2")
   var lost = 0
-  for seed in 1..=20 {
-    var world = World(night, u64(seed)), history = History(world.machines.size)
-    while world.step() is some(happenings) {
-      for happening in happenings { history.add(happening) }
-    }
-
-    lost += history.accounts.sum(account => account.lost_count(:event))
-  }
-
+  for seed in 1..=20 { lost += lost_counts(night, :event, u64(seed)).sum() }
   expect lost == expected
 }
 
 fn trace_and_report(text: Str, seed: Int) -> Text {
-  var world = World(scenario.parse(text), u64(seed))
-  var history = History(world.machines.size)
   var said = ""
-  while world.step() is some(happenings) {
-    for happening in happenings {
-      history.add(happening)
-      said.add(tracing.line(world.scenario, happening))
-    }
-  }
+  run = watch(text, (world, happenings) => {
+    for happening in happenings { said.add(tracing.line(world.scenario, happening)) }
+  }, u64(seed))
 
-  said + report.describe(world, history)
+  said + run.report()
 }
 
 fn mixed_night(shape: Int) -> Text {
@@ -390,10 +366,10 @@ test "with one priority for every line, only the lost blocks' headings differ fr
   expect digest == "cea11775dab2f2c821af1d97f7932746128de530ec2bad723994d7bd88fea2bf"
 }
 
-fn happenings_in(night: Scenario) -> List<Happening> {
-  var world = World(night), run = List<Happening>()
-  while world.step() is some(happenings) { run.append(happenings) }
-  run
+fn happenings_in(text: Str) -> List<Happening> {
+  var all = List<Happening>()
+  _ = watch(text, (_, happenings) => all.extend(happenings))
+  all
 }
 
 fn discard_in(happening: Happening) -> Block? {
@@ -404,8 +380,8 @@ test "priorities change nothing until they spare a block, by discarding a lower 
   set_time_limit(120s)
   shape = each(0..600)
   night = scenario.parse(mixed_night(shape))
-  plain = happenings_in(night)
-  ranked = happenings_in(scenario.parse(made_up.with_priorities(mixed_night(shape), shape)))
+  plain = happenings_in(mixed_night(shape))
+  ranked = happenings_in(made_up.with_priorities(mixed_night(shape), shape))
 
   var priorities = Map<BlockId, Int>()
   for at, happening in ranked {

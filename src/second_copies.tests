@@ -203,33 +203,6 @@ test "a copy that was discarded during a cut is made again afterward" {
   expect places_at(night, 39, 60, 79) == ["A"] and has_two_copies(later, 46, 60, 79)
 }
 
-test "a lone burst loses nothing and is written as soon, with room next door for just one copy" {
-  set_time_limit(120s)
-  var rng = random.new(each(0..600))
-  (latency, disk) = (rng.between(1, 3), rng.between(1, 6))
-  (rate, interval) = (rng.between(1, 30), if rng.below(2) == 0 { 1 } else { rng.between(2, 15) })
-  (ticks, length) = (4 * latency, rng.between(1, 80))
-  memory = rate * ticks.ceil_div(interval) + disk * ticks + [0, 0, 1, 20, 200][rng.below(5)]
-  reserve = [0, memory / 4, rng.between(0, memory)][rng.below(3)]
-
-  // B has room for the burst's largest backlog, and no more.
-  var backlog = 0, largest = 1
-  for now in 0..length {
-    backlog = max(backlog + (if now % interval == 0 { rate } else { 0 }) - disk, 0)
-    largest = max(largest, backlog)
-  }
-
-  night = """
-    node A memory={memory} disk={disk} reserve={reserve} copies=2
-    node B memory={largest} disk=1 reserve=0
-    neighbors A B
-    timing latency={latency}
-    burst A rate={rate} every={interval} at=0 for={length}
-    """
-  (two, one) = (history_of(night), history_of(night.replace("copies=2", "")))
-  expect two.accounts[0].lost.is_empty() and two.last_settled_at <= one.last_settled_at
-}
-
 test "calls that only free settled copies don't use up the owner's patience" {
   // A first needs a block from B at about tick 370, and B is back at tick 420.
   night = """

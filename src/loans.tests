@@ -3,7 +3,7 @@ import random
 import ./nights { history_of, lost_total }
 
 // A's burst leaves a backlog of 60 blocks, and its memory holds 40.
-const pair = """
+pub const pair = """
   node A memory=40 disk=1
   node B memory=40 disk=1
   neighbors A B
@@ -107,44 +107,6 @@ test "a recalled block that comes home is written, even if its owner has just ca
     burst B rate=6 at=21 for=8
     """).accounts[0]
   expect account.written_count() == 52
-}
-
-test "blocks that were given up don't crowd out a burst long after the cut has ended" {
-  // The cut strands 30 blocks, which is all the room that B lends.
-  night = "{pair}\nnode C memory=40 disk=1\nneighbors B C\ncut B at=25 for=100000"
-  expect lost_total(night) == 30
-
-  later = each("burst A rate=4 for=20", "calibration B rate=2 for=35", "burst C rate=2 for=50")
-  expect lost_total("{night}\n{later} at=100500") == 30
-}
-
-test "once an outage is over, any computer has room for the bursts that it had before" {
-  var rng = random.new(each(0..1000)), network = ""
-  names = ["A", "B", "C", "D"]
-  for index, name in names {
-    network.add("node {name} memory={rng.between(48, 80)} disk=1\n")
-    if index > 0 { network.add("neighbors {name} {names[rng.below(index)]}\n") }
-  }
-
-  // The second burst may push the first one's blocks onward.
-  var night = copy network
-  for start in [0, 30] {
-    night.add("burst {names[rng.below(4)]} rate=4 at={start} for={rng.between(10, 30)}\n")
-  }
-
-  name = names[rng.below(4)]
-  outage = ["cut {name}", "crash {name}", "faults drop=100"][rng.below(3)]
-  (start, length) = (rng.between(20, 60), 1000 * 10.pow(rng.below(6)))
-  night.add("{outage} at={start} for={length}\n")
-
-  // The longest burst, in steps of 10 ticks, that loses nothing with 10 ticks to spare.
-  source = "{["burst", "calibration"][rng.below(2)]} {names[rng.below(4)]} rate=2"
-  var ticks = 10
-  while lost_total("{network}{source} at=0 for={ticks + 20}") == 0 { ticks += 10 }
-
-  // An owner that was down first has to write the blocks that it parked, which are at most 240.
-  later = "{source} at={start + length + rng.between(250, 450)} for={ticks}"
-  expect lost_total("{night}{later}") == lost_total(night)
 }
 
 test "a lender that takes back a promise keeps calibration blocks while the borrower loses events" {

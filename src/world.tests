@@ -65,17 +65,6 @@ test "a node is down until the last of its overlapping crashes is over" {
   expect world.records(0) == [written(0, 2), missed, written(10, 12)]
 }
 
-test "stranded blocks are cleared away after a long cut, with few calls" {
-  world = play("""
-    node A memory=40 disk=1
-    node B memory=40 disk=1
-    neighbors A B
-    burst A rate=4 at=0 for=20
-    cut B at=25 for=1000000000
-    """).world
-  expect world.machines[1].node.memory.slots.is_empty() and world.network.sent < 500
-}
-
 const recall_example: [u8] = embed "../examples/recall.txt"
 const bad_night_example: [u8] = embed "../examples/bad-night.txt"
 
@@ -168,59 +157,6 @@ test "every rule holds with priorities" {
 test "holders that are crowded together never rely on each other, whatever their messages do" {
   set_time_limit(120s)
   _ = audited_report(made_up.crowded_text(each(0..300)), 1)
-}
-
-// Plays a night to its end, and gives up as soon as it's clear that its cost follows the clock.
-fn expect_early_end(text: Str) -> World {
-  var busy_ticks = 0
-  run = watch(text, (world, _) => {
-    busy_ticks += 1
-    expect busy_ticks < 10_000 and world.network.sent < 50_000
-  })
-
-  expect run.world.machines.all(machine => machine.node.memory.slots.is_empty())
-  run.world
-}
-
-test "a lender that's left crowded by its guests doesn't call in every tick of an outage" {
-  two_crashes = """
-    node A memory=100 disk=1 copies=2
-    node B memory=100 disk=1 copies=2
-    node C memory=100 disk=1 copies=2
-    neighbors A B C
-    burst A rate=10 at=15 for=10
-    burst B rate=20 at=15 for=20
-    burst C rate=4 at=0 for=5
-    crash A at=19 for=1000000000
-    crash B at=41 for=1000000000
-    """
-  one_cut = """
-    node n0 memory=186 disk=2 copies=2
-    node n2 memory=197 disk=7
-    node n4 memory=173 disk=1
-    neighbors n2 n0
-    neighbors n4 n0
-    burst n0 rate=25 at=63 for=37
-    calibration n4 rate=25 every=5 at=13 for=28
-    cut n4 at=86 for=1000000000
-    timing latency=2
-    """
-  (night, recorded) = each((two_crashes, 520), (one_cut, 1075))
-  expect expect_early_end(night).machines.sum(machine => machine.node.journal.ledger.next)
-    == recorded
-}
-
-test "with second copies, a run ends soon even if its outages are for good" {
-  set_time_limit(120s)
-  shape = each(0..300)
-  lines = made_up.with_copies(made_up.crowded_text(shape).replace(" copies=2", ""), shape)
-  outages = "crash n0 at={shape % 60} for=1000000000\ncut n1 at={shape % 47} for=1000000000"
-  _ = expect_early_end("{lines}{outages}")
-}
-
-test "a run ends soon, whatever state a lender is in when its neighbors go for good" {
-  set_time_limit(120s)
-  _ = expect_early_end(made_up.deserted_text(each(0..400)))
 }
 
 test "the examples keep the rules, and show what their comments say" {

@@ -1,6 +1,6 @@
 // Watches a whole run and checks the rules in NOTES.md, with its own plain account of every block.
 import ./blocks { Block, BlockId, NodeId, Tick }
-import ./copies { Copies, Mishap, Routes }
+import ./block_audit { BlockAudit, Mishap, Routes }
 import ./ledger { LossReason }
 import ./messages { Envelope }
 import ./plain_groups
@@ -10,7 +10,7 @@ import ./world { Happening, World }
 data Calls { first: Tick, last: Tick }
 
 pub type Audit {
-  pub readonly recorded: Map<BlockId, Copies> = Map(),
+  pub readonly recorded: Map<BlockId, BlockAudit> = Map(),
   held: List<Set<BlockId>>,                                 // by each node
   pub readonly sent_at: Map<Envelope, List<Tick>> = Map(),  // every time that this was sent
   unanswered: Map<(NodeId, NodeId), Calls> = Map(),         // from an owner to a peer
@@ -64,7 +64,7 @@ fn Audit.check(edit self, world: World, mail: [Envelope], happening: Happening) 
   Happening { now, node, change } = happening
   match change {
     :recorded(block) => {
-      @recorded[block.id] = Copies { block }
+      @recorded[block.id] = BlockAudit { block }
       @arrived.add((node, block.id))
     }
     :missed(id) => @recorded[id].mishaps.push(:missed)

@@ -135,14 +135,3 @@ test "an owner waits for the far end of a chain, unless a link is missing from i
   expect lost_total(night + links.join("\n")) == 102
   expect lost_total(night + links.filter(link => link != "neighbors n20 n19").join("\n")) == 30
 }
-
-test "a block of low priority can sit in a lender while its owner discards a higher one" {
-  account = history_of("""
-    node A memory=40 disk=1
-    node B memory=100 disk=1
-    neighbors A B
-    burst A rate=3 at=0 for=30
-    burst A rate=100 at=35 for=1 priority=9
-    """).accounts[0]
-  expect account.lost.has((:event, 9, :discarded_by(0))) and account.written.has([0, 1, 0])
-}

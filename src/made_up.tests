@@ -201,3 +201,13 @@ pub fn deserted_text(seed: Int) -> Text {
 
   text
 }
+
+// One of four kinds of night, most of them with second copies.
+pub fn mixed_text(seed: Int) -> Text {
+  match seed % 4 {
+    0 => scenario_text(seed)
+    1 => with_copies(scenario_text(seed), seed)
+    2 => with_copies(long_night_text(seed), seed)
+    else => crowded_text(seed)
+  }
+}

@@ -1,7 +1,7 @@
 // Reads a report back, and checks what it says against the audit's own account of the run.
 import ./audit { Audit }
 import ./blocks { Block, BlockId, NodeId }
-import ./copies { Copies }
+import ./block_audit { BlockAudit }
 import ./world { World }
 
 pub fn check(report: Str, audit: Audit, world: World) {
@@ -83,7 +83,7 @@ fn sort_of(block: Block) -> Text {
   "{block.kind.name} of priority {block.priority}".trim_suffix(" of priority 0")
 }
 
-fn cause_of(block: Copies, names: [Text]) -> Text {
+fn cause_of(block: BlockAudit, names: [Text]) -> Text {
   if block.when_settled.first_where(stay => stay.until is none) is some(stay) {
     return "stranded on {names[stay.host]}, which didn't answer in time"
   }

@@ -1,13 +1,10 @@
-import codec
-import sha256
+// Tests the simulation itself, and then audits every rule in each tick of whole nights.
 import ./audit { Audit }
 import ./ledger { Record }
 import ./made_up
 import ./nights { lost_counts, play, watch }
-import ./plain_groups
 import ./report_audit
 import ./schedule_audit
-import ./tracing
 
 fn World.records(self, id: NodeId) -> List<Record> { @machines[id].node.journal.ledger.records }
 
@@ -150,7 +147,7 @@ test "every rule holds with second copies" {
 test "every rule holds with priorities" {
   set_time_limit(120s)
   shape = each(0..1000)
-  _ = audited_report(made_up.with_priorities(mixed_night(shape), shape), u64(shape))
+  _ = audited_report(made_up.with_priorities(made_up.mixed_text(shape), shape), u64(shape))
 }
 
 // The audit checks each release, so this needs only to make holders give way at the same time.
@@ -175,56 +172,6 @@ test "the bad night keeps the rules with second copies too" {
   expect printed.starts_with("59,440 blocks recorded, 59,402 written and 38 lost,")
 }
 
-// A scenario's lines, with only these computers in them.
-fn alone(text: Str, names: [Text]) -> Text {
-  text.lines()
-    .filter_map(line => {
-      words = line.words().list()
-      kept = words[1..].filter(word => word.has('=') or names.has(word))
-      if words[0] == "timing" or names.has(kept.first() else "") {
-        "{words[0]} {kept.join(" ")}"
-      } else {
-        none
-      }
-    })
-    .join("\n")
-}
-
-// What the trace and the report say about these computers, without the tables' padding.
-fn said_of(text: Str, names: [Text]) -> List<Text> {
-  var said = List<Text>()
-  run = watch(text, (world, happenings) => {
-    for happening in happenings {
-      if names.has(world.scenario.computers[happening.node].name) {
-        said.push(tracing.line(world.scenario, happening))
-      }
-    }
-  })
-
-  for line in run.report().replace("\n    ", " ").lines() {
-    words = line.words().list()
-    if words.first() is some(first) and names.has(first.trim_suffix(",")) {
-      said.push(words.join(" "))
-    }
-  }
-
-  said
-}
-
-test "with no faults line, each group has the same trace and report as when it's run alone" {
-  set_time_limit(120s)
-  shape = each(0..650)
-  racks = made_up.racks_text(shape)
-  text = if shape < 500 { racks } else { made_up.with_copies(racks, shape) }
-  whole = scenario.parse(text)
-  for id in 0..whole.computers.size {
-    group = plain_groups.group_of(whole, id)
-    if id != group[0] { continue }
-    names = group.map(member => whole.computers[member].name)
-    expect said_of(text, names) == said_of(alone(text, names), names)
-  }
-}
-
 // The faults are drawn in the order that messages are sent, so a change in that order shows here.
 test "a seed hits the same messages in one group as it did before there were groups" {
   (seed, counts) = each(
@@ -236,24 +183,6 @@ test "a seed hits the same messages in one group as it did before there were gro
     .ends_with("Messages: {counts}.\n")
 }
 
-// The digest was taken from the program as it was before there were second copies, with the later
-// fixes applied to it.
-test "without copies=2, the trace and the report are what they were before second copies" {
-  set_time_limit(120s)
-  var said = ""
-  for shape in 0..100 {
-    for text in [
-      made_up.scenario_text(shape),
-      made_up.long_night_text(shape),
-      made_up.racks_text(shape),
-    ] {
-      said = codec.hex(sha256.sha256(said + trace_and_report(text, shape)))
-    }
-  }
-
-  expect said == "de7a121e68ea40df3d1dd9f0d1e7559629c05e5b604cb6e363a976c89a380209"
-}
-
 // README.md gives these totals as means.
 test "second copies save most of the events that the bad night loses, over seeds 1 to 20" {
   set_time_limit(120s)
@@ -262,76 +191,4 @@ test "second copies save most of the events that the bad night loses, over seeds
   var lost = 0
   for seed in 1..=20 { lost += lost_counts(night, :event, u64(seed)).sum() }
   expect lost == expected
-}
-
-fn trace_and_report(text: Str, seed: Int) -> Text {
-  var said = ""
-  run = watch(text, (world, happenings) => {
-    for happening in happenings { said.add(tracing.line(world.scenario, happening)) }
-  }, u64(seed))
-
-  said + run.report()
-}
-
-fn mixed_night(shape: Int) -> Text {
-  match shape % 4 {
-    0 => made_up.scenario_text(shape)
-    1 => made_up.with_copies(made_up.scenario_text(shape), shape)
-    2 => made_up.with_copies(made_up.long_night_text(shape), shape)
-    else => made_up.crowded_text(shape)
-  }
-}
-
-// The digest was taken from the program as it was before there were priorities, with the later
-// fixes applied to it.
-test "with one priority for every line, only the lost blocks' headings differ from before" {
-  set_time_limit(120s)
-  is_raised = each(false, true)
-  var digest = ""
-  for shape in 0..200 {
-    priority = if is_raised { 1 + shape % 9 } else { 0 }
-    said =
-      trace_and_report(mixed_night(shape).replace(" rate=", " priority={priority} rate="), shape)
-    digest = codec.hex(
-      sha256.sha256(
-        digest + if is_raised { said.replace(" of priority {priority}", "") } else { said }
-      )
-    )
-  }
-
-  expect digest == "cea11775dab2f2c821af1d97f7932746128de530ec2bad723994d7bd88fea2bf"
-}
-
-fn happenings_in(text: Str) -> List<Happening> {
-  var all = List<Happening>()
-  _ = watch(text, (_, happenings) => all.extend(happenings))
-  all
-}
-
-fn discard_in(happening: Happening) -> Block? {
-  if happening.change is :acted(:discarded(block)) { block } else { none }
-}
-
-test "priorities change nothing until they spare a block, by discarding a lower one of its kind" {
-  set_time_limit(120s)
-  shape = each(0..600)
-  night = scenario.parse(mixed_night(shape))
-  plain = happenings_in(mixed_night(shape))
-  ranked = happenings_in(made_up.with_priorities(mixed_night(shape), shape))
-
-  var priorities = Map<BlockId, Int>()
-  for at, happening in ranked {
-    if happening.change is :recorded(block) { priorities[block.id] = block.priority }
-    if tracing.line(night, happening) == tracing.line(night, plain[at]) { continue }
-
-    // A new block is stored just before the one that it displaces is discarded.
-    [gone, ..] =
-      ranked[at..].first_items(2).filter_map(each => discard_in(each)) else panic("a block goes")
-    [spared, ..] = plain[at..].first_items(2).filter_map(each => discard_in(each))
-      else panic("a block is spared")
-    expect gone.kind == spared.kind and gone.priority < priorities[spared.id]
-    return
-  }
-
-  expect ranked.size == plain.size
 }

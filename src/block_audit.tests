@@ -11,7 +11,7 @@ pub data Stay { host: NodeId, since: Tick, routes: Routes, until: Tick? = none, 
 
 pub type Mishap = missed | discarded(NodeId) | wiped(NodeId)
 
-pub data Copies {
+pub data BlockAudit {
   block: Block,
   stays: List<Stay> = [],
   mishaps: List<Mishap> = [],  // until it was settled
@@ -20,23 +20,23 @@ pub data Copies {
   when_settled: List<Stay> = [],  // the stays as they were then
 }
 
-pub fn Copies.holders(self) -> List<NodeId> {
+pub fn BlockAudit.holders(self) -> List<NodeId> {
   @stays.filter(stay => stay.until is none).map(stay => stay.host)
 }
 
 // The copy that this node had when that tick ended.
-pub fn Copies.find_on(self, host: NodeId, time: Tick) -> Int? {
+pub fn BlockAudit.find_on(self, host: NodeId, time: Tick) -> Int? {
   @stays.find_where(
     stay => stay.host == host and stay.since <= time < (stay.until else Int.max_value())
   )
 }
 
-pub fn Copies.store(edit self, host: NodeId, now: Tick, take routes: Routes) {
+pub fn BlockAudit.store(edit self, host: NodeId, now: Tick, take routes: Routes) {
   @stays.push(Stay { host, since: now, routes })
 }
 
 // Returns the position of the copy, or none if the node has none.
-pub fn Copies.end(edit self, host: NodeId, now: Tick, take fate: Fate) -> Int? {
+pub fn BlockAudit.end(edit self, host: NodeId, now: Tick, take fate: Fate) -> Int? {
   index = try @find_on(host, now)
   @stays[index].until = now
   @stays[index].fate = fate
@@ -45,7 +45,7 @@ pub fn Copies.end(edit self, host: NodeId, now: Tick, take fate: Fate) -> Int? {
 
 // Whether this copy was released for the sake of one that's been destroyed, directly or through
 // others. If not, and no copy is left, the nodes were relying on each other in a circle.
-pub fn Copies.relied_on_destroyed(self, index: Int) -> Bool {
+pub fn BlockAudit.relied_on_destroyed(self, index: Int) -> Bool {
   var reached: List<Int> = [index], visited = 0
   while visited < reached.size {
     if @stays[reached[visited]].fate is some(:released(others)) {
@@ -59,7 +59,7 @@ pub fn Copies.relied_on_destroyed(self, index: Int) -> Bool {
 }
 
 test "only the loss of a copy that was relied on excuses a release" {
-  var copies = Copies {
+  var copies = BlockAudit {
     block: Block { id: BlockId { owner: 0, number: 0 }, kind: :event, recorded_at: 0 },
   }
 

@@ -404,7 +404,7 @@ test "--losses prints the report's lost blocks alone, after any trace" with scen
   })
 }
 
-// Runs one of the cases that came with a ticket.
+// Expects this from --losses, whether the scenario is piped in or named as a file.
 fn expect_losses(input: Str, expected: Str) {
   scenarios.run(main, autostart: false, files: [("night.txt", input)], () => {
     expect run_command("--losses", input: input) == CommandResult { stdout: expected }

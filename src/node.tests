@@ -455,7 +455,7 @@ fn check_flood(original: Node) {
   }
 }
 
-test "ties go in the usual order, in any state that a node gets into" {
+test "event blocks that tie are discarded in order, in any state that a node gets into" {
   set_time_limit(120s)
   shape = each(0..100)
   text = if shape % 2 == 0 {

@@ -15,9 +15,7 @@ fn trace_and_report(text: Str, seed: Int) -> Text {
   said + run.report()
 }
 
-// The digest was taken from the program as it was before there were second copies, with the later
-// fixes applied to it.
-test "without copies=2, the trace and the report are what they were before second copies" {
+test "300 nights without copies=2 have their pinned traces and reports" {
   set_time_limit(120s)
   var said = ""
   for shape in 0..100 {
@@ -33,9 +31,8 @@ test "without copies=2, the trace and the report are what they were before secon
   expect said == "de7a121e68ea40df3d1dd9f0d1e7559629c05e5b604cb6e363a976c89a380209"
 }
 
-// The digest was taken from the program as it was before there were priorities, with the later
-// fixes applied to it.
-test "with one priority for every line, only the lost blocks' headings differ from before" {
+// A priority above 0 shows only in the lost blocks' headings, which are put back here.
+test "200 mixed nights have their pinned traces and reports, with any one priority on every line" {
   set_time_limit(120s)
   is_raised = each(false, true)
   var digest = ""

@@ -4,7 +4,7 @@ import ./blocks { Block, Tick }
 import ./made_up
 import ./nights { count_in_trace, history_of, lost_counts, lost_total, watch }
 
-// A night that meets what the rule about a single crash supposes, with no more reserve than that.
+// A night for A, with two or three neighbors that always have room, and no cuts or faults.
 data Night { text: Text, round_trip: Int, recorded_at: List<Tick>, names: List<Text> }
 
 // A's lines, and how many blocks they record in each tick.
@@ -44,6 +44,9 @@ fn fitful_night(edit rng: Rng) -> Night {
   night_with(sources, latency, 2 * latency, edit rng)
 }
 
+// These nights are often harder than the rule supposes, and are meant to stay so. The reserve holds
+// one tick's blocks fewer, since it doesn't count the ticks at both ends of four round trips. And
+// the rest of the memory may be less than the disk writes in two round trips, or nothing at all.
 fn night_with(sources: Sources, latency: Int, round_trip: Int, edit rng: Rng) -> Night {
   var reserve = 0, recorded_at = List<Tick>()
   for now, count in sources.counts {
@@ -204,7 +207,7 @@ test "a single crash can cost an old event if the reserve leaves no room for the
 }
 
 // So a burst that the reserve holds would find room in any of those ticks, and displace no old
-// event.
+// event. As in `night_with`, the reserve can be a tick's blocks short of what the rule supposes.
 test "the reserve is free from four round trips after a burst, whichever computer then crashes" {
   set_time_limit(120s)
   var rng = random.new(each(0..300))

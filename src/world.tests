@@ -173,7 +173,7 @@ test "the bad night keeps the rules with second copies too" {
 }
 
 // The faults are drawn in the order that messages are sent, so a change in that order shows here.
-test "a seed hits the same messages in one group as it did before there were groups" {
+test "each seed's faults hit a fixed number of the bad night's messages" {
   (seed, counts) = each(
     (1, "1,662 sent, 173 dropped, 68 repeated"),
     (2, "1,639 sent, 162 dropped, 72 repeated"),

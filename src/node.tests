@@ -410,7 +410,7 @@ test "a node stops giving way to one that turns out to have no copy" {
   expect node.copies.twins.lone.has(insured(0, 7).id) and node.numbers().has(7)
 }
 
-// The order for discarding events that README.md gives, by a plain search of the lowest priority's.
+// The order for discarding events that discarding.stet gives, by a plain search.
 fn Node.plain_discard(self, new: Block) -> BlockId {
   blocks = @memory.slots.values().map(slot => slot.block)
   lowest = (blocks + [new]).map(each => each.priority).min()

@@ -44,6 +44,7 @@ fn Node.copy_old_blocks(edit self, edit load: Load) {
 
 // Fills what's left of a promise with copies of any lone blocks, its own first.
 fn Node.copy_other_blocks(edit self, edit load: Load) {
+  if @copies.twins.lone.is_empty() { return }  // This shortcut only saves time.
   for id in @blocks_to_copy([@settings.id] + @guest_owners(), load.room(), @now) {
     @add_copy(edit load, id)
   }

@@ -146,7 +146,8 @@ fn Node.call_peers(edit self) {
   claim promises_nothing(old self, self)
 
   @extend_call()
-  due = @planned_calls().filter(((_, time)) => time <= @now)
+  var due = @planned_calls()
+  due.retain(((_, time)) => time <= @now)
   if due.is_empty() { return }
 
   below = @journal.called_below(@settings.id)
